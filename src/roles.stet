@@ -1,0 +1,10 @@
+// The kinds of people who sign in.
+
+pub const instructor_rank = 2
+
+// A rank is the number that's stored with an account. A higher one includes the lower ones.
+pub table Role | rank: Int {
+  student      | 0
+  assistant    | 1
+  instructor   | instructor_rank
+}
