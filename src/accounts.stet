@@ -1,14 +1,27 @@
-// Logging in and out.
-import server/http { Anyone, NoLimit, Request, Response, SignedIn }
+// Accounts. Nobody signs up by themselves, since whoever took a classmate's name would be shown
+// that classmate's progress. The instructor adds each person.
+import error
+import json { Json }
+import server/account
+import server/http { Anyone, Created, NoLimit, Reply, Request, Response, SignedIn }
 import server/members
 import server/verbs { Verbs }
+import ./access { Staff }
+import ./roles { Role }
 import ./state { database }
 
 pub fn add_routes(edit router: http.Router<Text>) {
   router.write("POST /logout", log_out)
+  router.read("GET /people", list_people)
+  router.write("DELETE /people/:name", remove_person)
 
   // These hash a password, so they get a longer time limit.
-  router.with(members.slow, group => { group.write("POST /login", log_in) })
+  router.with(members.slow, group => {
+    group.write("POST /login", log_in)
+    group.write("POST /password", change_password)
+    group.write("POST /people", add_person)
+    group.write("PUT /people/:name/password", reset_password)
+  })
 }
 
 // server/members limits the rate of logins itself.
@@ -18,4 +31,68 @@ fn log_in(_: Anyone<NoLimit>, request: Request) -> Response {
 
 fn log_out(caller: SignedIn<Text>, request: Request) -> Response {
   members.log_out(request, caller, database)
+}
+
+data Person is Json { name: Text, role: Role }
+data People is Json { people: List<Person> }
+
+fn person(member: members.Member) -> Person {
+  Person { name: member.name, role: Role.of_rank(member.role) }
+}
+
+fn list_people(_: Staff) -> People {
+  People { people: database.members().list().items.map(member => person(member)) }
+}
+
+data PasswordChange is Json { password: account.Password, new_password: account.Password }
+
+fn change_password(caller: SignedIn<Text>, request: Request, change: PasswordChange) -> Response {
+  members.new_password(
+    request,
+    caller,
+    change.password,
+    change.new_password,
+    database,
+    (_, member) => { http.json_of(200, person(member)) },
+  )
+}
+
+data NewPerson is Json { name: Text, password: Text, role: Role = :student }
+
+fn add_person(staff: Staff, request: Request, new: NewPerson) -> Response {
+  permission = access.over_accounts(staff)
+  error.check(new.role is not :instructor, "Add a student or an assistant.", code: "bad_role")
+  password = members.hash_password(new.password, database)
+  database.write(request, staff, (_, tx) => {
+    member = members.add_account(edit tx, new.name, password, database)
+
+    // The instructor vouches for a name that's an email address, or `by_name` wouldn't find it.
+    if member.unconfirmed {
+      members.confirm_address(edit tx, member.id, member.name, permission, database)
+    }
+
+    members.set_role(edit tx, member.id, new.role.rank, permission, database)
+    Created(Person { name: member.name, role: new.role }).respond()
+  })
+}
+
+data NewPassword is Json { password: Text }
+
+fn reset_password(staff: Staff, request: Request, name: Str, new: NewPassword) -> Response {
+  permission = access.over_accounts(staff)
+  password = members.hash_password(new.password, database)
+  database.write(request, staff, (_, tx) => {
+    member = error.found(tx.members.by_name(name))
+    members.set_password(edit tx, member.id, password, permission, database)
+    http.empty(204)
+  })
+}
+
+fn remove_person(staff: Staff, request: Request, name: Str) -> Response {
+  permission = access.over_accounts(staff)
+  database.write(request, staff, (_, tx) => {
+    member = error.found(tx.members.by_name(name))
+    members.remove_account(edit tx, member.id, permission, database)
+    http.empty(204)
+  })
 }
