@@ -1,0 +1,29 @@
+import ./samples { after, minute, sorted }
+
+test "the stuck timer starts at the first attempt, whatever it found" {
+  expect after(each("!", "--", "! -- --")).progressed_at == minute(0)
+}
+
+test "a first pass resets the stuck timer, even if another check breaks" {
+  expect after("--- +--").progressed_at == minute(1)
+  expect after("--- +-- -+-").progressed_at == minute(2)
+}
+
+test "passing a check again doesn't reset the stuck timer" {
+  expect after("-- +- +-").progressed_at == minute(1)
+  expect after("-- +- -- +-").progressed_at == minute(1)
+  expect after("-- +- ! +-").progressed_at == minute(1)
+  expect after("-- +- .- +-").progressed_at == minute(1)
+}
+
+test "an attempt that didn't compile leaves the checks as they were" {
+  progress = after("+-- ! !")
+  expect sorted(progress.failing()) == [1, 2] and progress.first_passed.keys() == [0]
+  expect progress.attempts == 3 and progress.compile_errors_in_a_row == 2
+  expect after("+-- ! ! +--").compile_errors_in_a_row == 0
+}
+
+test "an exercise is finished while the latest attempt to compile failed nothing" {
+  expect after("+- ++").is_finished() and after("++ !").is_finished()
+  expect not after("!").is_finished() and not after("++ +-").is_finished()
+}
