@@ -90,9 +90,10 @@ fn reset_password(staff: Staff, request: Request, name: Str, new: NewPassword) -
 
 fn remove_person(staff: Staff, request: Request, name: Str) -> Response {
   permission = access.over_accounts(staff)
-  database.write(request, staff, (_, tx) => {
+  database.write(request, staff, (state, tx) => {
     member = error.found(tx.members.by_name(name))
     members.remove_account(edit tx, member.id, permission, database)
+    state.remove_student(member.id)
     http.empty(204)
   })
 }

@@ -1,6 +1,6 @@
 // Helpers for the tests that run the real server on a simulated network, disk and clock.
 import json
-import server/scenarios { TestClient, anonymous, as_user }
+import server/scenarios { Reply, TestClient, anonymous, as_user }
 import ./main
 
 pub fn with_server(scene: fn()) {
@@ -18,4 +18,44 @@ pub fn add_person(prof: TestClient, name: Str, role: Str = "student") -> TestCli
   person = json.object().put("name", name).put("password", "{name} password").put("role", role)
   expect prof.post("/people", person.finish()).status() == 201
   log_in(name)
+}
+
+// An open lab, whose checker has a key.
+pub data TestLab { path: Text, checker: TestClient }
+
+pub fn open_lab(prof: TestClient, title: Str = "Week 1") -> TestLab {
+  id = prof.post("/labs", json.object().put("title", title).finish()).text_at("id")
+  TestLab { path: "/labs/{id}", checker: new_checker(prof, "/labs/{id}") }
+}
+
+pub fn new_checker(prof: TestClient, lab_path: Str) -> TestClient {
+  key = prof.post("{lab_path}/key", `{"password":"prof password"}`).text_at("key")
+  as_user("checker").with_header("authorization", "Bearer {key}")
+}
+
+// Writes an attempt from marks as in samples.attempt. Its checks are named a, b, c and so on.
+pub fn attempt_json(student: Str, marks: Str, exercise: Str = "sort") -> Text {
+  var passed = List<Text>(), failed = List<Text>()
+  for at, mark in marks.bytes {
+    name = "abcdefgh"[at..at + 1]
+    if mark == '+' { passed.push(name) }
+    if mark == '-' { failed.push(name) }
+  }
+
+  json.object()
+    .put("student", student)
+    .put("exercise", exercise)
+    .put("compiled", marks != "!")
+    .put("passed", passed)
+    .put("failed", failed)
+    .finish()
+}
+
+pub fn TestLab.post(self, body: Str) -> Reply { @checker.post("{@path}/attempts", body) }
+
+// Reports attempts that are separated by spaces.
+pub fn TestLab.submit(self, student: Str, attempts: Str, exercise: Str = "sort") {
+  for marks in attempts.words() {
+    expect @post(attempt_json(student, marks, exercise)).status() == 204
+  }
 }

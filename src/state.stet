@@ -1,31 +1,102 @@
 // The stored data, and the rules that every change to it follows.
+import server/private_rows { Private }
 import server/saved_state { Tx }
 import server/store
+import ./exercise { Exercise }
+import ./progress { Progress }
 import ./roles { Role }
+
+pub const max_exercises_per_lab = 30
+pub const max_students_per_exercise = 200
 
 pub type Title = Text where 1 <= it.size <= 200
 
 // How long a student may go without passing a new check before they count as stuck.
 pub type StuckMinutes = Int where 1 <= it <= 1440
 
-pub data Lab { title: Title, stuck_after_minutes: StuckMinutes, opened_at: Moment }
+pub data Lab {
+  title: Title,
+  stuck_after_minutes: StuckMinutes,
+  opened_at: Moment,
+  checker: Text? = none,  // The caller's id for the one key that may report attempts.
+}
 
-pub type State { pub labs: store.Table<Text, Lab> = store.Table() }
+// A lab's id, an exercise's name and a student's id. So a student has one row for an exercise,
+// however often they submit.
+pub type ProgressKey = (Text, Text, Text)
+
+pub data ProgressIndexes { student: store.Index<Text> }
+
+pub ProgressIndexes is store.Indexes<ProgressKey, Private<Progress>> {
+  fn add_keys(edit self, key: ProgressKey, _progress: Private<Progress>) { @student.add(key.2) }
+}
+
+pub type State {
+  pub labs: store.Table<Text, Lab> = store.Table(),
+  pub exercises: store.Table<(Text, Text), Exercise> = store.Table(),  // by lab and name
+  pub progress: store.Table<ProgressKey, Private<Progress>, store.InMemory, ProgressIndexes> =
+    store.Table(),
+}
+
 pub State is store.Tables
 
 pub const database = saved_state.Database<State>.new()
+
+pub fn State.remove_student(edit self, student: Str) {
+  for key in @progress.all_with_key(it => it.student, student).keys() { @progress.remove(key) }
+}
+
+pub fn State.is_checker(self, lab: Str, user_id: Str) -> Bool { @labs.get(lab)?.checker == user_id }
 
 pub State is saved_state.Stored {
   keeps_members = true
 
   fn rules(before: State, after: State, edit tx: Tx) {
     // A new table won't compile until it's listed here.
-    State { labs } = after
+    State { labs, exercises, progress } = after
 
     is_instructor = tx.role >= Role.instructor.rank
     tx.guard_rule(
       "only the instructor changes a lab",
       labs.all_changes(before.labs, (_, _, _) => is_instructor),
+    )
+
+    may_change = exercises.all_changes(before.exercises, ((lab, _), _, row) => {
+      if row is none { is_instructor } else { before.is_checker(lab, tx.user_id) }
+    })
+      and progress.all_changes(before.progress, ((lab, _, _), _, row) => {
+        if row is none { is_instructor } else { before.is_checker(lab, tx.user_id) }
+      })
+
+    tx.guard_rule(
+      "only a lab's checker writes results, and only the instructor removes them",
+      may_change,
+    )
+
+    // A row's owner decides who can read it.
+    true_owner = progress.all_changes(before.progress, ((_, _, student), _, row) => {
+      if row is some(stored) { stored.owner == student } else { true }
+    })
+
+    tx.guard_rule("progress belongs to the student whom it's about", true_owner)
+
+    // These have messages, so a request that breaks one gets 409.
+    tx.guard_rule(
+      "a lab's exercises are limited",
+      exercises.all_changes(
+        before.exercises,
+        ((lab, _), _, _) => exercises.count_under(lab) <= max_exercises_per_lab,
+      ),
+      message: "The lab has too many exercises.",
+    )
+    tx.guard_rule(
+      "an exercise's students are limited",
+      progress.all_changes(
+        before.progress,
+        ((lab, exercise, _), _, _) => progress.count_under((lab, exercise))
+          <= max_students_per_exercise,
+      ),
+      message: "The exercise has too many students.",
     )
   }
 }

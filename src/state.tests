@@ -1,10 +1,12 @@
 // These tests break each rule in `State.rules` on purpose. The routes never do, so nothing else
 // would notice if a rule were weakened or removed.
 
-// Returns whether the rules let this caller make the edit, starting from a State with one lab.
+// Returns whether the rules let this caller make the edit, starting from a State in which Ann has
+// made an attempt in a lab whose checker is "key:1".
 fn is_allowed(user_id: Str, role: Role, make_edit: fn(edit State)) -> Bool {
   var before = State {}
   add_lab(edit before, "week1")
+  add_progress(edit before, "ann")
   var after = copy before, tx = saved_state.fake_tx(user_id, Moment.epoch(), role.rank)
   make_edit(edit after)
   saved_state.run_rules(before, after, edit tx)
@@ -12,11 +14,50 @@ fn is_allowed(user_id: Str, role: Role, make_edit: fn(edit State)) -> Bool {
 }
 
 fn add_lab(edit state: State, id: Str) {
-  state.labs.put(id, Lab { title: "Lists", stuck_after_minutes: 10, opened_at: Moment.epoch() })
+  state.labs.put(id, Lab {
+    title: "Lists",
+    stuck_after_minutes: 10,
+    opened_at: Moment.epoch(),
+    checker: "key:1",
+  })
+}
+
+fn add_progress(edit state: State, student: Str) {
+  state.progress.put(("week1", "sort", student), Private(student, Progress(Moment.epoch())))
 }
 
 test "only the instructor changes a lab" {
   role = each(Role.all)
   expect is_allowed("pat", role, state => add_lab(edit state, "week2")) == (role is :instructor)
   expect is_allowed("pat", role, state => state.labs.remove("week1")) == (role is :instructor)
+}
+
+test "only a lab's checker writes results" {
+  (user, role) = (each("key:1", "key:2", "bo", ""), each(Role.all))
+  expect is_allowed(user, role, state => add_progress(edit state, "bo")) == (user == "key:1")
+  expect is_allowed(user, role, state => state.exercises.put(("week1", "sort"), Exercise()))
+    == (user == "key:1")
+}
+
+test "only the instructor removes results" {
+  (user, role) = (each("key:1", "ann"), each(Role.all))
+  expect is_allowed(user, role, state => state.remove_student("ann")) == (role is :instructor)
+}
+
+test "progress belongs to the student whom it's about" {
+  row = Private("ann", Progress(Moment.epoch()))
+  expect not is_allowed(
+    "key:1",
+    :student,
+    state => state.progress.put(("week1", "sort", "bo"), row),
+  )
+}
+
+test "an exercise has at most 200 students" {
+  expect is_allowed("key:1", :student, state => for n in 1..200 { add_progress(edit state, "{n}") })
+  expect not is_allowed(
+    "key:1",
+    :student,
+    state => for n in 1..201 { add_progress(edit state, "{n}") },
+  )
 }
