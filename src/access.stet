@@ -5,8 +5,8 @@ import server/members
 import server/private_rows { Private }
 import server/saved_state { Tx }
 import server/verbs
-import ./progress { Attempt, Progress }
-import ./roles { instructor_rank }
+import ./progress { Attempt, Progress, Work }
+import ./roles { Role, instructor_rank }
 import ./state { ProgressKey, State }
 
 pub type Instructor = verbs.HasRole<Text, instructor_rank>
@@ -18,6 +18,23 @@ pub type Staff = http.Staff<Text>
 pub fn over_accounts(staff: Staff) -> members.Permission {
   if staff.role < instructor_rank { fail error.forbidden() }
   members.as_staff(staff)
+}
+
+// Someone who is asking to see progress.
+pub check Viewer { id: Text, is_staff: Bool }
+
+pub fn viewer_for(caller: http.SignedIn<Text>) -> Viewer {
+  claim result.id == caller.id
+  claim if caller.role == Role.student.rank { not result.is_staff }
+
+  Viewer { id: caller.id, is_staff: caller.role >= Role.assistant.rank }
+}
+
+// Staff may see anyone's work, and a student only their own.
+pub fn read_work(viewer: Viewer, stored: Private<Work>) -> Work? {
+  claim (result is not none) == (viewer.is_staff or stored.owner == viewer.id)
+
+  stored.read(private_rows.read_as(if viewer.is_staff { stored.owner } else { viewer.id }))
 }
 
 // A lab's checker, which may record attempts in that lab, and read nothing.
@@ -34,16 +51,16 @@ pub fn Checker.record(
   self,
   edit state: State,
   exercise: Str,
-  student: Str,
+  student: members.Member,
   attempt: Attempt,
   now: Moment,
 ) {
-  key: ProgressKey = (@lab, exercise, student)
-  var progress = Progress(now)
+  key: ProgressKey = (@lab, exercise, student.id)
+  var work = Work { student: student.name, progress: Progress(now) }
   if state.progress.get(key) is some(stored) {
-    progress = stored.read(private_rows.read_as(student)) else panic("a row has the wrong owner")
+    work = stored.read(private_rows.read_as(student.id)) else panic("a row has the wrong owner")
   }
 
-  progress.record(attempt, now)
-  state.progress.put(key, Private(student, progress))
+  work.progress.record(attempt, now)
+  state.progress.put(key, Private(student.id, work))
 }

@@ -75,3 +75,11 @@ test "a student may be named by an email address" {
     expect prof.delete("/people/ann@example.edu").status() == 204
   })
 }
+
+test "logging out ends the session" {
+  with_server(() => {
+    prof = scene.log_in("prof")
+    expect prof.post("/logout", "").status() == 204
+    expect prof.get("/people").status() == 401
+  })
+}

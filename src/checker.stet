@@ -88,7 +88,7 @@ fn report(caller: SignedIn<Text>, request: Request, lab: Str, new: NewAttempt) -
     var exercise = state.exercises.get((lab, new.exercise)) else Exercise()
     attempt = new.to_attempt(edit exercise)
     state.exercises.put((lab, new.exercise), exercise)
-    checker.record(edit state, new.exercise, student.id, attempt, tx.now)
+    checker.record(edit state, new.exercise, student, attempt, tx.now)
     http.empty(204)
   })
 }

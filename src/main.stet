@@ -8,17 +8,24 @@ import server/auth
 import server/config
 import server/http
 import server/members
+import server/private_rows
 import server/saved_state
+import ./access
 import ./accounts
 import ./checker
 import ./labs
 import ./roles { Role }
 import ./state { database }
+import ./students
+
+// No route can look inside a student's progress except through these, whose claims say for whom.
+claim never uses private_rows.read_as except [access.read_work, access.Checker.record]
 
 fn add_routes(edit router: http.Router<Text>) {
   accounts.add_routes(edit router)
   labs.add_routes(edit router)
   checker.add_routes(edit router)
+  students.add_routes(edit router)
   router.health("/healthz", () => true)
 }
 

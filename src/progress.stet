@@ -96,9 +96,17 @@ pub fn Progress.record(edit self, attempt: Attempt, now: Moment) {
   }
 }
 
+// The checks that the latest attempt to compile passed.
+pub fn Progress.passing(self) -> Set<Check> {
+  if @latest is some(results) { results.passed } else { Set() }
+}
+
 // The checks that the latest attempt to compile failed.
 pub fn Progress.failing(self) -> Set<Check> {
   if @latest is some(results) { results.failed } else { Set() }
 }
 
 pub fn Progress.is_finished(self) -> Bool { @latest is some(results) and results.failed.is_empty() }
+
+// A student's progress, with their name.
+pub data Work { student: Text, progress: Progress }

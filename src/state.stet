@@ -3,7 +3,7 @@ import server/private_rows { Private }
 import server/saved_state { Tx }
 import server/store
 import ./exercise { Exercise }
-import ./progress { Progress }
+import ./progress { Work }
 import ./roles { Role }
 
 pub const max_exercises_per_lab = 30
@@ -27,14 +27,14 @@ pub type ProgressKey = (Text, Text, Text)
 
 pub data ProgressIndexes { student: store.Index<Text> }
 
-pub ProgressIndexes is store.Indexes<ProgressKey, Private<Progress>> {
-  fn add_keys(edit self, key: ProgressKey, _progress: Private<Progress>) { @student.add(key.2) }
+pub ProgressIndexes is store.Indexes<ProgressKey, Private<Work>> {
+  fn add_keys(edit self, key: ProgressKey, _work: Private<Work>) { @student.add(key.2) }
 }
 
 pub type State {
   pub labs: store.Table<Text, Lab> = store.Table(),
   pub exercises: store.Table<(Text, Text), Exercise> = store.Table(),  // by lab and name
-  pub progress: store.Table<ProgressKey, Private<Progress>, store.InMemory, ProgressIndexes> =
+  pub progress: store.Table<ProgressKey, Private<Work>, store.InMemory, ProgressIndexes> =
     store.Table(),
 }
 

@@ -1,5 +1,6 @@
 // These tests break each rule in `State.rules` on purpose. The routes never do, so nothing else
 // would notice if a rule were weakened or removed.
+import ./progress { Progress }
 
 // Returns whether the rules let this caller make the edit, starting from a State in which Ann has
 // made an attempt in a lab whose checker is "key:1".
@@ -22,8 +23,12 @@ fn add_lab(edit state: State, id: Str) {
   })
 }
 
+fn row_of(student: Str) -> Private<Work> {
+  Private(student, Work { student, progress: Progress(Moment.epoch()) })
+}
+
 fn add_progress(edit state: State, student: Str) {
-  state.progress.put(("week1", "sort", student), Private(student, Progress(Moment.epoch())))
+  state.progress.put(("week1", "sort", student), row_of(student))
 }
 
 test "only the instructor changes a lab" {
@@ -45,7 +50,7 @@ test "only the instructor removes results" {
 }
 
 test "progress belongs to the student whom it's about" {
-  row = Private("ann", Progress(Moment.epoch()))
+  row = row_of("ann")
   expect not is_allowed(
     "key:1",
     :student,

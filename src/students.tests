@@ -1,0 +1,56 @@
+import server/scenarios { wait }
+import ./scene { add_person, log_in, open_lab, with_server }
+
+with scenarios
+
+test "a student sees their own progress, and staff see anyone's" {
+  with_server(() => {
+    prof = log_in("prof")
+    (ann, bo) = (add_person(prof, "ann"), add_person(prof, "bo"))
+    tess = add_person(prof, "tess", "assistant")
+    lab = open_lab(prof)
+    lab.submit("ann", "+-- -+-")
+
+    own = ann.get("{lab.path}/progress")
+    expect own.text_at("exercises.0.exercise") == "sort" and own.int_at("exercises.0.attempts") == 2
+    expect own.json_at("exercises.0.passed") == `["b"]`
+    expect own.json_at("exercises.0.failing") == `["a","c"]`
+    expect own.json_at("exercises.0.ever_passed") == `["a","b"]`
+    expect tess.get("{lab.path}/students/ann").body == own.body
+
+    expect bo.get("{lab.path}/progress").json_at("exercises") == "[]"
+    expect bo.get("{lab.path}/students/ann").status() == 403
+    expect lab.checker.get("{lab.path}/students/ann").status() == 401
+    expect ann.get("/labs/nowhere/progress").status() == 404
+    expect tess.get("{lab.path}/students/nobody").status() == 404
+  })
+}
+
+test "checks that are listed with a compile error are ignored" {
+  with_server(() => {
+    prof = log_in("prof")
+    (ann, lab) = (add_person(prof, "ann"), open_lab(prof))
+    lab.submit("ann", "+-")
+    before = ann.get("{lab.path}/progress")
+    wait(1m)
+    broken =
+      `{"student":"ann","exercise":"sort","compiled":false,"passed":["b"],"failed":["a","b"]}`
+    expect lab.post(broken).status() == 204
+
+    after = ann.get("{lab.path}/progress")
+    expect after.int_at("exercises.0.compile_errors_in_a_row") == 1
+    for field in ["passed", "failing", "ever_passed", "progressed_at"] {
+      expect after.json_at("exercises.0.{field}") == before.json_at("exercises.0.{field}")
+    }
+  })
+}
+
+test "a new student doesn't get the progress of a removed one who had their name" {
+  with_server(() => {
+    prof = log_in("prof")
+    (_, lab) = (add_person(prof, "ann"), open_lab(prof))
+    lab.submit("ann", "+-")
+    expect prof.delete("/people/ann").status() == 204
+    expect add_person(prof, "ann").get("{lab.path}/progress").json_at("exercises") == "[]"
+  })
+}
