@@ -30,6 +30,8 @@ pub fn viewer_for(caller: http.SignedIn<Text>) -> Viewer {
   Viewer { id: caller.id, is_staff: caller.role >= Role.assistant.rank }
 }
 
+pub fn staff_viewer(staff: Staff) -> Viewer { viewer_for(http.caller_of_staff(staff)) }
+
 // Staff may see anyone's work, and a student only their own.
 pub fn read_work(viewer: Viewer, stored: Private<Work>) -> Work? {
   claim (result is not none) == (viewer.is_staff or stored.owner == viewer.id)

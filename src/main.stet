@@ -14,6 +14,7 @@ import ./access
 import ./accounts
 import ./checker
 import ./labs
+import ./reports
 import ./roles { Role }
 import ./state { database }
 import ./students
@@ -26,6 +27,7 @@ fn add_routes(edit router: http.Router<Text>) {
   labs.add_routes(edit router)
   checker.add_routes(edit router)
   students.add_routes(edit router)
+  reports.add_routes(edit router)
   router.health("/healthz", () => true)
 }
 

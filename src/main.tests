@@ -13,6 +13,7 @@ fn set_up_customer(name: Str) -> Customer {
   student = as_user(name).with_login(add_person(prof, name).post("/password", change.finish()))
   lab = open_lab(prof)
   lab.submit(name, "! -- +-")
+  _ = prof.get("{lab.path}/groups?exercise=sort")
   Customer {
     people: [student],
     staff: [prof, add_person(prof, "{name}-assistant", "assistant"), lab.checker],

@@ -1,5 +1,5 @@
 // Short ways to write attempts and progress in a test.
-import ./progress { Attempt, Check, Progress, Results }
+import ./progress { Attempt, Check, Progress, Results, Work }
 
 pub fn minute(n: Int) -> Moment { Moment.epoch() + 1m * n }
 
@@ -25,3 +25,8 @@ pub fn after(attempts: Str) -> Progress {
 }
 
 pub fn sorted(checks: Set<Check>) -> List<Check> { checks.keys().sorted() }
+
+// A student for each list of attempts, named "0", "1" and so on.
+pub fn class_of(histories: [Str]) -> List<Work> {
+  List.filled_by(histories.size, n => Work { student: "{n}", progress: after(histories[n]) })
+}

@@ -57,6 +57,6 @@ fn show_own(caller: SignedIn<Text>, request: Request, lab: Str) -> StudentView {
 
 fn show_student(staff: Staff, request: Request, lab: Str, name: Str) -> StudentView {
   student = error.found(database.members().by_name(name))
-  viewer = access.viewer_for(http.caller_of_staff(staff))
+  viewer = access.staff_viewer(staff)
   database.read(request, state => student_view(state, viewer, lab, student.id))
 }

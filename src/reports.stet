@@ -1,0 +1,73 @@
+// The routes that show staff how a whole class is doing. Each report is worked out from the stored
+// progress when it's asked for, so it's never stale.
+import error
+import json { Json }
+import server/http { Request }
+import server/verbs { Verbs }
+import ./access { Staff, Viewer }
+import ./exercise { Exercise }
+import ./groups { Group, Stage }
+import ./progress { Work }
+import ./state { database, State }
+
+pub fn add_routes(edit router: http.Router<Text>) {
+  router.read("GET /labs/:lab/exercises", list_exercises)
+  router.read("GET /labs/:lab/groups", show_groups)
+}
+
+// An exercise, and the work of everyone who has attempted it.
+data Class { name: Text, exercise: Exercise, works: List<Work> }
+
+fn class_on(state: State, viewer: Viewer, lab_id: Str, name: Str) -> Class {
+  exercise = error.found(state.exercises.get((lab_id, name)))
+  rows = state.progress.all().under((lab_id, name)).values()
+  Class { name, exercise, works: rows.filter_map(stored => access.read_work(viewer, stored)) }
+}
+
+fn classes_in(state: State, viewer: Viewer, lab_id: Str) -> List<Class> {
+  _ = error.found(state.labs.get(lab_id))
+  state.exercises.all()
+    .under(lab_id)
+    .keys()
+    .map(((_, name)) => class_on(state, viewer, lab_id, name))
+}
+
+data ExerciseView is Json { exercise: Text, students: Int, finished: Int }
+data ExercisesView is Json { exercises: List<ExerciseView> }
+
+fn list_exercises(staff: Staff, request: Request, lab: Str) -> ExercisesView {
+  database.read(request, state => {
+    exercises = classes_in(state, access.staff_viewer(staff), lab).map(class => ExerciseView {
+      exercise: class.name,
+      students: class.works.size,
+      finished: class.works.count(work => work.progress.is_finished()),
+    })
+
+    ExercisesView { exercises }
+  })
+}
+
+// The name is in the query, since it may have a slash in it.
+data OneExercise is http.Query { exercise: Text }
+
+data MemberView is Json { student: Text, also_failing: List<Text> }
+data GroupView is Json { stage: Stage, failing: List<Text>, students: List<MemberView> }
+data GroupsView is Json { groups: List<GroupView> }
+
+fn group_view(exercise: Exercise, group: Group) -> GroupView {
+  students = group.members.map(member => MemberView {
+    student: member.student,
+    also_failing: exercise.names_of(member.failing.difference(group.shared)),
+  })
+
+  GroupView { stage: group.stage, failing: exercise.names_of(group.shared), students }
+}
+
+fn show_groups(staff: Staff, request: Request, lab: Str, wanted: OneExercise) -> GroupsView {
+  database.read(request, state => {
+    class = class_on(state, access.staff_viewer(staff), lab, wanted.exercise)
+    GroupsView {
+      groups: groups.cluster(class.works).map(group => group_view(class.exercise, group)),
+    }
+  })
+}

@@ -1,0 +1,48 @@
+import server/scenarios { TestClient }
+import ./scene { TestLab, add_person, log_in, open_lab, with_server }
+
+with scenarios
+
+// Starts a lab with these students, and gives the scene the instructor and an assistant.
+fn with_class(students: [Str], play: fn(TestLab, TestClient, TestClient)) {
+  with_server(() => {
+    prof = log_in("prof")
+    for student in students { _ = add_person(prof, student) }
+    play(open_lab(prof), prof, add_person(prof, "tess", "assistant"))
+  })
+}
+
+test "an assistant sees each exercise's groups, and a student moves between them" {
+  with_class(["ann", "bo", "cy"], (lab, _, tess) => {
+    lab.submit("ann", "--+ --+")
+    lab.submit("bo", "---")
+    lab.submit("cy", "!")
+    lab.submit("ann", "+", "lists/2")
+    expect tess.get("{lab.path}/exercises").json_at("exercises") == json.encode([
+      ExerciseView { exercise: "lists/2", students: 1, finished: 1 },
+      ExerciseView { exercise: "sort", students: 3, finished: 0 },
+    ])
+
+    before = tess.get("{lab.path}/groups?exercise=sort")
+    expect before.json_at("groups.0") == json.encode(GroupView {
+      stage: :failing,
+      failing: ["a", "b"],
+      students: [
+        MemberView { student: "ann", also_failing: [] },
+        MemberView { student: "bo", also_failing: ["c"] },
+      ],
+    })
+
+    expect before.int_at("groups.size") == 2
+      and before.text_at("groups.1.stage") == "never_compiled"
+
+    lab.submit("ann", "+++")
+    after = tess.get("{lab.path}/groups?exercise=sort")
+    expect after.body.count(`"ann"`) == 1 and after.text_at("groups.2.students.0.student") == "ann"
+    expect after.text_at("groups.2.stage") == "finished"
+
+    expect tess.get("{lab.path}/groups?exercise=lists/2").int_at("groups.size") == 1
+    expect tess.get("{lab.path}/groups?exercise=lists").status() == 404
+    expect tess.get("/labs/nowhere/exercises").status() == 404
+  })
+}
