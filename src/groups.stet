@@ -22,7 +22,7 @@ pub type Group {
 
 fn Member.of(work: Work) -> Member {
   progress = work.progress
-  stage: Stage = if progress.latest is none {
+  stage: Stage = if progress.latest() is none {
     :never_compiled
   } else if progress.is_finished() {
     :finished

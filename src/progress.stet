@@ -3,6 +3,9 @@ import server/store
 
 pub const max_checks = 250
 
+// How many results are remembered, which is enough to notice a loop through six of them.
+const trail_size = 8
+
 // A check's number within its exercise.
 pub type Check = Int where 0 <= it < max_checks
 
@@ -26,15 +29,19 @@ pub type Progress {
   // For each check that was ever passed, the number of the attempt that first passed it.
   pub readonly first_passed: Map<Check, Int> = Map(),
 
-  // The results of the latest attempt that compiled.
-  pub readonly latest: Results? = none,
+  // The results of the latest attempts that compiled, oldest first. Getting the same results twice
+  // running adds nothing, so each is a move from the one before.
+  pub readonly trail: List<Results> = [],
 }
+  claim every results in @trail {
+    every check in results.passed { @first_passed.has(check) }
+  }
 
 pub Progress is store.Row
 
 // The progress of a student whose first attempt is about to be recorded.
 pub fn Progress.new(now: Moment) -> Progress {
-  claim result.progressed_at == now and result.first_passed.is_empty() and result.latest is none
+  claim result.progressed_at == now and result.first_passed.is_empty() and result.trail.is_empty()
 
   Progress { last_attempt_at: now, progressed_at: now }
 }
@@ -77,7 +84,13 @@ pub fn Progress.record(edit self, attempt: Attempt, now: Moment) {
     })
   }
 
-  claim if attempt is :compiled(results) { @latest == results }
+  claim if attempt is :compiled(results) { @latest() == results }
+
+  // Nobody who has just passed something new is said to be alternating.
+  claim every check: Check {
+    if passes(attempt, check) and not (old @first_passed).has(check) { not @is_alternating() }
+  }
+
   claim @attempts == old @attempts + 1
 
   @attempts += 1
@@ -88,25 +101,58 @@ pub fn Progress.record(edit self, attempt: Attempt, now: Moment) {
   }
 
   @compile_errors_in_a_row = 0
-  @latest = results
+  if results.passed.any(check => not @first_passed.has(check)) { @progressed_at = now }
   for check in results.passed {
-    if @first_passed.has(check) { continue }
-    @first_passed[check] = @attempts
-    @progressed_at = now
+    if not @first_passed.has(check) { @first_passed[check] = @attempts }
   }
+
+  if @trail.last() == results { return }
+  if @trail.size >= trail_size { @trail.remove(0) }
+  @trail.push(results)
 }
+
+// The results of the latest attempt that compiled.
+pub fn Progress.latest(self) -> read Results? { @trail.last() }
 
 // The checks that the latest attempt to compile passed.
 pub fn Progress.passing(self) -> Set<Check> {
-  if @latest is some(results) { results.passed } else { Set() }
+  if @latest() is some(results) { results.passed } else { Set() }
 }
 
 // The checks that the latest attempt to compile failed.
 pub fn Progress.failing(self) -> Set<Check> {
-  if @latest is some(results) { results.failed } else { Set() }
+  if @latest() is some(results) { results.failed } else { Set() }
 }
 
-pub fn Progress.is_finished(self) -> Bool { @latest is some(results) and results.failed.is_empty() }
+pub fn Progress.is_finished(self) -> Bool {
+  @latest() is some(results) and results.failed.is_empty()
+}
+
+// Whether the move at this place in the trail went back to a wrong state that the student had left.
+fn Progress.went_back(self, at: Int) -> Bool {
+  @trail.get(at) is some(results) and not results.failed.is_empty() and @trail[..at].has(results)
+}
+
+// Going back once is just an undo. Going back twice running, as in A B A B, is alternating.
+pub fn Progress.is_alternating(self) -> Bool {
+  @went_back(@trail.size - 1) and @went_back(@trail.size - 2)
+}
+
+// What fails in each state of the loop that the student is in, or nothing if they aren't in one.
+pub fn Progress.alternating_between(self) -> List<Set<Check>> {
+  if not @is_alternating() { return [] }
+  start = min(@visit_before(@trail.size - 1), @visit_before(@trail.size - 2))
+  var states = List<Set<Check>>()
+  for results in @trail[start..] {
+    if not results.failed.is_empty() { states.push_unique(results.failed) }
+  }
+
+  states
+}
+
+fn Progress.visit_before(self, at: Int) -> Int {
+  @trail[..at].find_last_where(results => results == @trail[at]) else panic("it's the first visit")
+}
 
 // A student's progress, with their name.
 pub data Work { student: Text, progress: Progress }

@@ -27,3 +27,34 @@ test "an exercise is finished while the latest attempt to compile failed nothing
   expect after("+- ++").is_finished() and after("++ !").is_finished()
   expect not after("!").is_finished() and not after("++ +-").is_finished()
 }
+
+fn loop_of(attempts: Str) -> List<List<Check>> {
+  after(attempts).alternating_between().map(state => sorted(state))
+}
+
+test "going back and forth between wrong states is alternating, but one undo isn't" {
+  expect loop_of("+- -+ +-").is_empty()
+  expect loop_of("+- -+ +- -+") == [[1], [0]]
+  expect loop_of("+- -+ ".repeat(20)) == [[1], [0]]
+  expect loop_of("+-- -+- --+ +-- -+-") == [[1, 2], [0, 2], [0, 1]]
+}
+
+test "resubmitting and compile errors neither make a loop nor break one" {
+  expect loop_of("+- +- +- +- +-").is_empty() and loop_of("+- ! +- ! +-").is_empty()
+  expect loop_of("+- +- ! -+ -+ +- ! -+ -+ !") == [[1], [0]]
+}
+
+test "a loop ends with a new state, or with finishing" {
+  expect loop_of("+-- -+- +-- -+- ---").is_empty()
+  expect loop_of("+- -+ +- -+ ++").is_empty()
+  expect loop_of(each("++ +- ++ +-", "++ +- ++ +- ++")).is_empty()
+}
+
+test "only the loop that the student is in now is reported" {
+  expect loop_of("+-- -+- +-- --+ --- --+ ---") == [[0, 1], [0, 1, 2]]
+}
+
+test "a loop through six states is noticed, and one through seven isn't" {
+  expect loop_of("--- +-- -+- --+ ++- +-+ --- +--").size == 6
+  expect loop_of("--- +-- -+- --+ ++- +-+ -++ --- +--").is_empty()
+}
