@@ -64,3 +64,17 @@ test "an exercise has at most 250 checks, and a lab at most 30 exercises" {
     expect lab.post(attempt_json("ann", "-", "one more")).status() == 409
   })
 }
+
+test "a checker's key reads nothing" {
+  with_server(() => {
+    prof = log_in("prof")
+    (_, lab) = (add_person(prof, "ann"), open_lab(prof))
+    lab.submit("ann", "+-")
+    reports = [
+      "progress", "students/ann", "exercises", "groups?exercise=sort", "order?exercise=sort",
+    ]
+    for path in reports.map(report => "{lab.path}/{report}") + ["/labs", "/people"] {
+      expect prof.get(path).status() == 200 and lab.checker.get(path).status() == 401
+    }
+  })
+}

@@ -14,6 +14,8 @@ pub data TooManyChecks {}
 
 pub fn Exercise.new() -> Exercise { Exercise {} }
 
+pub fn Exercise.check_count(self) -> Int { @names.size }
+
 // Returns the check's number, giving it the next one if its name is new.
 fn Exercise.number(edit self, name: CheckName) -> Check {
   claim if succeeds { @names.get(result) == name }

@@ -2,24 +2,29 @@
 import json
 import server/access_test { Customer }
 import server/request_search
-import server/scenarios { anonymous, as_user }
+import server/scenarios { TestClient, anonymous, as_user }
 import server/two_worlds
 import ./scene { add_person, log_in, open_lab, with_server }
 
-// A customer here is one student, who has made attempts in a lab.
-fn set_up_customer(name: Str) -> Customer {
+// A customer here is one student, who has made attempts in a lab. Returns its checker too.
+fn set_up(name: Str) -> (Customer, TestClient) {
   prof = log_in("prof")
   change = json.object().put("password", "{name} password").put("new_password", "{name} password")
   student = as_user(name).with_login(add_person(prof, name).post("/password", change.finish()))
   lab = open_lab(prof)
   lab.submit(name, "! -- +-")
-  _ = prof.get("{lab.path}/groups?exercise=sort")
-  Customer {
+  for report in ["groups", "order"] { _ = prof.get("{lab.path}/{report}?exercise=sort") }
+  customer = Customer {
     people: [student],
-    staff: [prof, add_person(prof, "{name}-assistant", "assistant"), lab.checker],
+    staff: [prof, add_person(prof, "{name}-assistant", "assistant")],
     staff_only: ["/people/*", "POST /labs", "/labs/:lab/* except /labs/:lab/progress"],
   }
+
+  (customer, lab.checker)
 }
+
+// The checker isn't listed, since its key ends when the test has the instructor issue another.
+fn set_up_customer(name: Str) -> Customer { set_up(name).0 }
 
 test "each route keeps students apart" with scenarios {
   set_time_limit(5m)
@@ -33,8 +38,8 @@ test "each route keeps students apart" with scenarios {
 
 // The search only sends requests as `people`.
 fn set_up_everyone(name: Str) -> Customer {
-  customer = set_up_customer(name)
-  Customer { people: customer.staff + customer.people }
+  (customer, checker) = set_up(name)
+  Customer { people: customer.staff + [checker] + customer.people }
 }
 
 test "no sequence of requests breaks a rule" (seed: request_search.Seed) with scenarios {

@@ -7,16 +7,20 @@ import server/verbs { Verbs }
 import ./access { Staff, Viewer }
 import ./exercise { Exercise }
 import ./groups { Group, Stage }
-import ./progress { Work }
+import ./order { Order }
+import ./progress { Check, Work }
 import ./state { database, State }
 
 pub fn add_routes(edit router: http.Router<Text>) {
   router.read("GET /labs/:lab/exercises", list_exercises)
   router.read("GET /labs/:lab/groups", show_groups)
+  router.read("GET /labs/:lab/order", show_order)
 }
 
 // An exercise, and the work of everyone who has attempted it.
 data Class { name: Text, exercise: Exercise, works: List<Work> }
+
+fn Class.order(self) -> Order { Order.infer(@exercise.check_count(), @works) }
 
 fn class_on(state: State, viewer: Viewer, lab_id: Str, name: Str) -> Class {
   exercise = error.found(state.exercises.get((lab_id, name)))
@@ -69,5 +73,35 @@ fn show_groups(staff: Staff, request: Request, lab: Str, wanted: OneExercise) ->
     GroupsView {
       groups: groups.cluster(class.works).map(group => group_view(class.exercise, group)),
     }
+  })
+}
+
+data PrerequisiteView is Json { check: Text, students: Int, exceptions: Int }
+data CheckView is Json { check: Text, passed_by: Int, usually_after: List<PrerequisiteView> }
+data OrderView is Json { checks: List<CheckView> }
+
+fn check_view(class: Class, order: Order, check: Check) -> CheckView {
+  usually_after = order.before(check).map(earlier => PrerequisiteView {
+    check: class.exercise.name(earlier.check),
+    students: earlier.students,
+    exceptions: earlier.exceptions,
+  })
+
+  CheckView {
+    check: class.exercise.name(check),
+    passed_by: class.works.count(work => work.progress.first_passed.has(check)),
+    usually_after,
+  }
+}
+
+// The checks are listed roughly as students meet them, with the fewest prerequisites first.
+fn show_order(staff: Staff, request: Request, lab: Str, wanted: OneExercise) -> OrderView {
+  database.read(request, state => {
+    class = class_on(state, access.staff_viewer(staff), lab, wanted.exercise)
+    order = class.order()
+    var checks =
+      List.filled_by(class.exercise.check_count(), check => check_view(class, order, check))
+    checks.sort_by(view => (view.usually_after.size, -view.passed_by, view.check[..]))
+    OrderView { checks }
   })
 }

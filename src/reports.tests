@@ -46,3 +46,16 @@ test "an assistant sees each exercise's groups, and a student moves between them
     expect tess.get("/labs/nowhere/exercises").status() == 404
   })
 }
+
+test "an assistant sees the order in which checks tend to be passed" {
+  with_class(["ann", "bo", "cy"], (lab, _, tess) => {
+    lab.submit("ann", "-- -+ ++")
+    lab.submit("bo", "-+")
+    lab.submit("cy", "! -+")
+    b_first = PrerequisiteView { check: "b", students: 3, exceptions: 0 }
+    expect tess.get("{lab.path}/order?exercise=sort").json_at("checks") == json.encode([
+      CheckView { check: "b", passed_by: 3, usually_after: [] },
+      CheckView { check: "a", passed_by: 1, usually_after: [b_first] },
+    ])
+  })
+}
