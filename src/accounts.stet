@@ -57,11 +57,17 @@ fn change_password(caller: SignedIn<Text>, request: Request, change: PasswordCha
   )
 }
 
-data NewPerson is Json { name: Text, password: Text, role: Role = :student }
+// An instructor comes from the server's settings, so a stolen session can't add one.
+type NewRole = student | assistant
+data NewPerson is Json { name: Text, password: Text, role: NewRole = :student }
 
 fn add_person(staff: Staff, request: Request, new: NewPerson) -> Response {
   permission = access.over_accounts(staff)
-  error.check(new.role is not :instructor, "Add a student or an assistant.", code: "bad_role")
+  role: Role = match new.role {
+    :student => :student
+    :assistant => :assistant
+  }
+
   password = members.hash_password(new.password, database)
   database.write(request, staff, (_, tx) => {
     member = members.add_account(edit tx, new.name, password, database)
@@ -71,8 +77,8 @@ fn add_person(staff: Staff, request: Request, new: NewPerson) -> Response {
       members.confirm_address(edit tx, member.id, member.name, permission, database)
     }
 
-    members.set_role(edit tx, member.id, new.role.rank, permission, database)
-    Created(Person { name: member.name, role: new.role }).respond()
+    members.set_role(edit tx, member.id, role.rank, permission, database)
+    Created(Person { name: member.name, role }).respond()
   })
 }
 
