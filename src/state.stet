@@ -5,6 +5,7 @@ import server/store
 import ./exercise { Exercise }
 import ./progress { Work }
 import ./roles { Role }
+import ./stuck { Timing }
 
 pub const max_exercises_per_lab = 30
 pub const max_students_per_exercise = 200
@@ -19,6 +20,10 @@ pub data Lab {
   stuck_after_minutes: StuckMinutes,
   opened_at: Moment,
   checker: Text? = none,  // The caller's id for the one key that may report attempts.
+}
+
+pub fn Lab.timing(self, now: Moment) -> Timing {
+  Timing { now, patience: 1m * @stuck_after_minutes }
 }
 
 // A lab's id, an exercise's name and a student's id. So a student has one row for an exercise,

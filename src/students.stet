@@ -7,6 +7,7 @@ import ./access { Staff, Viewer }
 import ./exercise { Exercise }
 import ./progress { Progress }
 import ./state { database, State }
+import ./stuck { Reason, Timing }
 
 pub fn add_routes(edit router: http.Router<Text>) {
   router.read("GET /labs/:lab/progress", show_own)
@@ -15,6 +16,8 @@ pub fn add_routes(edit router: http.Router<Text>) {
 
 data ProgressView is Json {
   exercise: Text,
+  finished: Bool,
+  stuck_because: List<Reason>,
   attempts: Int,
   compile_errors_in_a_row: Int,
   passed: List<Text>,
@@ -26,9 +29,16 @@ data ProgressView is Json {
 
 data StudentView is Json { exercises: List<ProgressView> }
 
-fn progress_view(name: Str, exercise: Exercise, progress: Progress) -> ProgressView {
+fn progress_view(
+  name: Str,
+  exercise: Exercise,
+  progress: Progress,
+  timing: Timing,
+) -> ProgressView {
   ProgressView {
     exercise: name,
+    finished: progress.is_finished(),
+    stuck_because: stuck.reasons(progress, timing),
     attempts: progress.attempts,
     compile_errors_in_a_row: progress.compile_errors_in_a_row,
     passed: exercise.names_of(progress.passing()),
@@ -39,24 +49,31 @@ fn progress_view(name: Str, exercise: Exercise, progress: Progress) -> ProgressV
   }
 }
 
-fn student_view(state: State, viewer: Viewer, lab_id: Str, student_id: Str) -> StudentView {
-  _ = error.found(state.labs.get(lab_id))
+fn student_view(
+  state: State,
+  viewer: Viewer,
+  lab_id: Str,
+  student_id: Str,
+  now: Moment,
+) -> StudentView {
+  timing = error.found(state.labs.get(lab_id)).timing(now)
   var exercises = List<ProgressView>()
   for ((_, name), exercise) in state.exercises.all().under(lab_id).to_list() {
     stored = state.progress.get((lab_id, name, student_id)) else continue
     work = error.found(access.read_work(viewer, stored))
-    exercises.push(progress_view(name, exercise, work.progress))
+    exercises.push(progress_view(name, exercise, work.progress, timing))
   }
 
   StudentView { exercises }
 }
 
 fn show_own(caller: SignedIn<Text>, request: Request, lab: Str) -> StudentView {
-  database.read(request, state => student_view(state, access.viewer_for(caller), lab, caller.id))
+  (viewer, now) = (access.viewer_for(caller), Clock.now())
+  database.read(request, state => student_view(state, viewer, lab, caller.id, now))
 }
 
 fn show_student(staff: Staff, request: Request, lab: Str, name: Str) -> StudentView {
   student = error.found(database.members().by_name(name))
-  viewer = access.staff_viewer(staff)
-  database.read(request, state => student_view(state, viewer, lab, student.id))
+  (viewer, now) = (access.staff_viewer(staff), Clock.now())
+  database.read(request, state => student_view(state, viewer, lab, student.id, now))
 }

@@ -54,3 +54,16 @@ test "a new student doesn't get the progress of a removed one who had their name
     expect add_person(prof, "ann").get("{lab.path}/progress").json_at("exercises") == "[]"
   })
 }
+
+test "a student sees that they've stalled, by the lab's own time limit" {
+  with_server(() => {
+    prof = log_in("prof")
+    ann = add_person(prof, "ann")
+    path = "/labs/{prof.post("/labs", `{"title":"Quiz","stuck_after_minutes":2}`).text_at("id")}"
+    scene.TestLab { path, checker: scene.new_checker(prof, path) }.submit("ann", "+-")
+    wait(119s)
+    expect ann.get("{path}/progress").json_at("exercises.0.stuck_because") == "[]"
+    wait(1s)
+    expect ann.get("{path}/progress").json_at("exercises.0.stuck_because") == `["stalled"]`
+  })
+}
