@@ -71,7 +71,8 @@ test "a checker's key reads nothing" {
     (_, lab) = (add_person(prof, "ann"), open_lab(prof))
     lab.submit("ann", "+-")
     reports = [
-      "progress", "students/ann", "exercises", "groups?exercise=sort", "order?exercise=sort",
+      "progress", "students/ann", "exercises", "stuck", "groups?exercise=sort",
+      "order?exercise=sort",
     ]
     for path in reports.map(report => "{lab.path}/{report}") + ["/labs", "/people"] {
       expect prof.get(path).status() == 200 and lab.checker.get(path).status() == 401

@@ -12,6 +12,7 @@ import server/private_rows
 import server/saved_state
 import ./access
 import ./accounts
+import ./alerts
 import ./checker
 import ./labs
 import ./reports
@@ -28,6 +29,7 @@ fn add_routes(edit router: http.Router<Text>) {
   checker.add_routes(edit router)
   students.add_routes(edit router)
   reports.add_routes(edit router)
+  alerts.add_routes(edit router)
   router.health("/healthz", () => true)
 }
 

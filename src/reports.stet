@@ -1,15 +1,15 @@
 // The routes that show staff how a whole class is doing. Each report is worked out from the stored
 // progress when it's asked for, so it's never stale.
-import error
 import json { Json }
 import server/http { Request }
 import server/verbs { Verbs }
-import ./access { Staff, Viewer }
+import ./access { Staff }
+import ./classes { Class }
 import ./exercise { Exercise }
 import ./groups { Group, Stage }
 import ./order { Order }
-import ./progress { Check, Work }
-import ./state { database, State }
+import ./progress { Check }
+import ./state { database }
 
 pub fn add_routes(edit router: http.Router<Text>) {
   router.read("GET /labs/:lab/exercises", list_exercises)
@@ -17,31 +17,12 @@ pub fn add_routes(edit router: http.Router<Text>) {
   router.read("GET /labs/:lab/order", show_order)
 }
 
-// An exercise, and the work of everyone who has attempted it.
-data Class { name: Text, exercise: Exercise, works: List<Work> }
-
-fn Class.order(self) -> Order { Order.infer(@exercise.check_count(), @works) }
-
-fn class_on(state: State, viewer: Viewer, lab_id: Str, name: Str) -> Class {
-  exercise = error.found(state.exercises.get((lab_id, name)))
-  rows = state.progress.all().under((lab_id, name)).values()
-  Class { name, exercise, works: rows.filter_map(stored => access.read_work(viewer, stored)) }
-}
-
-fn classes_in(state: State, viewer: Viewer, lab_id: Str) -> List<Class> {
-  _ = error.found(state.labs.get(lab_id))
-  state.exercises.all()
-    .under(lab_id)
-    .keys()
-    .map(((_, name)) => class_on(state, viewer, lab_id, name))
-}
-
 data ExerciseView is Json { exercise: Text, students: Int, finished: Int }
 data ExercisesView is Json { exercises: List<ExerciseView> }
 
 fn list_exercises(staff: Staff, request: Request, lab: Str) -> ExercisesView {
   database.read(request, state => {
-    exercises = classes_in(state, access.staff_viewer(staff), lab).map(class => ExerciseView {
+    exercises = classes.in_lab(state, access.staff_viewer(staff), lab).map(class => ExerciseView {
       exercise: class.name,
       students: class.works.size,
       finished: class.works.count(work => work.progress.is_finished()),
@@ -69,7 +50,7 @@ fn group_view(exercise: Exercise, group: Group) -> GroupView {
 
 fn show_groups(staff: Staff, request: Request, lab: Str, wanted: OneExercise) -> GroupsView {
   database.read(request, state => {
-    class = class_on(state, access.staff_viewer(staff), lab, wanted.exercise)
+    class = classes.on_exercise(state, access.staff_viewer(staff), lab, wanted.exercise)
     GroupsView {
       groups: groups.cluster(class.works).map(group => group_view(class.exercise, group)),
     }
@@ -97,7 +78,7 @@ fn check_view(class: Class, order: Order, check: Check) -> CheckView {
 // The checks are listed roughly as students meet them, with the fewest prerequisites first.
 fn show_order(staff: Staff, request: Request, lab: Str, wanted: OneExercise) -> OrderView {
   database.read(request, state => {
-    class = class_on(state, access.staff_viewer(staff), lab, wanted.exercise)
+    class = classes.on_exercise(state, access.staff_viewer(staff), lab, wanted.exercise)
     order = class.order()
     var checks =
       List.filled_by(class.exercise.check_count(), check => check_view(class, order, check))

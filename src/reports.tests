@@ -1,16 +1,7 @@
-import server/scenarios { TestClient }
-import ./scene { TestLab, add_person, log_in, open_lab, with_server }
+import server/scenarios
+import ./scene { with_class }
 
 with scenarios
-
-// Starts a lab with these students, and gives the scene the instructor and an assistant.
-fn with_class(students: [Str], play: fn(TestLab, TestClient, TestClient)) {
-  with_server(() => {
-    prof = log_in("prof")
-    for student in students { _ = add_person(prof, student) }
-    play(open_lab(prof), prof, add_person(prof, "tess", "assistant"))
-  })
-}
 
 test "an assistant sees each exercise's groups, and a student moves between them" {
   with_class(["ann", "bo", "cy"], (lab, _, tess) => {

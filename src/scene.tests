@@ -59,3 +59,12 @@ pub fn TestLab.submit(self, student: Str, attempts: Str, exercise: Str = "sort")
     expect @post(attempt_json(student, marks, exercise)).status() == 204
   }
 }
+
+// Starts a lab with these students, and gives the scene the instructor and an assistant.
+pub fn with_class(students: [Str], play: fn(TestLab, TestClient, TestClient)) {
+  with_server(() => {
+    prof = log_in("prof")
+    for student in students { _ = add_person(prof, student) }
+    play(open_lab(prof), prof, add_person(prof, "tess", "assistant"))
+  })
+}

@@ -29,6 +29,11 @@ pub fn reasons(progress: Progress, timing: Timing) -> List<Reason> {
 // `blockers` is the checks that they're stuck at.
 pub data Stuck { work: Work, reasons: List<Reason>, blockers: Set<Check> }
 
+// Everyone makes the odd typo, so it takes three in a row, unless nothing has ever compiled.
+pub fn Stuck.cannot_compile(self) -> Bool {
+  @work.progress.latest() is none or @work.progress.compile_errors_in_a_row >= 3
+}
+
 pub fn diagnose(work: Work, order: Order, timing: Timing) -> Stuck? {
   claim (result is none) == reasons(work.progress, timing).is_empty()
 

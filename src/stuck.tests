@@ -30,3 +30,14 @@ test "a stuck student is pointed to the check that others passed first" {
   expect diagnose(class[0], Order.infer(2, class), timing) is some(stuck)
     and sorted(stuck.blockers) == [1]
 }
+
+fn cannot_compile(attempts: Str) -> Bool {
+  Stuck { work: class_of([attempts])[0], reasons: [:stalled], blockers: Set() }.cannot_compile()
+}
+
+test cannot_compile {
+  "!"       => true
+  "- ! !"   => false
+  "- ! ! !" => true
+  "! ! ! -" => false
+}

@@ -1,0 +1,78 @@
+// The routes that tell staff where help is needed.
+import error
+import json { Json }
+import server/http { Request }
+import server/verbs { Verbs }
+import ./access { Staff }
+import ./classes { Class }
+import ./state { database }
+import ./stuck { Reason, Stuck, Timing }
+
+pub fn add_routes(edit router: http.Router<Text>) {
+  router.read("GET /labs/:lab/stuck", list_stuck)
+}
+
+// These lists are ranked afresh for each request, so a page is a range of ranks.
+type PageSize = Int where 1 <= it <= 200
+data Ranks is http.Query { skip: Size = 0, limit: PageSize = 200 }
+
+fn Ranks.of<T>(self, ranked: [T]) -> [T] { ranked[min(@skip, ranked.size)..].first_items(@limit) }
+
+// `has_moved_on` means that the student has attempted another exercise since this one.
+data Call { class: read Class, stuck: Stuck, has_moved_on: Bool }
+
+// Those who are still at the exercise come first, and then those who have waited longest.
+fn calls_for_help(in_lab: [Class], timing: Timing) -> List<Call> {
+  last_attempts = classes.last_attempts(in_lab)
+  var calls = List<Call>()
+  for class in in_lab {
+    for stuck in class.stuck(timing) {
+      has_moved_on = stuck.work.progress.last_attempt_at < last_attempts[stuck.work.student]
+      calls.push(Call { class, stuck, has_moved_on })
+    }
+  }
+
+  calls.sort_by(call => (call.has_moved_on, call.stuck.work.progress.progressed_at))
+  calls
+}
+
+data StuckView is Json {
+  student: Text,
+  exercise: Text,
+  reasons: List<Reason>,
+  seconds_without_progress: Int,
+  stuck_at: List<Text>,
+  failing: List<Text>,
+  cannot_compile: Bool,
+  alternating_between: List<List<Text>>,
+  has_moved_on: Bool,
+}
+
+data StuckListView is Json { total: Int, stuck: List<StuckView> }
+
+fn Call.view(self, now: Moment) -> StuckView {
+  exercise = @class.exercise
+  progress = @stuck.work.progress
+  StuckView {
+    student: @stuck.work.student,
+    exercise: @class.name,
+    reasons: @stuck.reasons,
+    // A clock can go back.
+    seconds_without_progress: max(now - progress.progressed_at, 0s).seconds(),
+    stuck_at: exercise.names_of(@stuck.blockers),
+    failing: exercise.names_of(progress.failing()),
+    cannot_compile: @stuck.cannot_compile(),
+    alternating_between: progress.alternating_between().map(state => exercise.names_of(state)),
+    has_moved_on: @has_moved_on,
+  }
+}
+
+fn list_stuck(staff: Staff, request: Request, lab: Str, ranks: Ranks) -> StuckListView {
+  now = Clock.now()
+  database.read(request, state => {
+    timing = error.found(state.labs.get(lab)).timing(now)
+    in_lab = classes.in_lab(state, access.staff_viewer(staff), lab)
+    calls = calls_for_help(in_lab, timing)
+    StuckListView { total: calls.size, stuck: ranks.of(calls).map(call => call.view(timing.now)) }
+  })
+}

@@ -1,0 +1,68 @@
+import server/scenarios { Reply, wait }
+import ./scene { with_class }
+
+with scenarios
+
+// Writes the list as in "ann on sort, bo on sort".
+fn who(reply: Reply) -> Text {
+  listed = json.decode<StuckListView>(reply.body)
+  listed.stuck.map(entry => "{entry.student} on {entry.exercise}").join(", ")
+}
+
+test "an assistant sees who is stuck and at what, longest first" {
+  with_class(["ann", "bo", "cy", "di"], (lab, _, tess) => {
+    lab.submit("di", "---")
+    wait(1m)
+    lab.submit("ann", "+--")
+    lab.submit("bo", "+-- +++")
+    lab.submit("cy", "+--")
+    expect who(tess.get("{lab.path}/stuck")) == ""
+
+    wait(5m)
+    lab.submit("ann", "--- +--")
+    lab.submit("cy", "++-")
+    wait(5m)
+    stuck = tess.get("{lab.path}/stuck")
+    expect who(stuck) == "di on sort, ann on sort"
+    expect stuck.json_at("stuck.0") == json.encode(StuckView {
+      student: "di",
+      exercise: "sort",
+      reasons: [:stalled],
+      seconds_without_progress: 660,
+      stuck_at: ["a"],
+      failing: ["a", "b", "c"],
+      cannot_compile: false,
+      alternating_between: [],
+      has_moved_on: false,
+    })
+
+    second = tess.get("{lab.path}/stuck?skip=1&limit=1")
+    expect who(second) == "ann on sort" and second.int_at("total") == 2
+    expect who(tess.get("{lab.path}/stuck?skip=3")) == ""
+  })
+}
+
+test "an assistant sees the states that a student alternates between" {
+  with_class(["ann"], (lab, _, tess) => {
+    lab.submit("ann", "+- -+ ! +- -+")
+    stuck = tess.get("{lab.path}/stuck")
+    expect stuck.json_at("stuck.0.reasons") == `["alternating"]`
+    expect stuck.json_at("stuck.0.alternating_between") == `[["b"],["a"]]`
+  })
+}
+
+test "a student who has left an exercise for another is listed last" {
+  with_class(["ann"], (lab, _, tess) => {
+    lab.submit("ann", "-", "first")
+    wait(1m)
+    lab.submit("ann", "!", "second")
+    wait(10m)
+    stuck = tess.get("{lab.path}/stuck")
+    expect who(stuck) == "ann on second, ann on first"
+    expect stuck.json_at("stuck.0.cannot_compile") == "true"
+    expect stuck.json_at("stuck.1.has_moved_on") == "true"
+
+    lab.submit("ann", "-", "first")
+    expect who(tess.get("{lab.path}/stuck")) == "ann on first, ann on second"
+  })
+}
