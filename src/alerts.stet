@@ -3,13 +3,15 @@ import error
 import json { Json }
 import server/http { Request }
 import server/verbs { Verbs }
-import ./access { Staff }
+import ./access { Instructor, Staff }
 import ./classes { Class }
+import ./obstacles { Obstacle }
 import ./state { database }
 import ./stuck { Reason, Stuck, Timing }
 
 pub fn add_routes(edit router: http.Router<Text>) {
   router.read("GET /labs/:lab/stuck", list_stuck)
+  router.read("GET /labs/:lab/obstacles", list_obstacles)
 }
 
 // These lists are ranked afresh for each request, so a page is a range of ranks.
@@ -74,5 +76,53 @@ fn list_stuck(staff: Staff, request: Request, lab: Str, ranks: Ranks) -> StuckLi
     in_lab = classes.in_lab(state, access.staff_viewer(staff), lab)
     calls = calls_for_help(in_lab, timing)
     StuckListView { total: calls.size, stuck: ranks.of(calls).map(call => call.view(timing.now)) }
+  })
+}
+
+type ObstacleKind = checks | compiling
+
+data ObstacleView is Json {
+  exercise: Text,
+  kind: ObstacleKind,
+  checks: List<Text>,
+  students: List<Text>,
+}
+
+data ObstacleListView is Json { lab_size: Int, total: Int, obstacles: List<ObstacleView> }
+
+fn obstacle_view(class: Class, obstacle: Obstacle) -> ObstacleView {
+  students = obstacle.students.sorted()
+  match obstacle.cause {
+    :compiling => ObstacleView { exercise: class.name, kind: :compiling, checks: [], students }
+    :checks(checks) => ObstacleView {
+      exercise: class.name,
+      kind: :checks,
+      checks: class.exercise.names_of(checks),
+      students,
+    }
+  }
+}
+
+// Those that stop the most students come first.
+fn list_obstacles(
+  instructor: Instructor,
+  request: Request,
+  lab: Str,
+  ranks: Ranks,
+) -> ObstacleListView {
+  now = Clock.now()
+  database.read(request, state => {
+    timing = error.found(state.labs.get(lab)).timing(now)
+    in_lab = classes.in_lab(state, access.viewer_for(instructor.caller), lab)
+    lab_size = classes.last_attempts(in_lab).size
+    var found = List<ObstacleView>()
+    for class in in_lab {
+      for obstacle in obstacles.find(class.stuck(timing), lab_size) {
+        found.push(obstacle_view(class, obstacle))
+      }
+    }
+
+    found.sort_by(view => -view.students.size)
+    ObstacleListView { lab_size, total: found.size, obstacles: copy ranks.of(found) }
   })
 }

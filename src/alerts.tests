@@ -66,3 +66,36 @@ test "a student who has left an exercise for another is listed last" {
     expect who(tess.get("{lab.path}/stuck")) == "ann on first, ann on second"
   })
 }
+
+test "the instructor gets an obstacle once students have stalled at it, until they get past" {
+  with_class(["ann", "bo", "cy", "di"], (lab, prof, tess) => {
+    for student in ["cy", "bo", "ann"] { lab.submit(student, "+-") }
+    for student in ["ann", "bo", "cy", "di"] { lab.submit(student, "!", "trees") }
+    expect prof.get("{lab.path}/obstacles").int_at("total") == 0
+
+    wait(10m)
+    expect prof.get("{lab.path}/obstacles").body == json.encode(ObstacleListView {
+      lab_size: 4,
+      total: 2,
+      obstacles: [
+        ObstacleView {
+          exercise: "trees",
+          kind: :compiling,
+          checks: [],
+          students: ["ann", "bo", "cy", "di"],
+        },
+        ObstacleView {
+          exercise: "sort",
+          kind: :checks,
+          checks: ["b"],
+          students: ["ann", "bo", "cy"],
+        },
+      ],
+    })
+
+    expect tess.get("{lab.path}/obstacles").status() == 403
+
+    lab.submit("bo", "++")
+    expect prof.get("{lab.path}/obstacles").int_at("total") == 1
+  })
+}

@@ -71,7 +71,7 @@ test "a checker's key reads nothing" {
     (_, lab) = (add_person(prof, "ann"), open_lab(prof))
     lab.submit("ann", "+-")
     reports = [
-      "progress", "students/ann", "exercises", "stuck", "groups?exercise=sort",
+      "progress", "students/ann", "exercises", "stuck", "obstacles", "groups?exercise=sort",
       "order?exercise=sort",
     ]
     for path in reports.map(report => "{lab.path}/{report}") + ["/labs", "/people"] {
