@@ -82,6 +82,10 @@ fn NewAttempt.to_attempt(self, edit exercise: Exercise) -> Attempt {
 fn report(caller: SignedIn<Text>, request: Request, lab: Str, new: NewAttempt) -> Response {
   database.write(request, caller, (state, tx) => {
     checker = access.checker_for(state, tx, lab)
+    if state.labs.get(lab)?.closed_at is not none {
+      fail error.conflict("The lab is closed.", code: "lab_closed")
+    }
+
     student = tx.members.by_name(new.student) else fail unknown_student()
     if student.role != Role.student.rank { fail unknown_student() }
 

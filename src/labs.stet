@@ -1,5 +1,7 @@
 // The routes that manage lab sessions.
+import error
 import json { Json }
+import server/api_keys
 import server/http { Created, Reply, Request, Response, SignedIn }
 import server/verbs { Verbs }
 import ./access { Instructor }
@@ -8,9 +10,17 @@ import ./state { database, Lab, StuckMinutes, Title }
 pub fn add_routes(edit router: http.Router<Text>) {
   router.read("GET /labs", list)
   router.write("POST /labs", open)
+  router.write("POST /labs/:lab/close", close)
+  router.write("DELETE /labs/:lab", remove)
 }
 
-data LabView is Json { id: Text, title: Text, stuck_after_minutes: Int, opened_at: Moment }
+data LabView is Json {
+  id: Text,
+  title: Text,
+  stuck_after_minutes: Int,
+  opened_at: Moment,
+  closed_at: Moment?,
+}
 
 fn view(id: Str, lab: Lab) -> LabView {
   LabView {
@@ -18,6 +28,7 @@ fn view(id: Str, lab: Lab) -> LabView {
     title: lab.title,
     stuck_after_minutes: lab.stuck_after_minutes,
     opened_at: lab.opened_at,
+    closed_at: lab.closed_at,
   }
 }
 
@@ -41,5 +52,24 @@ fn open(instructor: Instructor, request: Request, new: NewLab) -> Response {
     lab = Lab { title: new.title, stuck_after_minutes: new.stuck_after_minutes, opened_at: tx.now }
     state.labs.insert(id, lab)
     Created(view(id, lab)).respond()
+  })
+}
+
+// Closing a lab again keeps the first time.
+fn close(instructor: Instructor, request: Request, lab: Str) -> Response {
+  database.write(request, instructor.caller, (state, tx) => {
+    var row = error.found(state.labs.get(lab))
+    if row.closed_at is none { row.closed_at = tx.now }
+    state.labs.put(lab, row)
+    http.json_of(200, view(lab, row))
+  })
+}
+
+fn remove(instructor: Instructor, request: Request, lab: Str) -> Response {
+  database.write(request, instructor.caller, (state, tx) => {
+    _ = error.found(state.labs.get(lab))
+    state.remove_lab(lab)
+    api_keys.revoke_team_keys(edit tx, lab)
+    http.empty(204)
   })
 }

@@ -1,5 +1,5 @@
-import server/scenarios { anonymous }
-import ./scene { add_person, log_in, open_lab, with_server }
+import server/scenarios { anonymous, stored_rows, wait }
+import ./scene { add_person, attempt_json, log_in, open_lab, with_class, with_server }
 
 with scenarios
 
@@ -24,5 +24,36 @@ test "a student finds the newest lab first" {
     first_page = ann.get("/labs?limit=1")
     expect first_page.text_at("labs.0.title") == "Week 2"
     expect ann.get("/labs?from={first_page.text_at("next")}").text_at("labs.0.title") == "Week 1"
+  })
+}
+
+test "a closed lab takes no attempts, and its timers stop" {
+  with_class(["ann", "bo"], (lab, prof, tess) => {
+    lab.submit("ann", "+-")
+    wait(11m)
+    lab.submit("bo", "+-")
+    expect tess.post("{lab.path}/close", "").status() == 403
+    closed = prof.post("{lab.path}/close", "")
+    at_the_end = tess.get("{lab.path}/stuck")
+    expect at_the_end.int_at("total") == 1
+
+    wait(10m)
+    expect lab.post(attempt_json("ann", "++")).text_at("error") == "lab_closed"
+    expect prof.post("{lab.path}/close", "").text_at("closed_at") == closed.text_at("closed_at")
+    expect tess.get("{lab.path}/stuck").body == at_the_end.body
+  })
+}
+
+test "removing a lab removes its results and its key, and no other lab's" {
+  with_class(["ann"], (lab, prof, tess) => {
+    other_lab = open_lab(prof)
+    for each_lab in [lab, other_lab] { each_lab.submit("ann", "+-") }
+    expect tess.delete(lab.path).status() == 403
+    expect prof.delete(lab.path).status() == 204
+
+    expect prof.delete(lab.path).status() == 404 and tess.get("{lab.path}/stuck").status() == 404
+    expect lab.post(attempt_json("ann", "++")).status() == 401
+    for table_name in ["labs", "exercises", "progress"] { expect stored_rows(table_name).size == 1 }
+    expect tess.get("{other_lab.path}/students/ann").int_at("exercises.0.attempts") == 1
   })
 }

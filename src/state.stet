@@ -19,11 +19,13 @@ pub data Lab {
   title: Title,
   stuck_after_minutes: StuckMinutes,
   opened_at: Moment,
+  closed_at: Moment? = none,
   checker: Text? = none,  // The caller's id for the one key that may report attempts.
 }
 
+// The timers stop when a lab closes, so its reports go on showing how it ended.
 pub fn Lab.timing(self, now: Moment) -> Timing {
-  Timing { now, patience: 1m * @stuck_after_minutes }
+  Timing { now: @closed_at else now, patience: 1m * @stuck_after_minutes }
 }
 
 // A lab's id, an exercise's name and a student's id. So a student has one row for an exercise,
@@ -49,6 +51,13 @@ pub const database = saved_state.Database<State>.new()
 
 pub fn State.remove_student(edit self, student: Str) {
   for key in @progress.all_with_key(it => it.student, student).keys() { @progress.remove(key) }
+}
+
+pub fn State.remove_lab(edit self, lab: Str) {
+  State { labs: _, exercises: _, progress: _ } = self  // A new table has to be listed here.
+  @labs.remove(lab)
+  _ = @exercises.remove_range(:under(lab))
+  _ = @progress.remove_range(:under(lab))
 }
 
 pub fn State.is_checker(self, lab: Str, user_id: Str) -> Bool { @labs.get(lab)?.checker == user_id }
@@ -77,6 +86,12 @@ pub State is saved_state.Stored {
       "only a lab's checker writes results, and only the instructor removes them",
       may_change,
     )
+
+    in_open_lab = progress.all_changes(before.progress, ((lab, _, _), _, row) => {
+      row is none or (labs.get(lab) is some(found) and found.closed_at is none)
+    })
+
+    tx.guard_rule("progress is only made in an open lab", in_open_lab)
 
     // A row's owner decides who can read it.
     true_owner = progress.all_changes(before.progress, ((_, _, student), _, row) => {

@@ -8,17 +8,19 @@ fn is_allowed(user_id: Str, role: Role, make_edit: fn(edit State)) -> Bool {
   var before = State {}
   add_lab(edit before, "week1")
   add_progress(edit before, "ann")
+  add_lab(edit before, "past", closed_at: Moment.epoch())
   var after = copy before, tx = saved_state.fake_tx(user_id, Moment.epoch(), role.rank)
   make_edit(edit after)
   saved_state.run_rules(before, after, edit tx)
   tx.broken_rule is none
 }
 
-fn add_lab(edit state: State, id: Str) {
+fn add_lab(edit state: State, id: Str, closed_at: Moment? = none) {
   state.labs.put(id, Lab {
     title: "Lists",
     stuck_after_minutes: 10,
     opened_at: Moment.epoch(),
+    closed_at,
     checker: "key:1",
   })
 }
@@ -65,4 +67,9 @@ test "an exercise has at most 200 students" {
     :student,
     state => for n in 1..201 { add_progress(edit state, "{n}") },
   )
+}
+
+test "progress is only made in an open lab" {
+  key: ProgressKey = ("past", "sort", "ann")
+  expect not is_allowed("key:1", :student, state => state.progress.put(key, row_of("ann")))
 }
