@@ -1,5 +1,8 @@
-import server/scenarios { anonymous, stored_rows }
-import ./scene { add_person, attempt_json, log_in, new_checker, open_lab, with_server }
+import tasks
+import server/scenarios { Reply, TestClient, anonymous, stored_rows }
+import ./scene {
+  TestLab, with_class, add_person, attempt_json, log_in, new_checker, open_lab, with_server,
+}
 
 with scenarios
 
@@ -76,6 +79,61 @@ test "a checker's key reads nothing" {
     ]
     for path in reports.map(report => "{lab.path}/{report}") + ["/labs", "/people"] {
       expect prof.get(path).status() == 200 and lab.checker.get(path).status() == 401
+    }
+  })
+}
+
+fn progress_of(staff: TestClient, lab: TestLab, student: Str) -> Reply {
+  staff.get("{lab.path}/students/{student}")
+}
+
+test "attempts that arrive together are all counted, under the right names" {
+  with_class(["ann", "bo"], (lab, prof, _) => {
+    bodies = [attempt_json("ann", "+.."), attempt_json("ann", ".+."), attempt_json("bo", "..-")]
+    statuses = simulate(only: [], () => tasks.map_index(3, at => lab.post(bodies[at]).status()))
+    expect statuses.all(status => status == 204)
+
+    ann = progress_of(prof, lab, "ann")
+    expect ann.int_at("exercises.0.attempts") == 2
+    expect ann.json_at("exercises.0.ever_passed") == `["a","b"]`
+    expect progress_of(prof, lab, "bo").json_at("exercises.0.failing") == `["c"]`
+    expect prof.get("{lab.path}/groups?exercise=sort").body.count(`"ann"`) == 1
+  })
+}
+
+test "an attempt that races the removal of its student or its lab leaves nothing behind" {
+  with_class(["ann"], (lab, prof, _) => {
+    is_lab = each(false, true)
+    (removed, refusal) = if is_lab { (lab.path[..], 401) } else { ("/people/ann", 422) }
+    (reported, removal) = simulate(only: [], () => {
+      tasks.all(() => lab.post(attempt_json("ann", "+-")), () => prof.delete(removed))
+    })
+
+    expect removal.status() == 204
+    expect reported.status() == 204 or reported.status() == refusal
+    expect stored_rows("progress").is_empty()
+  })
+}
+
+fn report_once(lab: TestLab, student: Str) -> Reply {
+  lab.checker.with_header("idempotency-key", student)
+    .post("{lab.path}/attempts", attempt_json(student, "+-"))
+}
+
+// This runs many times, with a crash, a power loss, a full disk or a failed sync at each step.
+test "whatever fails, an acknowledged attempt is kept and a retry doesn't count twice" {
+  students: List<Str> = ["ann", "bo"]
+  with_class(students, (lab, prof, _) => {
+    replies = simulate(() => tasks.map_index(2, at => report_once(lab, students[at])))
+    for at, reply in replies {
+      if reply.end is :status(204) {
+        expect progress_of(prof, lab, students[at]).int_at("exercises.size") == 1
+      }
+    }
+
+    for student in students {
+      expect report_once(lab, student).status() == 204
+      expect progress_of(prof, lab, student).int_at("exercises.0.attempts") == 1
     }
   })
 }
