@@ -58,11 +58,11 @@ pub fn Checker.record(
   now: Moment,
 ) {
   key: ProgressKey = (@lab, exercise, student.id)
-  var work = Work { student: student.name, progress: Progress(now) }
+  var work = Work { student: student.name, progress: Frozen.of(Progress(now)) }
   if state.progress.get(key) is some(stored) {
     work = stored.read(private_rows.read_as(student.id)) else panic("a row has the wrong owner")
   }
 
-  work.progress.record(attempt, now)
+  work.progress.edit_value(progress => progress.record(attempt, now))
   state.progress.put(key, Private(student.id, work))
 }

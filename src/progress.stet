@@ -154,5 +154,6 @@ fn Progress.visit_before(self, at: Int) -> Int {
   @trail[..at].find_last_where(results => results == @trail[at]) else panic("it's the first visit")
 }
 
-// A student's progress, with their name.
-pub data Work { student: Text, progress: Progress }
+// A student's progress, with their name. A report reads every row of a lab, so it shares their
+// progress with the store, where copies would take too much of a request's memory.
+pub data Work { student: Text, progress: Frozen<Progress> }

@@ -28,5 +28,8 @@ pub fn sorted(checks: Set<Check>) -> List<Check> { checks.keys().sorted() }
 
 // A student for each list of attempts, named "0", "1" and so on.
 pub fn class_of(histories: [Str]) -> List<Work> {
-  List.filled_by(histories.size, n => Work { student: "{n}", progress: after(histories[n]) })
+  List.filled_by(histories.size, n => Work {
+    student: "{n}",
+    progress: Frozen.of(after(histories[n])),
+  })
 }

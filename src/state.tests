@@ -26,7 +26,7 @@ fn add_lab(edit state: State, id: Str, closed_at: Moment? = none) {
 }
 
 fn row_of(student: Str) -> Private<Work> {
-  Private(student, Work { student, progress: Progress(Moment.epoch()) })
+  Private(student, Work { student, progress: Frozen.of(Progress(Moment.epoch())) })
 }
 
 fn add_progress(edit state: State, student: Str) {
