@@ -16,7 +16,12 @@ pub fn add_routes(edit router: http.Router<Text>) {
   router.with(members.slow, group => group.write("POST /labs/:lab/key", issue_key))
 
   // The body has room for every check's name at its longest, with each byte escaped.
-  for_checkers = http.Options { caller_kinds: ["team_key"], max_body: 400_000 }
+  for_checkers = http.Options {
+    caller_kinds: ["team_key"],
+    max_body: 400_000,
+    accepts_null_as_empty: true,
+  }
+
   router.with(for_checkers, group => group.write("POST /labs/:lab/attempts", report))
 }
 

@@ -137,3 +137,10 @@ test "whatever fails, an acknowledged attempt is kept and a retry doesn't count 
     }
   })
 }
+
+test "a checker that has no results may send null for them" {
+  with_class(["ann"], (lab, _, _) => {
+    body = `{"student":"ann","exercise":"sort","compiled":false,"passed":null,"failed":null}`
+    expect lab.post(body).status() == 204
+  })
+}
