@@ -1,3 +1,76 @@
 # Lab Session Sticking Points
 
-An HTTP service that groups students' automated check results during a programming lab. See SPEC.md.
+An HTTP service for a programming lab. The checker posts each attempt, and the service groups similar failures, infers which checks tend to be passed first, and notices students who have stalled or are going in circles. Assistants see who is stuck and at what, the instructor gets obstacles worth explaining to everyone, and students see only their own progress.
+
+## Running it
+
+    stet build
+    INSTRUCTOR_NAME=prof INSTRUCTOR_PASSWORD='a long password' tmp/main
+
+It listens on `HOST` and `PORT` (127.0.0.1:8080), and keeps its data in the folder `DATA` (data/). The two settings above add the instructor the first time that the name is used. In another shell:
+
+    api() { curl -s "127.0.0.1:8080$2" -H "Authorization: Bearer $1" ${3:+--json "$3"}; }
+    field() { sed "s/.*\"$1\":\"\([^\"]*\)\".*/\1/"; }
+
+    PROF=$(curl -s 127.0.0.1:8080/login --json '{"name":"prof","password":"a long password"}' | field token)
+    api $PROF /people '{"name":"ann","password":"her first password"}'
+    LAB=/labs/$(api $PROF /labs '{"title":"Week 1"}' | field id)
+    KEY=$(api $PROF $LAB/key '{"password":"a long password"}' | field key)
+
+    for try in 1 2; do
+      api $KEY $LAB/attempts '{"student":"ann","exercise":"sort","passed":["empty"],"failed":["ties"]}'
+      api $KEY $LAB/attempts '{"student":"ann","exercise":"sort","passed":["ties"],"failed":["empty"]}'
+    done
+    api $PROF $LAB/stuck
+
+The last call shows that Ann is alternating between failing `ties` and failing `empty`.
+
+## Routes
+Bodies and replies are JSON. A token or a key goes in `Authorization: Bearer …`. Staff are the assistants and the instructor.
+
+| Route | Who | What |
+|-|-|-|
+| `POST /login` | anyone | `name`, `password`. Returns a `token` |
+| `POST /logout` | signed in | Ends the session |
+| `POST /password` | signed in | `password`, `new_password`. Returns a new `token` |
+| `GET /people` | staff | Everyone's name and role |
+| `POST /people` | instructor | `name`, `password`, and a `role` of `student` (the default) or `assistant` |
+| `PUT /people/:name/password` | instructor | `password` |
+| `DELETE /people/:name` | instructor | Removes them and all their progress |
+| `GET /labs` | signed in | Newest first. Takes `?limit=`, and the last page's `next` as `?from=` |
+| `POST /labs` | instructor | `title`, and `stuck_after_minutes` (10 by default, up to 1440) |
+| `POST /labs/:lab/key` | instructor | `password`. Returns the checker's `key`, once, and ends the last one |
+| `POST /labs/:lab/close` | instructor | Stops attempts and timers, for good |
+| `DELETE /labs/:lab` | instructor | Removes the lab, its results and its key |
+| `POST /labs/:lab/attempts` | the lab's checker | `student`, `exercise`, `passed`, `failed`, and `"compiled":false` if it didn't. Send an `Idempotency-Key` header so that a retry counts once |
+| `GET /labs/:lab/progress` | signed in | The caller's own progress |
+| `GET /labs/:lab/students/:name` | staff | One student's progress |
+| `GET /labs/:lab/exercises` | staff | How many have attempted and finished each |
+| `GET /labs/:lab/groups?exercise=` | staff | The current groups |
+| `GET /labs/:lab/order?exercise=` | staff | Which checks tend to be passed before others |
+| `GET /labs/:lab/stuck` | staff | Who is stuck, why and at what. Takes `?skip=` and `?limit=` (up to 200) |
+| `GET /labs/:lab/obstacles` | instructor | What's worth explaining, most students first. Takes the same |
+| `GET /healthz` | anyone | Whether the server is up |
+
+A lab holds up to 30 exercises, each with up to 200 students and 250 checks. An exercise's or a check's name has up to 200 bytes.
+
+## How it decides
+- **Failing and finished.** A student is failing what their latest attempt to compile failed. If that's nothing, they've finished.
+- **Stalled.** Each student has a timer for each exercise. It starts at their first attempt, and again whenever they pass a check for the first time. They've stalled if it reaches `stuck_after_minutes` and they haven't finished.
+- **Alternating.** Their last two changes of result each went back to a wrong one that they'd had before, as in A B A B. Their last eight results are remembered, leaving out repeats in a row and compile errors. A student who has stalled or is alternating is *stuck*.
+- **Order.** One check usually comes before another if at least three students passed it first, and they're at least four in five of those who passed either one first. Passing both in one attempt counts for neither.
+- **Stuck at.** The failing checks that don't usually come after another that the student is failing. They also `cannot_compile` if they never have, or after three compile errors in a row.
+- **Groups.** The checks that a whole group is failing are over half of what each member is failing. Groups form around the commonest patterns. Those who never compiled and those who finished have a group each.
+- **Obstacles.** A check, or compiling, that at least three students and a fifth of the lab are stuck at. Checks that stop the very same students are one obstacle.
+
+## What's proved
+These hold of the functions that make each decision, for every input:
+- Recording an attempt resets the stuck timer if it passes a check for the first time, and not otherwise. A first pass is never forgotten or made up, and it ends any alternating.
+- Recording an attempt that didn't compile changes only the counts of attempts and compile errors, and the time of the last attempt. Any checks that were sent with it are ignored.
+- Grouping puts each student whom it's given in exactly one group. A group's shared checks are failed by all its members, and are over half of each one's failures.
+- An unfinished student whose timer has run out is found stuck, and a finished one never is. Unless a stuck student has never compiled, they're stuck at one or more checks that they really are failing.
+- A student's stored progress can be read only by staff, by that student, or to record an attempt. That trusts sign-in.
+
+**Checked on every write:** only the instructor changes a lab or removes results, only an open lab's own checker adds progress, progress belongs to the student whom it's about, and the limits on exercises and students.
+
+**Only tested:** loading the right rows for those functions, and turning their answers into JSON; that similar students do end up together; noticing alternation; the order of checks, and so which failing check a student is stuck at; obstacles; who may call each route; and that an acknowledged attempt survives a crash and counts once. The tests compare the server with a slow model, race attempts against each other and against disk faults, and run the largest lab through the built program.
