@@ -42,12 +42,35 @@ pub Progress is store.Row
 // The progress of a student whose first attempt is about to be recorded.
 pub fn Progress.new(now: Moment) -> Progress {
   claim result.progressed_at == now and result.first_passed.is_empty() and result.trail.is_empty()
+  claim result.attempts == 0 and result.compile_errors_in_a_row == 0
 
   Progress { last_attempt_at: now, progressed_at: now }
 }
 
 spec fn passes(attempt: Attempt, check: Check) -> Bool {
   attempt is :compiled(results) and results.passed.has(check)
+}
+
+// These say what README.md's words mean. They call none of the code that they judge, so a slip in
+// that code can't change a claim along with it.
+pub spec fn Progress.has_compiled(self) -> Bool { @trail.size > 0 }
+
+pub spec fn Progress.is_failing(self, check: Check) -> Bool {
+  @has_compiled() and @trail[@trail.size - 1].failed.has(check)
+}
+
+pub spec fn Progress.has_finished(self) -> Bool {
+  @has_compiled() and @trail[@trail.size - 1].failed.size == 0
+}
+
+spec fn is_wrong_again(trail: [Results], at: Int) -> Bool {
+  0 <= at < trail.size
+    and trail[at].failed.size > 0
+    and any earlier in 0..at { trail[earlier] == trail[at] }
+}
+
+pub spec fn Progress.goes_in_circles(self) -> Bool {
+  every at in @trail.size - 2..@trail.size { is_wrong_again(@trail, at) }
 }
 
 pub fn Progress.record(edit self, attempt: Attempt, now: Moment) {
@@ -84,14 +107,26 @@ pub fn Progress.record(edit self, attempt: Attempt, now: Moment) {
     })
   }
 
-  claim if attempt is :compiled(results) { @latest() == results }
+  // The last eight results are remembered, leaving out repeats in a row.
+  claim if attempt is :compiled(results) { @trail.last() == results }
+  claim if attempt is :compiled(results) {
+    if (old @trail).last() == results {
+      identical(@trail, old @trail)
+    } else if (old @trail).size < 8 {
+      identical(@trail, old @trail + [results])
+    } else {
+      identical(@trail, (old @trail)[1..] + [results])
+    }
+  }
 
   // Nobody who has just passed something new is said to be alternating.
   claim every check: Check {
-    if passes(attempt, check) and not (old @first_passed).has(check) { not @is_alternating() }
+    if passes(attempt, check) and not (old @first_passed).has(check) { not @goes_in_circles() }
   }
 
-  claim @attempts == old @attempts + 1
+  claim @attempts == old @attempts + 1 and @last_attempt_at == now
+  claim @compile_errors_in_a_row
+    == if attempt is :did_not_compile { old @compile_errors_in_a_row + 1 } else { 0 }
 
   @attempts += 1
   @last_attempt_at = now
@@ -121,10 +156,14 @@ pub fn Progress.passing(self) -> Set<Check> {
 
 // The checks that the latest attempt to compile failed.
 pub fn Progress.failing(self) -> Set<Check> {
+  claim every check: Check { result.has(check) == @is_failing(check) }
+
   if @latest() is some(results) { results.failed } else { Set() }
 }
 
 pub fn Progress.is_finished(self) -> Bool {
+  claim result == @has_finished()
+
   @latest() is some(results) and results.failed.is_empty()
 }
 
@@ -135,6 +174,8 @@ fn Progress.went_back(self, at: Int) -> Bool {
 
 // Going back once is just an undo. Going back twice running, as in A B A B, is alternating.
 pub fn Progress.is_alternating(self) -> Bool {
+  claim result == @goes_in_circles()
+
   @went_back(@trail.size - 1) and @went_back(@trail.size - 2)
 }
 

@@ -1,7 +1,7 @@
 // Decides who has stopped making progress on an exercise, and at what.
 import json { Json }
 import ./order { Order }
-import ./progress { Check, Progress, Work }
+import ./progress { Attempt, Check, Progress, Results, Work }
 
 // A student has stalled once `now` is at least `patience` after their stuck timer started.
 pub data Timing { now: Moment, patience: Duration }
@@ -13,11 +13,11 @@ pub Reason is Json
 pub fn reasons(progress: Progress, timing: Timing) -> List<Reason> {
   // No amount of submitting hides a student whose timer has run out, and nobody else has stalled.
   claim result.has(:stalled)
-    == (not progress.is_finished() and timing.now - progress.progressed_at >= timing.patience)
-  claim result.has(:alternating) == progress.is_alternating()
+    == (not progress.has_finished() and timing.now - progress.progressed_at >= timing.patience)
+  claim result.has(:alternating) == progress.goes_in_circles()
 
   // An assistant is never sent to someone who has finished.
-  claim if progress.is_finished() { result.is_empty() }
+  claim if progress.has_finished() { result.is_empty() }
 
   var found = List<Reason>()
   if progress.is_finished() { return found }
@@ -31,20 +31,87 @@ pub data Stuck { work: Work, reasons: List<Reason>, blockers: Set<Check> }
 
 // Everyone makes the odd typo, so it takes three in a row, unless nothing has ever compiled.
 pub fn Stuck.cannot_compile(self) -> Bool {
+  claim result == (not @work.progress.has_compiled() or @work.progress.compile_errors_in_a_row > 2)
+
   @work.progress.latest() is none or @work.progress.compile_errors_in_a_row >= 3
 }
 
+pub spec fn needs_help(progress: Progress, timing: Timing) -> Bool {
+  not progress.has_finished()
+    and (timing.now - progress.progressed_at >= timing.patience or progress.goes_in_circles())
+}
+
 pub fn diagnose(work: Work, order: Order, timing: Timing) -> Stuck? {
-  claim (result is none) == reasons(work.progress, timing).is_empty()
+  claim (result is not none) == needs_help(work.progress, timing)
+  claim if result is some(stuck) {
+    identical(stuck.work, work) and stuck.reasons == reasons(work.progress, timing)
+  }
 
   // There's always something to point to: a check that's failing, or code that never compiled.
   claim if result is some(stuck) {
-    stuck.work.student == work.student
-      and work.progress.failing().has_all(stuck.blockers)
-      and stuck.blockers.is_empty() == (work.progress.latest() is none)
+    (every check in stuck.blockers { work.progress.is_failing(check) })
+      and stuck.blockers.is_empty() == not work.progress.has_compiled()
   }
 
   found = reasons(work.progress, timing)
   if found.is_empty() { return none }
   Stuck { work, reasons: found, blockers: order.blockers(work.progress.failing()) }
+}
+
+// The rest of this file only exists to be proved. It plays attempts after any history at all, so it
+// speaks of what a student did, and not of what `Progress` keeps.
+
+spec fn ago(progress: Progress, moves: Int) -> Results? {
+  progress.trail.get(progress.trail.size - 1 - moves)
+}
+
+// Whoever has just got the wrong results A B A B is found stuck at once.
+pub fn circling_is_noticed(
+  take progress: Progress,
+  a: Results,
+  b: Results,
+  timing: Timing,
+) -> Bool {
+  claim result
+
+  if a == b or a.failed.is_empty() or b.failed.is_empty() { return true }
+  progress.record(:compiled(a), timing.now)
+  progress.record(:compiled(b), timing.now)
+  prove ago(progress, 1) == a and ago(progress, 0) == b
+  progress.record(:compiled(a), timing.now)
+  prove ago(progress, 2) == a and ago(progress, 1) == b and ago(progress, 0) == a
+  progress.record(:compiled(b), timing.now)
+  prove ago(progress, 3) == a and ago(progress, 2) == b
+  prove ago(progress, 1) == a and ago(progress, 0) == b
+  prove progress.goes_in_circles()
+  reasons(progress, timing).has(:alternating)
+}
+
+// Whoever has just failed nothing isn't stuck, however long they then wait.
+pub fn finishing_ends_it(
+  take progress: Progress,
+  passed: Set<Check>,
+  at: Moment,
+  later: Timing,
+) -> Bool {
+  claim result
+
+  progress.record(:compiled(Results { passed, failed: Set() }), at)
+  reasons(progress, later).is_empty()
+}
+
+// Sending the same attempt again neither hides a stuck student nor makes one stuck.
+pub fn resubmitting_changes_nothing(
+  take progress: Progress,
+  attempt: Attempt,
+  first: Moment,
+  again: Moment,
+  timing: Timing,
+) -> Bool {
+  claim result
+
+  progress.record(attempt, first)
+  before = reasons(progress, timing)
+  progress.record(attempt, again)
+  reasons(progress, timing) == before
 }
