@@ -20,7 +20,17 @@ pub type Group {
   }
   claim not @members.is_empty()
 
+// Whether the member says just what this student's recorded progress does.
+pub spec fn Member.describes(self, work: Work) -> Bool {
+  @student == work.student
+    and (@stage is :never_compiled) == not work.progress.has_compiled()
+    and (@stage is :finished) == work.progress.has_finished()
+    and every check: Check { @failing.has(check) == work.progress.is_failing(check) }
+}
+
 fn Member.of(work: Work) -> Member {
+  claim result.describes(work)
+
   progress = work.progress
   stage: Stage = if progress.latest() is none {
     :never_compiled
@@ -39,7 +49,7 @@ fn Member.mostly_fails(self, checks: Set<Check>) -> Bool {
 
 // Adds the newcomer, unless that would leave the group with too little in common.
 fn Group.admit(edit self, newcomer: Member) -> Bool {
-  claim @members == if result { old @members + [newcomer] } else { old @members }
+  claim identical(@members, if result { old @members + [newcomer] } else { old @members })
 
   if newcomer.stage != @stage { return false }
   shared = @shared.intersection(newcomer.failing)
@@ -56,12 +66,22 @@ pub spec fn appearances(groups: [Group], student: Str) -> Int {
   groups.sum(group => group.members.count(member => member.student == student))
 }
 
+spec fn is_placed(groups: [Group], member: Member) -> Bool {
+  any group in groups {
+    any placed in group.members { identical(placed, member) }
+  }
+}
+
 // A group only gets stricter as it grows, so taking the first that fits keeps students with the
 // same failures together.
 fn place(edit groups: List<Group>, member: Member) {
   claim every student: Text {
     appearances(groups, student)
       == appearances(old groups, student) + if member.student == student { 1 } else { 0 }
+  }
+
+  claim every group in groups {
+    every placed in group.members { identical(placed, member) or is_placed(old groups, placed) }
   }
 
   for edit group in groups {
@@ -78,6 +98,10 @@ fn commonest_first(class: [Work]) -> List<Member> {
       == class.count(work => work.student == student)
   }
 
+  claim every member in result {
+    any work in class { member.describes(work) }
+  }
+
   members = class.map(work => Member.of(work))
   members.sorted_by(
     member => (-members.count(other => other.failing == member.failing), member.student[..])
@@ -91,11 +115,24 @@ pub fn cluster(class: [Work]) -> List<Group> {
     appearances(result, student) == class.count(work => work.student == student)
   }
 
+  // A group's stage and shared checks are true of each member's recorded progress.
+  claim every group in result {
+    every member in group.members {
+      any work in class { member.describes(work) }
+    }
+  }
+
   members = commonest_first(class)
   var groups = List<Group>()
   for at, member in members {
     invariant every student: Text {
       appearances(groups, student) == members[..at].count(placed => placed.student == student)
+    }
+
+    invariant every group in groups {
+      every placed in group.members {
+        any work in class { placed.describes(work) }
+      }
     }
 
     place(edit groups, member)
