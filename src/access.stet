@@ -21,20 +21,33 @@ pub fn over_accounts(staff: Staff) -> members.Permission {
 }
 
 // Someone who is asking to see progress.
-pub check Viewer { id: Text, is_staff: Bool }
+pub check Viewer { pub readonly id: Text, pub readonly is_staff: Bool }
 
 pub fn viewer_for(caller: http.SignedIn<Text>) -> Viewer {
   claim result.id == caller.id
   claim if caller.role == Role.student.rank { not result.is_staff }
+  claim if caller.role == Role.assistant.rank or caller.role == Role.instructor.rank {
+    result.is_staff
+  }
 
   Viewer { id: caller.id, is_staff: caller.role >= Role.assistant.rank }
 }
 
 pub fn staff_viewer(staff: Staff) -> Viewer { viewer_for(http.caller_of_staff(staff)) }
 
+// What a row holds. Only claims can call these.
+pub spec fn contents(stored: Private<Work>) -> Work? {
+  stored.read(private_rows.read_as(stored.owner))
+}
+
+pub spec fn work_at(state: State, key: ProgressKey) -> Work? {
+  contents(try state.progress.row(key))
+}
+
 // Staff may see anyone's work, and a student only their own.
 pub fn read_work(viewer: Viewer, stored: Private<Work>) -> Work? {
   claim (result is not none) == (viewer.is_staff or stored.owner == viewer.id)
+  claim if result is not none { identical(result, contents(stored)) }
 
   stored.read(private_rows.read_as(if viewer.is_staff { stored.owner } else { viewer.id }))
 }

@@ -4,16 +4,62 @@ import ./access { Viewer }
 import ./exercise { Exercise }
 import ./order { Order }
 import ./progress { Work }
-import ./state { State }
+import ./state { ProgressKey, State }
 import ./stuck { Stuck, Timing }
 
 // An exercise, and the work of everyone who has attempted it.
 pub data Class { name: Text, exercise: Exercise, works: List<Work> }
 
+// No two of an exercise's rows have the same student's name. The store refuses any write that
+// would make this false, by the index in `ProgressIndexes`.
+pub spec fn names_differ(state: State) -> Bool {
+  every one: ProgressKey {
+    every other: ProgressKey {
+      if one.0 == other.0
+          and one.1 == other.1
+          and access.work_at(state, one) is some(work)
+          and access.work_at(state, other)?.student == work.student {
+        one == other
+      }
+    }
+  }
+}
+
 pub fn on_exercise(state: State, viewer: Viewer, lab_id: Str, name: Str) -> Class {
+  claim if viewer.is_staff {
+    succeeds == (state.exercises.row((lab_id, name)) is not none)
+  }
+
+  claim if succeeds {
+    result.name == name and identical(state.exercises.row((lab_id, name)), some(result.exercise))
+  }
+
+  // The works are the exercise's stored rows: no others, all of them, and each just once.
+  claim if succeeds {
+    every work in result.works {
+      any key: ProgressKey {
+        key.0 == lab_id and key.1 == name and identical(access.work_at(state, key), some(work))
+      }
+    }
+  }
+
+  claim if succeeds {
+    every id: Text {
+      if access.work_at(state, (lab_id, name, id)) is some(work) {
+        any listed in result.works { identical(listed, work) }
+      }
+    }
+  }
+
+  claim if succeeds and names_differ(state) { result.works.all_distinct(work => work.student) }
+
   exercise = error.found(state.exercises.get((lab_id, name)))
-  rows = state.progress.all().under((lab_id, name)).values()
-  Class { name, exercise, works: rows.filter_map(stored => access.read_work(viewer, stored)) }
+  works = state.progress.keys_in(:under((lab_id, name))).map(key => {
+    stored = state.progress.get(key) else panic("a listed row is missing")
+    error.found(access.read_work(viewer, stored))
+  })
+
+  Class { name, exercise, works }
 }
 
 pub fn in_lab(state: State, viewer: Viewer, lab_id: Str) -> List<Class> {

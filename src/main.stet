@@ -22,6 +22,7 @@ import ./students
 
 // No route can look inside a student's progress except through these, whose claims say for whom.
 claim never uses private_rows.read_as except [access.read_work, access.Checker.record]
+claim never uses private_rows.Private.read_for_index except [state.ProgressIndexes.add_keys]
 
 fn add_routes(edit router: http.Router<Text>) {
   accounts.add_routes(edit router)

@@ -32,10 +32,15 @@ pub fn Lab.timing(self, now: Moment) -> Timing {
 // however often they submit.
 pub type ProgressKey = (Text, Text, Text)
 
-pub data ProgressIndexes { student: store.Index<Text> }
+pub data ProgressIndexes { student: store.Index<Text>, name: store.Index<(Text, Text, Text)> }
 
 pub ProgressIndexes is store.Indexes<ProgressKey, Private<Work>> {
-  fn add_keys(edit self, key: ProgressKey, _work: Private<Work>) { @student.add(key.2) }
+  fn add_keys(edit self, key: ProgressKey, stored: Private<Work>) {
+    @student.add(key.2)
+
+    // Reports show students by name, so two rows with one name would be one student in two groups.
+    @name.add_unique((key.0, key.1, stored.read_for_index(@name).student))
+  }
 }
 
 pub type State {

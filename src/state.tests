@@ -73,3 +73,12 @@ test "progress is only made in an open lab" {
   key: ProgressKey = ("past", "sort", "ann")
   expect not is_allowed("key:1", :student, state => state.progress.put(key, row_of("ann")))
 }
+
+test "an exercise can't have two rows with one name" {
+  var state = State {}
+  add_progress(edit state, "ann")
+  namesake = Private("2", Work { student: "ann", progress: Frozen.of(Progress(Moment.epoch())) })
+  expect state.progress.has_conflict(("week1", "sort", "2"), namesake)
+  expect not state.progress.has_conflict(("week1", "trees", "2"), namesake)
+  expect not state.progress.has_conflict(("week2", "sort", "2"), namesake)
+}
