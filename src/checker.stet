@@ -68,6 +68,30 @@ fn NewAttempt.to_attempt(self, edit exercise: Exercise) -> Attempt {
     succeeds and result is :did_not_compile and identical(exercise, old exercise)
   }
 
+  // The names that passed and failed become those checks, and no others.
+  claim if @compiled and succeeds {
+    result is :compiled(results)
+      and exercise.are_named(results.passed, @passed)
+      and exercise.are_named(results.failed, @failed)
+      and exercise.are_first_with_their_names(results.passed)
+      and exercise.are_first_with_their_names(results.failed)
+  }
+
+  claim exercise.extends(old exercise)
+
+  // It's refused only for the reasons in NOTES.md.
+  claim if @compiled
+      and (@passed.size + @failed.size == 0 or @passed.any(name => @failed.has(name))) {
+    fails
+  }
+
+  claim if fails {
+    @passed.size + @failed.size == 0
+      or @passed.any(name => @failed.has(name))
+      or exercise.has_no_room_for(@passed)
+      or exercise.has_no_room_for(@failed)
+  }
+
   if not @compiled { return :did_not_compile }
   results = Results {
     passed: exercise.numbers(@passed),

@@ -14,12 +14,41 @@ pub data TooManyChecks {}
 
 pub fn Exercise.new() -> Exercise { Exercise {} }
 
+pub spec fn Exercise.name_at(self, check: Int) -> Text? { @names.get(check) }
+
+// Every check keeps its name, so what's already stored goes on meaning what it did.
+pub spec fn Exercise.extends(self, earlier: Exercise) -> Bool { earlier.names.is_prefix_of(@names) }
+
+// Whether these checks are just those that have these names.
+pub spec fn Exercise.are_named(self, checks: Set<Check>, names: [Text]) -> Bool {
+  (every check in checks { @name_at(check) is some(name) and names.has(name) })
+    and every name in names {
+      any check in checks { @name_at(check) == name }
+    }
+}
+
+// A name always gets the same number, or passing its check again would look like a first pass.
+pub spec fn Exercise.are_first_with_their_names(self, checks: Set<Check>) -> Bool {
+  every check in checks {
+    every earlier in 0..check { @name_at(earlier) != @name_at(check) }
+  }
+}
+
+pub spec fn Exercise.has_no_room_for(self, names: [Text]) -> Bool {
+  @names.size == 250 and any name in names { not @names.has(name) }
+}
+
 pub fn Exercise.check_count(self) -> Int { @names.size }
 
 // Returns the check's number, giving it the next one if its name is new.
 fn Exercise.number(edit self, name: CheckName) -> Check {
   claim if succeeds { @names.get(result) == name }
   claim if succeeds and (old @names).has(name) { result == (old @names).find(name) }
+  claim fails == (not (old @names).has(name) and (old @names).size == 250)
+  claim if succeeds {
+    every earlier in 0..result { @names[earlier] != name }
+  }
+
   claim @names == old @names or @names == old @names + [name]
 
   if @names.find(name) is some(check) { return check }
@@ -29,8 +58,22 @@ fn Exercise.number(edit self, name: CheckName) -> Check {
 }
 
 pub fn Exercise.numbers(edit self, names: [CheckName]) -> Set<Check> {
+  claim @extends(old self)
+  claim if succeeds {
+    @are_named(result, names) and @are_first_with_their_names(result)
+  }
+
+  claim if fails { @has_no_room_for(names) }
+
   var checks = Set<Check>()
-  for name in names { checks.add(@number(name)) }
+  for at, name in names {
+    invariant @extends(old self)
+    invariant @are_named(checks, names[..at])
+    invariant @are_first_with_their_names(checks)
+
+    checks.add(@number(name))
+  }
+
   checks
 }
 
@@ -40,5 +83,7 @@ pub fn Exercise.name(self, check: Check) -> Text {
 
 // These are sorted, since the order of their numbers depends on other students' attempts.
 pub fn Exercise.names_of(self, checks: Set<Check>) -> List<Text> {
+  claim @are_named(checks, result)
+
   checks.map(check => @name(check)).sorted()
 }
