@@ -57,6 +57,9 @@ pub check Checker { pub readonly lab: Text }
 
 // Another lab's checker gets 404, as if this lab didn't exist.
 pub fn checker_for(state: State, tx: Tx, lab: Str) -> Checker {
+  claim succeeds == (state.labs.row(lab) is some(found) and found.checker == tx.user_id)
+  claim if succeeds { result.lab == lab }
+
   if not state.is_checker(lab, tx.user_id) { fail error.not_found() }
   Checker { lab }
 }
@@ -70,6 +73,21 @@ pub fn Checker.record(
   attempt: Attempt,
   now: Moment,
 ) {
+  // It carries on from the student's stored row, and starts afresh only if they have none.
+  spec own = (@lab, exercise, student.id)
+  claim work_at(state, own) is some(work) and match work_at(old state, own) {
+    some(was) =>
+      work.student == was.student and identical(work.progress, was.progress.after(attempt, now))
+    none =>
+      work.student == student.name and identical(work.progress, Progress(now).after(attempt, now))
+  }
+
+  claim state.progress.row(own)?.owner == student.id
+
+  // Nobody else's row changes, and nor does the student's for another exercise or lab.
+  claim state.progress.differs_only_at(old state.progress, own)
+  claim identical(state.labs, old state.labs) and identical(state.exercises, old state.exercises)
+
   key: ProgressKey = (@lab, exercise, student.id)
   var work = Work { student: student.name, progress: Frozen.of(Progress(now)) }
   if state.progress.get(key) is some(stored) {

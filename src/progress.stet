@@ -146,6 +146,13 @@ pub fn Progress.record(edit self, attempt: Attempt, now: Moment) {
   @trail.push(results)
 }
 
+// What `record` leaves. It's here for claims, which can't make a call that edits.
+pub fn Progress.after(self, attempt: Attempt, now: Moment) -> Progress {
+  var next = copy self
+  next.record(attempt, now)
+  next
+}
+
 // The results of the latest attempt that compiled.
 pub fn Progress.latest(self) -> read Results? { @trail.last() }
 
