@@ -6,11 +6,11 @@ import server/api_keys
 import server/http { Request, Response, SignedIn }
 import server/members
 import server/verbs { Verbs }
-import ./access { Instructor }
+import ./access { Checker, Instructor }
 import ./exercise { CheckName, Exercise, ExerciseName }
-import ./progress { Attempt, Results, max_checks }
+import ./progress { Attempt, Check, Progress, Results, max_checks }
 import ./roles { Role }
-import ./state { database }
+import ./state { database, State }
 
 pub fn add_routes(edit router: http.Router<Text>) {
   router.with(members.slow, group => group.write("POST /labs/:lab/key", issue_key))
@@ -73,8 +73,8 @@ fn NewAttempt.to_attempt(self, edit exercise: Exercise) -> Attempt {
     result is :compiled(results)
       and exercise.are_named(results.passed, @passed)
       and exercise.are_named(results.failed, @failed)
-      and exercise.are_first_with_their_names(results.passed)
-      and exercise.are_first_with_their_names(results.failed)
+      and exercise.are_numbers_of(results.passed, @passed)
+      and exercise.are_numbers_of(results.failed, @failed)
   }
 
   claim exercise.extends(old exercise)
@@ -108,6 +108,97 @@ fn NewAttempt.to_attempt(self, edit exercise: Exercise) -> Attempt {
   :compiled(results)
 }
 
+spec fn has_passed(progress: Progress, exercise: Exercise, name: Text) -> Bool {
+  any check: Check {
+    exercise.number_of(name) == check and progress.first_passed.has(check)
+  }
+}
+
+// Records the attempt as this student's. Its claims give the rules from end to end: from the names
+// that the checker sent to the rows that are stored.
+fn NewAttempt.save(
+  self,
+  edit state: State,
+  checker: Checker,
+  student: members.Member,
+  now: Moment,
+) {
+  spec place = (checker.lab, @exercise)
+  spec own = (checker.lab, @exercise, student.id)
+  spec was = if access.work_at(old state, own) is some(work) {
+    work.progress
+  } else {
+    Frozen.of(Progress(now))
+  }
+
+  claim if succeeds {
+    state.exercises.row(place) is not none
+      and access.work_at(state, own)?.progress.attempts == was.attempts + 1
+  }
+
+  // An attempt that didn't compile is always taken, and says nothing about a check.
+  claim if not @compiled {
+    succeeds
+      and access.work_at(state, own) is some(work)
+      and identical(work.progress.trail, was.trail)
+      and identical(work.progress.first_passed, was.first_passed)
+      and work.progress.progressed_at == was.progressed_at
+  }
+
+  // Otherwise, the student is now passing and failing just the checks that it names.
+  claim if succeeds
+      and @compiled
+      and access.work_at(state, own) is some(work)
+      and state.exercises.row(place) is some(exercise) {
+    work.progress.trail.last() is some(results)
+      and exercise.are_named(results.passed, @passed)
+      and exercise.are_named(results.failed, @failed)
+  }
+
+  // Their timer starts again if one of those is passed for the first time, and only then.
+  claim if succeeds
+      and @compiled
+      and access.work_at(state, own) is some(work)
+      and state.exercises.row(place) is some(exercise) {
+    (every name in @passed { has_passed(work.progress, exercise, name) })
+      and if (every name in @passed { has_passed(was, exercise, name) }) {
+        work.progress.progressed_at == was.progressed_at
+      } else {
+        work.progress.progressed_at == now
+      }
+  }
+
+  // Nothing else changes, and the exercise's checks keep their names.
+  claim if succeeds {
+    state.progress.differs_only_at(old state.progress, own)
+      and state.exercises.differs_only_at(old state.exercises, place)
+      and identical(state.labs, old state.labs)
+  }
+
+  claim if succeeds and (old state).exercises.row(place) is some(earlier) {
+    state.exercises.row(place) is some(exercise) and exercise.extends(earlier)
+  }
+
+  var exercise = state.exercises.get((checker.lab, @exercise)) else Exercise()
+  attempt = @to_attempt(edit exercise)
+  spec named = exercise
+  state.exercises.put((checker.lab, @exercise), exercise)
+  checker.record(edit state, @exercise, student, attempt, now)
+  proof {
+    if attempt is :compiled(results) and access.work_at(state, own) is some(work) {
+      prove every check in results.passed { work.progress.first_passed.has(check) }
+      prove every name in @passed { has_passed(work.progress, named, name) }
+      if (every name in @passed { has_passed(was, named, name) }) {
+        prove every check in results.passed { was.first_passed.has(check) }
+        prove work.progress.progressed_at == was.progressed_at
+      } else {
+        prove any check in results.passed { not was.first_passed.has(check) }
+        prove work.progress.progressed_at == now
+      }
+    }
+  }
+}
+
 fn report(caller: SignedIn<Text>, request: Request, lab: Str, new: NewAttempt) -> Response {
   database.write(request, caller, (state, tx) => {
     checker = access.checker_for(state, tx, lab)
@@ -118,10 +209,7 @@ fn report(caller: SignedIn<Text>, request: Request, lab: Str, new: NewAttempt) -
     student = tx.members.by_name(new.student) else fail unknown_student()
     if student.role != Role.student.rank { fail unknown_student() }
 
-    var exercise = state.exercises.get((lab, new.exercise)) else Exercise()
-    attempt = new.to_attempt(edit exercise)
-    state.exercises.put((lab, new.exercise), exercise)
-    checker.record(edit state, new.exercise, student, attempt, tx.now)
+    new.save(edit state, checker, student, tx.now)
     http.empty(204)
   })
 }

@@ -16,6 +16,8 @@ pub fn Exercise.new() -> Exercise { Exercise {} }
 
 pub spec fn Exercise.name_at(self, check: Int) -> Text? { @names.get(check) }
 
+pub spec fn Exercise.number_of(self, name: Text) -> Int? { @names.find(name) }
+
 // Every check keeps its name, so what's already stored goes on meaning what it did.
 pub spec fn Exercise.extends(self, earlier: Exercise) -> Bool { earlier.names.is_prefix_of(@names) }
 
@@ -28,10 +30,13 @@ pub spec fn Exercise.are_named(self, checks: Set<Check>, names: [Text]) -> Bool 
 }
 
 // A name always gets the same number, or passing its check again would look like a first pass.
-pub spec fn Exercise.are_first_with_their_names(self, checks: Set<Check>) -> Bool {
-  every check in checks {
-    every earlier in 0..check { @name_at(earlier) != @name_at(check) }
-  }
+pub spec fn Exercise.are_numbers_of(self, checks: Set<Check>, names: [Text]) -> Bool {
+  (every check in checks {
+    any name in names { @number_of(name) == check }
+  })
+    and every name in names {
+      any check in checks { @number_of(name) == check }
+    }
 }
 
 pub spec fn Exercise.has_no_room_for(self, names: [Text]) -> Bool {
@@ -59,9 +64,7 @@ fn Exercise.number(edit self, name: CheckName) -> Check {
 
 pub fn Exercise.numbers(edit self, names: [CheckName]) -> Set<Check> {
   claim @extends(old self)
-  claim if succeeds {
-    @are_named(result, names) and @are_first_with_their_names(result)
-  }
+  claim if succeeds { @are_named(result, names) and @are_numbers_of(result, names) }
 
   claim if fails { @has_no_room_for(names) }
 
@@ -69,7 +72,7 @@ pub fn Exercise.numbers(edit self, names: [CheckName]) -> Set<Check> {
   for at, name in names {
     invariant @extends(old self)
     invariant @are_named(checks, names[..at])
-    invariant @are_first_with_their_names(checks)
+    invariant @are_numbers_of(checks, names[..at])
 
     checks.add(@number(name))
   }

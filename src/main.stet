@@ -15,6 +15,7 @@ import ./accounts
 import ./alerts
 import ./checker
 import ./labs
+import ./progress
 import ./reports
 import ./roles { Role }
 import ./state { database }
@@ -23,6 +24,12 @@ import ./students
 // No route can look inside a student's progress except through these, whose claims say for whom.
 claim never uses private_rows.read_as except [access.read_work, access.Checker.record]
 claim never uses private_rows.Private.read_for_index except [state.ProgressIndexes.add_keys]
+
+// Nor can one make, change or replace progress except by saving an attempt, so the claims on these
+// cover every route.
+claim never uses progress.Progress.record except [access.Checker.record]
+claim never uses private_rows.Private.new except [access.Checker.record]
+claim never uses access.Checker.record except [checker.NewAttempt.save]
 
 fn add_routes(edit router: http.Router<Text>) {
   accounts.add_routes(edit router)
