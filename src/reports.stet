@@ -3,13 +3,13 @@
 import json { Json }
 import server/http { Request }
 import server/verbs { Verbs }
-import ./access { Staff }
+import ./access { Staff, Viewer }
 import ./classes { Class }
 import ./exercise { Exercise }
 import ./groups { Group, Stage }
 import ./order { Order }
-import ./progress { Check }
-import ./state { database }
+import ./progress { Check, Work }
+import ./state { database, ProgressKey, State }
 
 pub fn add_routes(edit router: http.Router<Text>) {
   router.read("GET /labs/:lab/exercises", list_exercises)
@@ -39,7 +39,32 @@ data MemberView is Json { student: Text, also_failing: List<Text> }
 data GroupView is Json { stage: Stage, failing: List<Text>, students: List<MemberView> }
 data GroupsView is Json { groups: List<GroupView> }
 
+spec fn times_listed(view: GroupsView, student: Str) -> Int {
+  view.groups.sum(group => group.students.count(member => member.student == student))
+}
+
+// Whether the student's recorded progress is failing a check with this name.
+spec fn is_failing(work: Work, exercise: Exercise, name: Text) -> Bool {
+  any check: Check {
+    exercise.name_at(check) == name and work.progress.is_failing(check)
+  }
+}
+
+spec fn GroupView.is_true_of(self, work: Work, exercise: Exercise) -> Bool {
+  (@stage is :never_compiled) == not work.progress.has_compiled()
+    and (@stage is :finished) == work.progress.has_finished()
+    and every name in @failing { is_failing(work, exercise, name) }
+}
+
 fn group_view(exercise: Exercise, group: Group) -> GroupView {
+  claim result.stage == group.stage and exercise.are_named(group.shared, result.failing)
+  claim result.students.size == group.members.size
+  claim every at, member in group.members { result.students[at].student == member.student }
+  claim every student: Text {
+    result.students.count(member => member.student == student)
+      == group.members.count(member => member.student == student)
+  }
+
   students = group.members.map(member => MemberView {
     student: member.student,
     also_failing: exercise.names_of(member.failing.difference(group.shared)),
@@ -48,13 +73,57 @@ fn group_view(exercise: Exercise, group: Group) -> GroupView {
   GroupView { stage: group.stage, failing: exercise.names_of(group.shared), students }
 }
 
-fn show_groups(staff: Staff, request: Request, lab: Str, wanted: OneExercise) -> GroupsView {
-  database.read(request, state => {
-    class = classes.on_exercise(state, access.staff_viewer(staff), lab, wanted.exercise)
-    GroupsView {
-      groups: groups.cluster(class.works).map(group => group_view(class.exercise, group)),
+fn class_groups(class: Class) -> GroupsView {
+  claim every student: Text {
+    times_listed(result, student) == class.works.count(work => work.student == student)
+  }
+
+  claim every group in result.groups {
+    every member in group.students {
+      any work in class.works {
+        work.student == member.student and group.is_true_of(work, class.exercise)
+      }
     }
-  })
+  }
+
+  GroupsView { groups: groups.cluster(class.works).map(group => group_view(class.exercise, group)) }
+}
+
+fn stored_groups(state: State, viewer: Viewer, lab: Str, name: Str) -> GroupsView {
+  claim if viewer.is_staff { succeeds == (state.exercises.row((lab, name)) is not none) }
+
+  // Each student who has a stored row for the exercise is in exactly one group.
+  claim if succeeds and classes.names_differ(state) {
+    every id: Text {
+      if access.work_at(state, (lab, name, id)) is some(work) {
+        times_listed(result, work.student) == 1
+      }
+    }
+  }
+
+  // Everyone who is listed has such a row, and by that row is failing all that their group is.
+  claim if succeeds and state.exercises.row((lab, name)) is some(exercise) {
+    every group in result.groups {
+      every member in group.students {
+        any key: ProgressKey {
+          key.0 == lab
+            and key.1 == name
+            and access.work_at(state, key) is some(work)
+            and work.student == member.student
+            and group.is_true_of(work, exercise)
+        }
+      }
+    }
+  }
+
+  class_groups(classes.on_exercise(state, viewer, lab, name))
+}
+
+fn show_groups(staff: Staff, request: Request, lab: Str, wanted: OneExercise) -> GroupsView {
+  database.read(
+    request,
+    state => stored_groups(state, access.staff_viewer(staff), lab, wanted.exercise),
+  )
 }
 
 data PrerequisiteView is Json { check: Text, students: Int, exceptions: Int }
