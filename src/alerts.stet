@@ -6,8 +6,9 @@ import server/verbs { Verbs }
 import ./access { Instructor, Staff }
 import ./classes { Class }
 import ./obstacles { Obstacle }
+import ./progress { Work }
 import ./state { database }
-import ./stuck { Reason, Stuck, Timing }
+import ./stuck { Reason, Stuck, Timing, needs_help }
 
 pub fn add_routes(edit router: http.Router<Text>) {
   router.read("GET /labs/:lab/stuck", list_stuck)
@@ -23,8 +24,27 @@ fn Ranks.of<T>(self, ranked: [T]) -> [T] { ranked[min(@skip, ranked.size)..].fir
 // `has_moved_on` means that the student has attempted another exercise since this one.
 data Call { class: read Class, stuck: Stuck, has_moved_on: Bool }
 
+spec fn Call.is_for(self, class: Class, work: Work) -> Bool {
+  @class.name == class.name and identical(@stuck.work, work)
+}
+
 // Those who are still at the exercise come first, and then those who have waited longest.
 fn calls_for_help(in_lab: [Class], timing: Timing) -> List<Call> {
+  // Everyone who needs help is listed, and nobody else.
+  claim every class in in_lab {
+    every work in class.works {
+      if needs_help(work.progress, timing) {
+        any call in result { call.is_for(class, work) }
+      }
+    }
+  }
+
+  claim every call in result {
+    needs_help(call.stuck.work.progress, timing) and any class in in_lab {
+      any work in class.works { call.is_for(class, work) }
+    }
+  }
+
   last_attempts = classes.last_attempts(in_lab)
   var calls = List<Call>()
   for class in in_lab {

@@ -25,32 +25,29 @@ pub spec fn names_differ(state: State) -> Bool {
   }
 }
 
+// Whether this is a stored exercise, with all of its rows and no others.
+pub spec fn Class.is_stored_in(self, state: State, lab_id: Str) -> Bool {
+  has_no_others = every work in @works {
+    any key: ProgressKey {
+      key.0 == lab_id and key.1 == @name and identical(access.work_at(state, key), some(work))
+    }
+  }
+
+  has_all = every id: Text {
+    if access.work_at(state, (lab_id, @name, id)) is some(work) {
+      any listed in @works { identical(listed, work) }
+    }
+  }
+
+  identical(state.exercises.row((lab_id, @name)), some(@exercise)) and has_no_others and has_all
+}
+
 pub fn on_exercise(state: State, viewer: Viewer, lab_id: Str, name: Str) -> Class {
   claim if viewer.is_staff {
     succeeds == (state.exercises.row((lab_id, name)) is not none)
   }
 
-  claim if succeeds {
-    result.name == name and identical(state.exercises.row((lab_id, name)), some(result.exercise))
-  }
-
-  // The works are the exercise's stored rows: no others, all of them, and each just once.
-  claim if succeeds {
-    every work in result.works {
-      any key: ProgressKey {
-        key.0 == lab_id and key.1 == name and identical(access.work_at(state, key), some(work))
-      }
-    }
-  }
-
-  claim if succeeds {
-    every id: Text {
-      if access.work_at(state, (lab_id, name, id)) is some(work) {
-        any listed in result.works { identical(listed, work) }
-      }
-    }
-  }
-
+  claim if succeeds { result.name == name and result.is_stored_in(state, lab_id) }
   claim if succeeds and names_differ(state) { result.works.all_distinct(work => work.student) }
 
   exercise = error.found(state.exercises.get((lab_id, name)))
@@ -63,6 +60,19 @@ pub fn on_exercise(state: State, viewer: Viewer, lab_id: Str, name: Str) -> Clas
 }
 
 pub fn in_lab(state: State, viewer: Viewer, lab_id: Str) -> List<Class> {
+  claim if viewer.is_staff { succeeds == (state.labs.row(lab_id) is not none) }
+  claim if succeeds {
+    every class in result { class.is_stored_in(state, lab_id) }
+  }
+
+  claim if succeeds {
+    every name: Text {
+      if state.exercises.row((lab_id, name)) is not none {
+        any class in result { class.name == name }
+      }
+    }
+  }
+
   _ = error.found(state.labs.get(lab_id))
   state.exercises.all()
     .under(lab_id)
@@ -73,6 +83,16 @@ pub fn in_lab(state: State, viewer: Viewer, lab_id: Str) -> List<Class> {
 pub fn Class.order(self) -> Order { Order.infer(@exercise.check_count(), @works) }
 
 pub fn Class.stuck(self, timing: Timing) -> List<Stuck> {
+  claim every work in @works {
+    if stuck.needs_help(work.progress, timing) {
+      any one in result { identical(one.work, work) }
+    }
+  }
+
+  claim every one in result {
+    stuck.needs_help(one.work.progress, timing) and any work in @works { identical(one.work, work) }
+  }
+
   order = @order()
   @works.filter_map(work => stuck.diagnose(work, order, timing))
 }

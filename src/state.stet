@@ -25,6 +25,9 @@ pub data Lab {
 
 // The timers stop when a lab closes, so its reports go on showing how it ended.
 pub fn Lab.timing(self, now: Moment) -> Timing {
+  claim result.patience.seconds() == 60 * @stuck_after_minutes
+  claim result.now == if @closed_at is some(end) { end } else { now }
+
   Timing { now: @closed_at else now, patience: 1m * @stuck_after_minutes }
 }
 

@@ -53,6 +53,8 @@ pub fn diagnose(work: Work, order: Order, timing: Timing) -> Stuck? {
       and stuck.blockers.is_empty() == not work.progress.has_compiled()
   }
 
+  claim if result is some(stuck) { stuck.blockers == order.blockers(work.progress.failing()) }
+
   found = reasons(work.progress, timing)
   if found.is_empty() { return none }
   Stuck { work, reasons: found, blockers: order.blockers(work.progress.failing()) }
