@@ -43,6 +43,12 @@ pub spec fn Exercise.has_no_room_for(self, names: [Text]) -> Bool {
   @names.size == 250 and any name in names { not @names.has(name) }
 }
 
+pub fn Exercise.keeps_names_of(self, earlier: Exercise) -> Bool {
+  claim result == @extends(earlier)
+
+  @names.first_items(earlier.names.size) == earlier.names
+}
+
 pub fn Exercise.check_count(self) -> Int { @names.size }
 
 // Returns the check's number, giving it the next one if its name is new.

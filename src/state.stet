@@ -83,30 +83,50 @@ pub State is saved_state.Stored {
       labs.all_changes(before.labs, (_, _, _) => is_instructor),
     )
 
-    may_change = exercises.all_changes(before.exercises, ((lab, _), _, row) => {
-      if row is none { is_instructor } else { before.is_checker(lab, tx.user_id) }
+    by_checker = exercises.all_changes(before.exercises, ((lab, _), _, row) => {
+      row is none or before.is_checker(lab, tx.user_id)
     })
       and progress.all_changes(before.progress, ((lab, _, _), _, row) => {
-        if row is none { is_instructor } else { before.is_checker(lab, tx.user_id) }
+        row is none or before.is_checker(lab, tx.user_id)
       })
 
-    tx.guard_rule(
-      "only a lab's checker writes results, and only the instructor removes them",
-      may_change,
-    )
+    kept_by_checker = tx.keeps_rule("only a lab's checker writes results", by_checker)
+    proved require kept_by_checker
+
+    removes_nothing = exercises.all_changes(before.exercises, (_, _, row) => row is not none)
+      and progress.all_changes(before.progress, (_, _, row) => row is not none)
+    tx.guard_rule("only the instructor removes results", is_instructor or removes_nothing)
+
+    // Progress refers to checks by their numbers, so renumbering them would rewrite everyone's.
+    same_names = exercises.all_changes(before.exercises, ((lab, _), was, row) => match (was, row) {
+      (some(earlier), some(exercise)) => exercise.keeps_names_of(earlier)
+      (some(_), none) => not labs.has(lab)
+      (none, _) => true
+    })
+
+    kept_names = tx.keeps_rule("a check keeps its name for as long as its lab exists", same_names)
+    proved require kept_names
+
+    is_never_lost = progress.all_changes(before.progress, ((lab, _, student), _, row) => {
+      row is not none or not labs.has(lab) or tx.members.get(student) is none
+    })
+
+    tx.guard_rule("progress is only removed along with its lab or its student", is_never_lost)
 
     in_open_lab = progress.all_changes(before.progress, ((lab, _, _), _, row) => {
       row is none or (labs.get(lab) is some(found) and found.closed_at is none)
     })
 
-    tx.guard_rule("progress is only made in an open lab", in_open_lab)
+    kept_in_open_lab = tx.keeps_rule("progress is only made in an open lab", in_open_lab)
+    proved require kept_in_open_lab
 
     // A row's owner decides who can read it.
     true_owner = progress.all_changes(before.progress, ((_, _, student), _, row) => {
       if row is some(stored) { stored.owner == student } else { true }
     })
 
-    tx.guard_rule("progress belongs to the student whom it's about", true_owner)
+    kept_true_owner = tx.keeps_rule("progress belongs to the student whom it's about", true_owner)
+    proved require kept_true_owner
 
     // These have messages, so a request that breaks one gets 409.
     tx.guard_rule(

@@ -1,5 +1,9 @@
 // These tests break each rule in `State.rules` on purpose. The routes never do, so nothing else
 // would notice if a rule were weakened or removed.
+import system { FakeDisk, FakeEnv }
+import server/members
+import server/rules
+import ./exercise { CheckName }
 import ./progress { Progress }
 
 // Returns whether the rules let this caller make the edit, starting from a State in which Ann has
@@ -8,6 +12,7 @@ fn is_allowed(user_id: Str, role: Role, make_edit: fn(edit State)) -> Bool {
   var before = State {}
   add_lab(edit before, "week1")
   add_progress(edit before, "ann")
+  before.exercises.put(("week1", "lists"), exercise_with(["a", "b"]))
   add_lab(edit before, "past", closed_at: Moment.epoch())
   var after = copy before, tx = saved_state.fake_tx(user_id, Moment.epoch(), role.rank)
   make_edit(edit after)
@@ -23,6 +28,12 @@ fn add_lab(edit state: State, id: Str, closed_at: Moment? = none) {
     closed_at,
     checker: "key:1",
   })
+}
+
+fn exercise_with(names: List<CheckName>) -> Exercise {
+  var exercise = Exercise()
+  _ = exercise.numbers(names)
+  exercise
 }
 
 fn row_of(student: Str) -> Private<Work> {
@@ -81,4 +92,36 @@ test "an exercise can't have two rows with one name" {
   expect state.progress.has_conflict(("week1", "sort", "2"), namesake)
   expect not state.progress.has_conflict(("week1", "trees", "2"), namesake)
   expect not state.progress.has_conflict(("week2", "sort", "2"), namesake)
+}
+
+fn may_set_names(names: List<CheckName>) -> Bool {
+  exercise = exercise_with(names)
+  is_allowed("key:1", :student, state => state.exercises.put(("week1", "lists"), exercise))
+}
+
+test "a check keeps its name for as long as its lab exists" {
+  expect may_set_names(["a", "b"]) and may_set_names(["a", "b", "c"])
+  expect not may_set_names(["b", "a"]) and not may_set_names(["a"])
+  expect not is_allowed("prof", :instructor, state => state.exercises.remove(("week1", "lists")))
+  expect is_allowed("prof", :instructor, state => state.remove_lab("week1"))
+}
+
+// This rule asks about accounts, so it needs a store.
+test "progress is only removed along with its lab or its student"
+    with Fs, Disk, FileInfo, FileControl = FakeDisk.new(), Env = FakeEnv {} {
+  with saved_state.Store = database.open() {
+    ann = database.change(rules.no_caller(), (_, tx) => {
+      members.add_account(edit tx, "ann", members.no_password(), database).id
+    })
+
+    var before = State {}, tx = saved_state.fake_tx("prof", Moment.epoch(), Role.instructor.rank)
+    add_lab(edit before, "week1")
+    add_progress(edit before, ann)
+    var after = copy before
+    is_with_lab = each(false, true)
+    if is_with_lab { after.remove_lab("week1") } else { after.remove_student(ann) }
+    tx.members = copy database.members().value
+    saved_state.run_rules(before, after, edit tx)
+    expect (tx.broken_rule is none) == is_with_lab
+  }
 }
