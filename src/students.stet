@@ -2,11 +2,12 @@
 import error
 import json { Json }
 import server/http { Request, SignedIn }
+import server/private_rows { Private }
 import server/verbs { Verbs }
 import ./access { Staff, Viewer }
 import ./exercise { Exercise }
-import ./progress { Progress }
-import ./state { database, State }
+import ./progress { Progress, Work }
+import ./state { database, ProgressKey, State }
 import ./stuck { Reason, Timing }
 
 pub fn add_routes(edit router: http.Router<Text>) {
@@ -49,6 +50,23 @@ fn progress_view(
   }
 }
 
+// `rows` has the student's row for each exercise, if they've attempted it.
+fn progress_views(
+  viewer: Viewer,
+  exercises: [((Text, Text), Exercise)],
+  rows: [Private<Work>?],
+  timing: Timing,
+) -> List<ProgressView> {
+  var views = List<ProgressView>()
+  for at, ((_, name), exercise) in exercises {
+    stored = rows[at] else continue
+    work = error.found(access.read_work(viewer, stored))
+    views.push(progress_view(name, exercise, work.progress, timing))
+  }
+
+  views
+}
+
 fn student_view(
   state: State,
   viewer: Viewer,
@@ -57,23 +75,64 @@ fn student_view(
   now: Moment,
 ) -> StudentView {
   timing = error.found(state.labs.get(lab_id)).timing(now)
-  var exercises = List<ProgressView>()
-  for ((_, name), exercise) in state.exercises.all().under(lab_id).to_list() {
-    stored = state.progress.get((lab_id, name, student_id)) else continue
-    work = error.found(access.read_work(viewer, stored))
-    exercises.push(progress_view(name, exercise, work.progress, timing))
-  }
+  exercises = state.exercises.all().under(lab_id).to_list()
+  rows = exercises.map((((_, name), _)) => state.progress.get((lab_id, name, student_id)))
+  StudentView { exercises: progress_views(viewer, exercises, rows, timing) }
+}
 
-  StudentView { exercises }
+fn own_view(state: State, viewer: Viewer, lab_id: Str, now: Moment) -> StudentView {
+  student_view(state, viewer, lab_id, viewer.id, now)
 }
 
 fn show_own(caller: SignedIn<Text>, request: Request, lab: Str) -> StudentView {
   (viewer, now) = (access.viewer_for(caller), Clock.now())
-  database.read(request, state => student_view(state, viewer, lab, caller.id, now))
+  database.read(request, state => own_view(state, viewer, lab, now))
 }
 
 fn show_student(staff: Staff, request: Request, lab: Str, name: Str) -> StudentView {
   student = error.found(database.members().by_name(name))
   (viewer, now) = (access.staff_viewer(staff), Clock.now())
   database.read(request, state => student_view(state, viewer, lab, student.id, now))
+}
+
+// The rest of this file only exists to be proved. An attempt changes its student's row, and may add
+// to its exercise's checks. Neither shows in another student's reply.
+
+type Outcome = replied(StudentView) | refused(error.Error)
+
+fn outcome_of(state: State, viewer: Viewer, lab_id: Str, now: Moment) -> Outcome {
+  :replied(own_view(state, viewer, lab_id, now) catch refusal { return :refused(refusal) })
+}
+
+// Adding, changing or removing a classmate's row changes neither the reply nor a refusal.
+pub fn classmates_are_hidden(
+  edit state: State,
+  viewer: Viewer,
+  lab_id: Str,
+  now: Moment,
+  key: ProgressKey,
+  row: Private<Work>?,
+) -> ProofOnly<Bool> fails nothing {
+  claim result
+
+  if key.2 == viewer.id { return proof_only(true) }
+  before = outcome_of(state, viewer, lab_id, now)
+  if row is some(stored) { state.progress.put(key, stored) } else { state.progress.remove(key) }
+  after = outcome_of(state, viewer, lab_id, now)
+  proof_only(identical(before, after))
+}
+
+// Nor do the checks that only a classmate's attempts have named.
+pub fn new_checks_are_hidden(
+  name: Str,
+  earlier: Exercise,
+  later: Exercise,
+  progress: Progress,
+  timing: Timing,
+) -> ProofOnly<Bool> {
+  claim result
+
+  before = progress_view(name, earlier, progress, timing)
+  after = progress_view(name, later, progress, timing)
+  proof_only(not later.extends(earlier) or before == after)
 }
