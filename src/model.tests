@@ -5,156 +5,341 @@ import random
 import server/scenarios { TestClient, kill, start }
 import ./scene { TestLab, with_class }
 
-const students: List<Text> = ["ann", "bo", "cy", "di", "ed"]
-const checks: List<Text> = ["a", "b", "c"]
+const checks: List<Text> = ["a", "b", "c", "d"]
 
-// `marks` is as in samples.attempt.
-data Entry { student: Text, marks: Text, minute: Int }
-data Model { log: List<Entry> = [], minute: Int = 0 }
+// `marks` is as in samples.attempt. `turn` counts the lab's attempts, so it orders those that were
+// made in the same minute.
+data Entry { marks: Text, minute: Int, turn: Int }
 
-fn Model.of(self, student: Str) -> List<Entry> { @log.filter(entry => entry.student == student) }
+// One student's attempts at one exercise.
+data History { student: Text, exercise: Text, log: List<Entry> = [] }
 
-fn Model.compiled(self, student: Str) -> List<Text> {
-  @of(student).map(entry => entry.marks).filter(marks => marks != "!")
-}
+data Model { lab: TestLab, histories: List<History> = [], minute: Int = 0, turns: Int = 0 }
 
 fn marked(marks: Str, mark: u8) -> List<Text> {
   checks.filter(check => marks.get(checks.find(check) else panic("no such check")) == mark)
 }
 
-fn Model.failing(self, student: Str) -> List<Text> {
-  if @compiled(student).last() is some(marks) { marked(marks, '-') } else { [] }
+fn History.compiled(self) -> List<Text> {
+  @log.map(entry => entry.marks).filter(marks => marks != "!")
 }
 
-fn Model.first_pass(self, student: Str, check: Str) -> Int? {
-  @of(student).find_where(entry => marked(entry.marks, '+').has(check))
+fn History.failing(self) -> List<Text> { marked(@compiled().last() else "", '-') }
+
+fn History.stage(self) -> Text {
+  if @compiled().is_empty() { return "never_compiled" }
+  if @failing().is_empty() { "finished" } else { "failing" }
 }
 
-fn Model.minutes_without_progress(self, student: Str) -> Int {
-  latest_first_pass = checks.filter_map(check => @first_pass(student, check)).max() else 0
-  @minute - @of(student)[latest_first_pass].minute
+fn History.cannot_compile(self) -> Bool {
+  @compiled().is_empty() or @log.last_items(3).count(entry => entry.marks == "!") == 3
 }
 
-fn Model.is_alternating(self, student: Str) -> Bool {
-  var moves = @compiled(student)
+fn History.first_pass(self, check: Str) -> Int? {
+  @log.find_where(entry => marked(entry.marks, '+').has(check))
+}
+
+// The attempt that started the timer.
+fn History.last_progress(self) -> Entry {
+  @log[checks.filter_map(check => @first_pass(check)).max() else 0]
+}
+
+// What fails in each wrong state, from the earlier of the two that the student has gone back to.
+fn History.alternating_between(self) -> List<List<Text>> {
+  var moves = @compiled()
   moves.dedup()
   recent = moves.last_items(8)
-  recent.size >= 2
-    and [recent.size - 2, recent.size - 1].all(
-      at => recent[at].has('-') and recent[..at].has(recent[at])
-    )
+  if recent.size < 2 { return [] }
+
+  var from = recent.size
+  for at in recent.size - 2..recent.size {
+    if not recent[at].has('-') { return [] }
+    from = min(from, recent[..at].find_last_where(marks => marks == recent[at]) else return [])
+  }
+
+  var states = List<List<Text>>()
+  for marks in recent[from..] {
+    if marks.has('-') { states.push_unique(marked(marks, '-')) }
+  }
+
+  states
 }
 
-fn Model.reasons(self, student: Str) -> List<Text> {
+fn Model.submit(edit self, student: Str, exercise: Str, marks: Str) {
+  @lab.submit(student, marks, exercise)
+  if not @histories.any(one => one.student == student and one.exercise == exercise) {
+    @histories.push(History { student, exercise })
+  }
+
+  @turns += 1
+  for edit one in @histories {
+    if one.student == student and one.exercise == exercise {
+      one.log.push(Entry { marks, minute: @minute, turn: @turns })
+    }
+  }
+}
+
+fn Model.exercises(self) -> List<Text> {
+  Set.of(@histories.map(one => one.exercise)).keys().sorted()
+}
+
+fn Model.size(self) -> Int { Set.of(@histories.map(one => one.student)).size }
+
+fn Model.class(self, exercise: Str) -> List<History> {
+  @histories.filter(one => one.exercise == exercise).sorted_by(one => one.student[..])
+}
+
+fn Model.reasons(self, one: History) -> List<Text> {
   var reasons = List<Text>()
-  if @of(student).is_empty() { return reasons }
-  if not @compiled(student).is_empty() and @failing(student).is_empty() { return reasons }
-  if @minutes_without_progress(student) >= 10 { reasons.push("stalled") }
-  if @is_alternating(student) { reasons.push("alternating") }
+  if one.stage() == "finished" { return reasons }
+  if @minute - one.last_progress().minute >= 10 { reasons.push("stalled") }
+  if not one.alternating_between().is_empty() { reasons.push("alternating") }
   reasons
 }
 
-fn Model.count_before(self, earlier: Str, later: Str) -> Int {
-  students.count(student => match (@first_pass(student, earlier), @first_pass(student, later)) {
-    (some(first), some(second)) => first < second
-    (some(_), none) => true
-    (none, _) => false
-  })
+fn Model.count_before(self, exercise: Str, earlier: Str, later: Str) -> Int {
+  @histories.count(
+    one => one.exercise == exercise and match (one.first_pass(earlier), one.first_pass(later)) {
+      (some(first), some(second)) => first < second
+      (some(_), none) => true
+      (none, _) => false
+    }
+  )
 }
 
-fn Model.usually_before(self, earlier: Str, later: Str) -> Bool {
-  (agree, disagree) = (@count_before(earlier, later), @count_before(later, earlier))
-  agree >= 3 and 100 * agree >= 80 * (agree + disagree)
+fn Model.usually_before(self, exercise: Str, earlier: Str, later: Str) -> Bool {
+  agree = @count_before(exercise, earlier, later)
+  agree >= 3 and 100 * agree >= 80 * (agree + @count_before(exercise, later, earlier))
 }
 
-// Three checks are too few to form a circle.
-fn Model.stuck_at(self, student: Str) -> List<Text> {
-  failing = @failing(student)
-  failing.filter(check => not failing.any(other => @usually_before(other, check)))
+// Four checks are too few to form a circle.
+fn Model.stuck_at(self, one: History) -> List<Text> {
+  failing = one.failing()
+  failing.filter(check => not failing.any(other => @usually_before(one.exercise, other, check)))
+}
+
+fn Model.has_moved_on(self, one: History) -> Bool {
+  own = @histories.filter(other => other.student == one.student)
+  own.max_by(other => other.log.last()?.turn else 0)?.exercise != one.exercise
 }
 
 data StuckEntry is Json {
   student: Text,
+  exercise: Text,
   reasons: List<Text>,
   seconds_without_progress: Int,
   stuck_at: List<Text>,
+  failing: List<Text>,
+  cannot_compile: Bool,
+  alternating_between: List<List<Text>>,
+  has_moved_on: Bool,
+}
+
+data StuckList is Json { total: Int, stuck: List<StuckEntry> }
+
+fn Model.stuck(self) -> List<StuckEntry> {
+  longest_first = @histories
+    .filter(one => not @reasons(one).is_empty())
+    .sorted_by(one => one.last_progress().turn)
+    .map(one => StuckEntry {
+      student: one.student,
+      exercise: one.exercise,
+      reasons: @reasons(one),
+      seconds_without_progress: 60 * (@minute - one.last_progress().minute),
+      stuck_at: @stuck_at(one),
+      failing: one.failing(),
+      cannot_compile: one.cannot_compile(),
+      alternating_between: one.alternating_between(),
+      has_moved_on: @has_moved_on(one),
+    })
+
+  longest_first.filter(entry => not entry.has_moved_on)
+    + longest_first.filter(entry => entry.has_moved_on)
+}
+
+fn Model.expect_stuck(self, prof: TestClient, expected: [StuckEntry]) {
+  var listed = json.decode<StuckList>(prof.get("{@lab.path}/stuck").body)
+
+  // The requests themselves take a few seconds in all, so this compares whole minutes.
+  for edit entry in listed.stuck {
+    entry.seconds_without_progress -= entry.seconds_without_progress % 60
+  }
+
+  expect listed.stuck == expected and listed.total == expected.size
+}
+
+data ObstacleEntry is Json { exercise: Text, kind: Text, checks: List<Text>, students: List<Text> }
+data ObstacleList is Json { lab_size: Int, total: Int, obstacles: List<ObstacleEntry> }
+
+// All that three or more students are stuck at, however large the lab is.
+fn Model.shared_troubles(self, stuck: [StuckEntry]) -> List<ObstacleEntry> {
+  var found = List<ObstacleEntry>()
+  for exercise in @exercises() {
+    here = stuck.filter(entry => entry.exercise == exercise).sorted_by(entry => entry.student[..])
+    broken = here.filter(entry => entry.cannot_compile).map(entry => entry.student)
+    found.push(ObstacleEntry { exercise, kind: "compiling", checks: [], students: broken })
+    for check in checks {
+      students = stuck_at(here, check)
+      alike = checks.filter(other => stuck_at(here, other) == students)
+      found.push_unique(ObstacleEntry { exercise, kind: "checks", checks: alike, students })
+    }
+  }
+
+  found.filter(entry => entry.students.size >= 3)
+}
+
+fn stuck_at(stuck: [StuckEntry], check: Text) -> List<Text> {
+  stuck.filter(entry => entry.stuck_at.has(check)).map(entry => entry.student)
+}
+
+fn Model.obstacles(self, stuck: [StuckEntry]) -> List<ObstacleEntry> {
+  @shared_troubles(stuck).filter(entry => 100 * entry.students.size >= 20 * @size())
+}
+
+// Those that stop as many students may come in any order.
+fn Model.expect_obstacles(self, prof: TestClient, expected: [ObstacleEntry]) {
+  listed = json.decode<ObstacleList>(prof.get("{@lab.path}/obstacles").body)
+  expect listed.lab_size == @size() and listed.total == expected.size
+  expect listed.obstacles.map(entry => -entry.students.size).is_sorted()
+  expect listed.obstacles.map(entry => json.encode(entry)).sorted()
+    == expected.map(entry => json.encode(entry)).sorted()
 }
 
 data GroupMember is Json { student: Text, also_failing: List<Text> }
-data GroupEntry is Json { failing: List<Text>, students: List<GroupMember> }
-data ObstacleEntry is Json { checks: List<Text>, students: List<Text> }
+data GroupEntry is Json { stage: Text, failing: List<Text>, students: List<GroupMember> }
 
-fn Model.expect_stuck(self, lab: TestLab, prof: TestClient) {
-  listed = json.decode<List<StuckEntry>>(prof.get("{lab.path}/stuck").json_at("stuck"))
-  expected = students
-    .filter(student => not @reasons(student).is_empty())
-    .map(student => StuckEntry {
-      student,
-      reasons: @reasons(student),
-      seconds_without_progress: 60 * @minutes_without_progress(student),
-      stuck_at: @stuck_at(student),
-    })
-
-  // The requests themselves take a few seconds in all, so this compares whole minutes.
-  in_minutes = listed.map(entry => StuckEntry {
-    ..entry,
-    seconds_without_progress: entry.seconds_without_progress / 60 * 60,
-  })
-
-  expect in_minutes.sorted_by(entry => entry.student[..]) == expected
-}
-
-fn Model.expect_groups(self, lab: TestLab, prof: TestClient) {
-  groups =
-    json.decode<List<GroupEntry>>(prof.get("{lab.path}/groups?exercise=sort").json_at("groups"))
+// README.md allows more than one grouping, so this tests what it says of them all.
+fn Model.expect_groups(self, prof: TestClient, exercise: Str) {
+  reply = prof.get("{@lab.path}/groups?exercise={exercise}")
+  (groups, class) = (json.decode<List<GroupEntry>>(reply.json_at("groups")), @class(exercise))
   grouped = groups.flat_map(group => group.students.map(member => member.student))
-  expect grouped.sorted() == students.filter(student => not @of(student).is_empty())
+  expect grouped.sorted() == class.map(one => one.student)
   for group in groups {
     for member in group.students {
-      expect (group.failing + member.also_failing).sorted() == @failing(member.student)
+      one = class.first_where(one => one.student == member.student) else panic("they're not in it")
+      expect group.stage == one.stage()
+      expect (group.failing + member.also_failing).sorted() == one.failing()
+      expect group.stage != "failing" or group.failing.size > member.also_failing.size
+
+      alike =
+        class.filter(other => other.stage() == one.stage() and other.failing() == one.failing())
+      expect alike.all(other => group.students.any(peer => peer.student == other.student))
     }
   }
 }
 
-// In a lab of five, any three students are over a fifth.
-fn Model.expect_obstacles(self, lab: TestLab, prof: TestClient) {
-  obstacles =
-    json.decode<List<ObstacleEntry>>(prof.get("{lab.path}/obstacles").json_at("obstacles"))
-  for check in checks {
-    blocked =
-      students.filter(student => not @reasons(student).is_empty() and @stuck_at(student).has(check))
-    reported =
-      obstacles.filter(obstacle => obstacle.checks.has(check)).map(obstacle => obstacle.students)
-    if blocked.size >= 3 { expect reported == [blocked] } else { expect reported.is_empty() }
+// What a random lab has to meet now and then, or the comparison would say little.
+type Situation =
+  | obstacle
+  | merged_obstacle
+  | compiling_obstacle
+  | exactly_a_fifth
+  | under_a_fifth
+  | under_a_fifth_only_across_exercises
+  | moved_on_but_stuck_longer
+  | stopped_compiling
+  | alternating
+  | behind_an_earlier_check
+
+fn Model.meets(self, situation: Situation, stuck: [StuckEntry]) -> Bool {
+  (troubles, obstacles) = (@shared_troubles(stuck), @obstacles(stuck))
+  match situation {
+    :obstacle => obstacles.any(entry => entry.checks.size == 1)
+    :merged_obstacle => obstacles.any(entry => entry.checks.size > 1)
+    :compiling_obstacle => obstacles.any(entry => entry.kind == "compiling")
+    :exactly_a_fifth => obstacles.any(entry => 5 * entry.students.size == @size())
+    :under_a_fifth => obstacles.size < troubles.size
+    :under_a_fifth_only_across_exercises => troubles.any(entry => {
+      @class(entry.exercise).size <= 5 * entry.students.size < @size()
+    })
+    :moved_on_but_stuck_longer =>
+      not stuck.map(entry => -entry.seconds_without_progress).is_sorted()
+    :stopped_compiling => stuck.any(entry => entry.cannot_compile and not entry.failing.is_empty())
+    :alternating => stuck.any(entry => entry.reasons == ["alternating"])
+    :behind_an_earlier_check => stuck.any(entry => entry.stuck_at != entry.failing)
   }
 }
 
-// A few common results come up often, so that students share them and go back to them.
-const results: List<Str> = [
-  "!", "---", "+--", "+--", "+--", "++-", "++-", "-+-", "+-+", "+-.", "+++",
+// Compares each report, and returns the situations that they showed.
+fn Model.compare(self, prof: TestClient) -> List<Situation> {
+  stuck = @stuck()
+  @expect_stuck(prof, stuck)
+  @expect_obstacles(prof, @obstacles(stuck))
+  for exercise in @exercises() { @expect_groups(prof, exercise) }
+  Situation.all.filter(situation => @meets(situation, stuck))
+}
+
+// What a student does in one step. A few common results come up often, so that students share them
+// and go back to them.
+const steps: List<Str> = [
+  "!",
+  "! !",
+  "! ! !",
+  "! ! !",
+  "----",
+  "+---",
+  "+---",
+  "+---",
+  "++--",
+  "++--",
+  "+++-",
+  "-+--",
+  "+-++",
+  "+-..",
+  "++++",
+  "+--- ++-- +---",
+  "++-- +-+- ++-- +-+-",
 ]
 
-test "the server agrees with a model that keeps every attempt" (seed: u16) with scenarios {
-  set_time_limit(120s)
+data Plan { students: Int, exercises: List<Text>, steps: Int }
+
+// In the small lab, each student has a long history. The large one is where a fifth matters.
+fn small_lab() -> Plan { Plan { students: 5, exercises: ["sort"], steps: 40 } }
+
+fn large_lab() -> Plan {
+  Plan { students: 20, exercises: ["sort", "sort2", "trees"], steps: 80 }
+}
+
+fn play(plan: Plan, seed: u16) -> Set<Situation> {
+  students: List<Text> = List.filled_by(plan.students, n => "s{n}")
+  var met = Set<Situation>()
   with_class(students.map(student => student[..]), (lab, prof, _) => {
-    var rng = random.new(seed), model = Model {}
-    for step in 1..=40 {
-      (student, marks) = (students[rng.below(students.size)], results[rng.below(results.size)])
-      lab.submit(student, marks)
-      model.log.push(Entry { student, marks, minute: model.minute })
-      if step % 4 != 0 { continue }
+    var rng = random.new(seed), model = Model { lab }
+    for step in 1..=plan.steps {
+      student = students[rng.below(students.size)]
+      exercise = plan.exercises[rng.below(plan.exercises.size)]
+      for marks in steps[rng.below(steps.size)].words() { model.submit(student, exercise, marks) }
+      if step % (plan.steps / 10) != 0 { continue }
 
       minutes = rng.below(7)
       scenarios.move_clock(1m * minutes)
       model.minute += minutes
-      if step == 20 {
+      if step == plan.steps / 2 {
         kill()
         start([])
       }
 
-      model.expect_stuck(lab, prof)
-      model.expect_groups(lab, prof)
-      model.expect_obstacles(lab, prof)
+      met.extend(model.compare(prof))
     }
   })
+
+  met
+}
+
+with scenarios
+
+test "the server agrees with a model that keeps every attempt" (seed: u16) {
+  set_time_limit(120s)
+  _ = play(small_lab(), seed)
+}
+
+test "the server agrees with the model in a large lab" (seed: u16) {
+  set_time_limit(120s)
+  _ = play(large_lab(), seed)
+}
+
+// If an edit to `play` loses a situation, look for another seed that has them all.
+test "a large lab meets every situation" {
+  set_time_limit(120s)
+  expect Set.of(Situation.all).difference(play(large_lab(), 2)).keys() == []
 }
