@@ -3,7 +3,7 @@
 import json { Json }
 import random
 import server/scenarios { TestClient, kill, start }
-import ./scene { TestLab, with_class }
+import ./scene { TestLab, add_person, attempt_json, new_checker, with_class }
 
 const checks: List<Text> = ["a", "b", "c", "d"]
 
@@ -14,7 +14,16 @@ data Entry { marks: Text, minute: Int, turn: Int }
 // One student's attempts at one exercise.
 data History { student: Text, exercise: Text, log: List<Entry> = [] }
 
-data Model { lab: TestLab, histories: List<History> = [], minute: Int = 0, turns: Int = 0 }
+// One lab. Its `minute` stops when it's closed.
+data Model {
+  lab: TestLab,
+  patience: Int,
+  histories: List<History> = [],
+  minute: Int = 0,
+  turns: Int = 0,
+  is_closed: Bool = false,
+  exercises: Set<Text> = Set(),
+}
 
 fn marked(marks: Str, mark: u8) -> List<Text> {
   checks.filter(check => marks.get(checks.find(check) else panic("no such check")) == mark)
@@ -66,7 +75,11 @@ fn History.alternating_between(self) -> List<List<Text>> {
 }
 
 fn Model.submit(edit self, student: Str, exercise: Str, marks: Str) {
-  @lab.submit(student, marks, exercise)
+  status = @lab.post(attempt_json(student, marks, exercise)).status()
+  expect status == if @is_closed { 409 } else { 204 }
+  if @is_closed { return }
+
+  @exercises.add(exercise)
   if not @histories.any(one => one.student == student and one.exercise == exercise) {
     @histories.push(History { student, exercise })
   }
@@ -79,8 +92,9 @@ fn Model.submit(edit self, student: Str, exercise: Str, marks: Str) {
   }
 }
 
-fn Model.exercises(self) -> List<Text> {
-  Set.of(@histories.map(one => one.exercise)).keys().sorted()
+fn Model.close(edit self, prof: TestClient) {
+  expect prof.post("{@lab.path}/close", "").status() == 200
+  @is_closed = true
 }
 
 fn Model.size(self) -> Int { Set.of(@histories.map(one => one.student)).size }
@@ -92,7 +106,7 @@ fn Model.class(self, exercise: Str) -> List<History> {
 fn Model.reasons(self, one: History) -> List<Text> {
   var reasons = List<Text>()
   if one.stage() == "finished" { return reasons }
-  if @minute - one.last_progress().minute >= 10 { reasons.push("stalled") }
+  if @minute - one.last_progress().minute >= @patience { reasons.push("stalled") }
   if not one.alternating_between().is_empty() { reasons.push("alternating") }
   reasons
 }
@@ -174,7 +188,7 @@ data ObstacleList is Json { lab_size: Int, total: Int, obstacles: List<ObstacleE
 // All that three or more students are stuck at, however large the lab is.
 fn Model.shared_troubles(self, stuck: [StuckEntry]) -> List<ObstacleEntry> {
   var found = List<ObstacleEntry>()
-  for exercise in @exercises() {
+  for exercise in @exercises {
     here = stuck.filter(entry => entry.exercise == exercise).sorted_by(entry => entry.student[..])
     broken = here.filter(entry => entry.cannot_compile).map(entry => entry.student)
     found.push(ObstacleEntry { exercise, kind: "compiling", checks: [], students: broken })
@@ -228,6 +242,77 @@ fn Model.expect_groups(self, prof: TestClient, exercise: Str) {
   }
 }
 
+data Prerequisite is Json { check: Text, students: Int, exceptions: Int }
+data CheckEntry is Json { check: Text, passed_by: Int, usually_after: List<Prerequisite> }
+
+// A check that no attempt has named isn't listed.
+fn Model.expect_order(self, prof: TestClient, exercise: Str) {
+  reply = prof.get("{@lab.path}/order?exercise={exercise}")
+  listed = json.decode<List<CheckEntry>>(reply.json_at("checks"))
+  for check in checks {
+    passed_by = @class(exercise).count(one => one.first_pass(check) is not none)
+    entry = listed.first_where(entry => entry.check == check) else {
+      expect @class(exercise).all(
+        one => not one.compiled()
+          .any(marks => marked(marks, '+').has(check) or marked(marks, '-').has(check))
+      )
+      continue
+    }
+
+    usually_after = checks
+      .filter(other => @usually_before(exercise, other, check))
+      .map(other => Prerequisite {
+        check: other,
+        students: @count_before(exercise, other, check),
+        exceptions: @count_before(exercise, check, other),
+      })
+
+    expect entry.passed_by == passed_by
+    expect entry.usually_after.sorted_by(earlier => earlier.check[..]) == usually_after
+  }
+}
+
+data ExerciseEntry is Json { exercise: Text, students: Int, finished: Int }
+
+fn Model.expect_exercises(self, prof: TestClient) {
+  expected = @exercises.keys().sorted().map(exercise => ExerciseEntry {
+    exercise,
+    students: @class(exercise).size,
+    finished: @class(exercise).count(one => one.stage() == "finished"),
+  })
+
+  expect prof.get("{@lab.path}/exercises").json_at("exercises") == json.encode(expected)
+}
+
+data ProgressEntry is Json {
+  exercise: Text,
+  finished: Bool,
+  stuck_because: List<Text>,
+  attempts: Int,
+  compile_errors_in_a_row: Int,
+  passed: List<Text>,
+  failing: List<Text>,
+  ever_passed: List<Text>,
+}
+
+fn Model.expect_progress(self, prof: TestClient, student: Str) {
+  own = @histories.filter(one => one.student == student).sorted_by(one => one.exercise[..])
+  expected = own.map(one => ProgressEntry {
+    exercise: one.exercise,
+    finished: one.stage() == "finished",
+    stuck_because: @reasons(one),
+    attempts: one.log.size,
+    compile_errors_in_a_row: one.log.reversed().find_where(entry => entry.marks != "!")
+      else one.log.size,
+    passed: marked(one.compiled().last() else "", '+'),
+    failing: one.failing(),
+    ever_passed: checks.filter(check => one.first_pass(check) is not none),
+  })
+
+  reply = prof.get("{@lab.path}/students/{student}")
+  expect json.decode<List<ProgressEntry>>(reply.json_at("exercises")) == expected
+}
+
 // What a random lab has to meet now and then, or the comparison would say little.
 type Situation =
   | obstacle
@@ -240,6 +325,8 @@ type Situation =
   | stopped_compiling
   | alternating
   | behind_an_earlier_check
+  | stuck_when_closed
+  | spared_by_closing
 
 fn Model.meets(self, situation: Situation, stuck: [StuckEntry]) -> Bool {
   (troubles, obstacles) = (@shared_troubles(stuck), @obstacles(stuck))
@@ -257,6 +344,9 @@ fn Model.meets(self, situation: Situation, stuck: [StuckEntry]) -> Bool {
     :stopped_compiling => stuck.any(entry => entry.cannot_compile and not entry.failing.is_empty())
     :alternating => stuck.any(entry => entry.reasons == ["alternating"])
     :behind_an_earlier_check => stuck.any(entry => entry.stuck_at != entry.failing)
+    :stuck_when_closed => @is_closed and not stuck.is_empty()
+    :spared_by_closing =>
+      @is_closed and stuck.size < @histories.count(one => one.stage() != "finished")
   }
 }
 
@@ -265,7 +355,12 @@ fn Model.compare(self, prof: TestClient) -> List<Situation> {
   stuck = @stuck()
   @expect_stuck(prof, stuck)
   @expect_obstacles(prof, @obstacles(stuck))
-  for exercise in @exercises() { @expect_groups(prof, exercise) }
+  @expect_exercises(prof)
+  for exercise in @exercises {
+    @expect_groups(prof, exercise)
+    @expect_order(prof, exercise)
+  }
+
   Situation.all.filter(situation => @meets(situation, stuck))
 }
 
@@ -291,35 +386,65 @@ const steps: List<Str> = [
   "++-- +-+- ++-- +-+-",
 ]
 
-data Plan { students: Int, exercises: List<Text>, steps: Int }
+data Plan { students: Int, exercises: List<Text>, steps_per_round: Int }
 
 // In the small lab, each student has a long history. The large one is where a fifth matters.
-fn small_lab() -> Plan { Plan { students: 5, exercises: ["sort"], steps: 40 } }
-
-fn large_lab() -> Plan {
-  Plan { students: 20, exercises: ["sort", "sort2", "trees"], steps: 80 }
+fn small_lab() -> Plan {
+  Plan { students: 5, exercises: ["sort"], steps_per_round: 4 }
 }
 
+fn large_lab() -> Plan {
+  Plan { students: 20, exercises: ["sort", "sort2", "trees"], steps_per_round: 8 }
+}
+
+fn open_quiz(prof: TestClient) -> Model {
+  path = "/labs/{prof.post("/labs", `{"title":"Quiz","stuck_after_minutes":4}`).text_at("id")}"
+  Model { lab: TestLab { path, checker: new_checker(prof, path) }, patience: 4 }
+}
+
+// Plays ten rounds. A quiz runs beside the lab, with the same students and exercises.
 fn play(plan: Plan, seed: u16) -> Set<Situation> {
   students: List<Text> = List.filled_by(plan.students, n => "s{n}")
   var met = Set<Situation>()
   with_class(students.map(student => student[..]), (lab, prof, _) => {
-    var rng = random.new(seed), model = Model { lab }
-    for step in 1..=plan.steps {
-      student = students[rng.below(students.size)]
-      exercise = plan.exercises[rng.below(plan.exercises.size)]
-      for marks in steps[rng.below(steps.size)].words() { model.submit(student, exercise, marks) }
-      if step % (plan.steps / 10) != 0 { continue }
+    var rng = random.new(seed), models = [Model { lab, patience: 10 }, open_quiz(prof)]
+    for round in 1..=10 {
+      for at, step_count in [plan.steps_per_round, 2] {
+        for _ in 0..step_count {
+          student = students[rng.below(students.size)]
+          exercise = plan.exercises[rng.below(plan.exercises.size)]
+          for marks in steps[rng.below(steps.size)].words() {
+            models[at].submit(student, exercise, marks)
+          }
+
+          models[at].expect_progress(prof, student)
+        }
+      }
+
+      // The quiz closes midway, and the lab before its last wait.
+      if round == 6 { models[1].close(prof) }
+      if round == 10 { models[0].close(prof) }
+
+      // A student leaves, and a new one gets their name.
+      if round == 4 {
+        student = students[rng.below(students.size)]
+        expect prof.delete("/people/{student}").status() == 204
+        _ = add_person(prof, student)
+        for edit model in models { model.histories.retain(one => one.student != student) }
+      }
 
       minutes = rng.below(7)
       scenarios.move_clock(1m * minutes)
-      model.minute += minutes
-      if step == plan.steps / 2 {
+      if round == 5 or round == 8 {
         kill()
         start([])
       }
 
-      met.extend(model.compare(prof))
+      for edit model in models {
+        if not model.is_closed { model.minute += minutes }
+        met.extend(model.compare(prof))
+        model.expect_progress(prof, students[rng.below(students.size)])
+      }
     }
   })
 
@@ -341,5 +466,5 @@ test "the server agrees with the model in a large lab" (seed: u16) {
 // If an edit to `play` loses a situation, look for another seed that has them all.
 test "a large lab meets every situation" {
   set_time_limit(120s)
-  expect Set.of(Situation.all).difference(play(large_lab(), 2)).keys() == []
+  expect Set.of(Situation.all).difference(play(large_lab(), 9)).keys() == []
 }
