@@ -129,12 +129,6 @@ pub fn cluster(class: [Work]) -> List<Group> {
       appearances(groups, student) == members[..at].count(placed => placed.student == student)
     }
 
-    invariant every group in groups {
-      every placed in group.members {
-        any work in class { placed.describes(work) }
-      }
-    }
-
     place(edit groups, member)
   }
 

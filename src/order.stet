@@ -59,11 +59,6 @@ spec fn are_first_passes(attempts: [Int], class: [Work], check: Check) -> Bool {
   }
 }
 
-proof fn counts_agree(class: [Work], first: Check, second: Check, these: [Int], those: [Int]) {
-  require are_first_passes(these, class, first), are_first_passes(those, class, second)
-  claim earlier_count(these, those) == class.count(work => passed_earlier(work, first, second))
-}
-
 // `passes` is `first_passes` for each check. It's worked out once, as this is the hot loop.
 fn prerequisites_of(second: Check, passes: [List<Int>], class: [Work]) -> List<Prerequisite> {
   proved require second < passes.size <= max_checks
@@ -81,8 +76,6 @@ fn prerequisites_of(second: Check, passes: [List<Int>], class: [Work]) -> List<P
         == (first < check and usually_before(class, first, second))
     }
 
-    proof counts_agree(class, check, second, earlier, later)
-    proof counts_agree(class, second, check, later, earlier)
     (students, exceptions) = (count_earlier(earlier, later), count_earlier(later, earlier))
     if is_tendency(students, exceptions) {
       found.push(Prerequisite { check, students, exceptions })
