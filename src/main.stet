@@ -25,8 +25,8 @@ import ./students
 claim never uses private_rows.read_as except [access.read_work, access.Checker.record]
 claim never uses private_rows.Private.read_for_index except [state.ProgressIndexes.add_keys]
 
-// Nor can one make, change or replace progress except by saving an attempt, so the claims on these
-// cover every route.
+// Nor can one make or change progress except by saving an attempt, so the claims on these cover
+// every route.
 claim never uses progress.Progress.record except [access.Checker.record]
 claim never uses private_rows.Private.new except [access.Checker.record]
 claim never uses access.Checker.record except [checker.NewAttempt.save]
