@@ -179,10 +179,14 @@ fn NewAttempt.save(
     state.exercises.row(place) is some(exercise) and exercise.extends(earlier)
   }
 
-  var exercise = state.exercises.get((checker.lab, @exercise)) else Exercise()
+  stored = state.exercises.get((checker.lab, @exercise))
+  known = stored?.check_count()
+  var exercise = stored else Exercise()
   attempt = @to_attempt(edit exercise)
   spec named = exercise
-  state.exercises.put((checker.lab, @exercise), exercise)
+
+  // Most attempts name nothing new, and then the rules needn't compare the names again.
+  if known != exercise.check_count() { state.exercises.put((checker.lab, @exercise), exercise) }
   checker.record(edit state, @exercise, student, attempt, now)
   proof {
     if attempt is :compiled(results) and access.work_at(state, own) is some(work) {
