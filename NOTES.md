@@ -8,6 +8,7 @@ SPEC.md is a short brief, so these were decided without the owner.
 - **Is a student stuck if they break an exercise that they had finished?** Yes, and at once if their last first pass was long ago, since passing a check again doesn't reset the timer.
 - **Does the checker report every check each time?** An attempt that compiled is taken as the whole picture, so a check that it leaves out isn't failing any more. That lets the instructor drop a check during a lab, but a checker that ran only a few, and saw them pass, would make a student look finished.
 - **Should staff see students who have submitted nothing?** They don't. A lab has no roster, so its students are those who have made an attempt in it.
+- **May a student learn that a limit was reached?** They can. An attempt that's refused because classmates have filled the lab or the exercise is missing from their progress.
 
 ## Rules that must always hold
 1. I'm in exactly one group for each exercise that I've attempted, however often I submit.
@@ -24,6 +25,7 @@ SPEC.md is a short brief, so these were decided without the owner.
 - An attempt for a name that isn't a student's gets 422. One that compiled gets 400 if it names no check, or names one as both passed and failed. One in a closed lab, or over a limit on the lab's exercises or an exercise's students or checks, gets 409. A list of over 250 checks gets 400.
 - Attempts are ordered and timed by when the server saves them. So a checker should send one student's attempts one after another.
 - Each exercise keeps a summary of a student's attempts, and not the attempts themselves.
+- Checks' tendencies can form a circle. If that leaves no failing check that comes first, a student is stuck at all that they're failing.
 - A student whose latest attempt didn't compile stays in the group of their last one that did.
 - A student who leaves an exercise unfinished for another stays stuck on it, and counts toward its obstacles. The list of stuck students marks that as `has_moved_on` and puts it last. Otherwise the longest without progress come first.
 - Students aren't shown which check they're stuck at, since that's inferred from their classmates' attempts.

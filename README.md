@@ -64,13 +64,23 @@ A lab holds up to 30 exercises, each with up to 200 students and 250 checks. An 
 - **Obstacles.** A check, or compiling, that at least three students and a fifth of the lab are stuck at. Checks that stop the very same students are one obstacle.
 
 ## What's proved
-These hold of the functions that make each decision, for every input:
-- Recording an attempt resets the stuck timer if it passes a check for the first time, and not otherwise. A first pass is never forgotten or made up, and it ends any alternating.
-- Recording an attempt that didn't compile changes only the counts of attempts and compile errors, and the time of the last attempt. Any checks that were sent with it are ignored.
-- Grouping puts each student whom it's given in exactly one group. A group's shared checks are failed by all its members, and are over half of each one's failures.
-- An unfinished student whose timer has run out is found stuck, and a finished one never is. Unless a stuck student has never compiled, they're stuck at one or more checks that they really are failing.
-- A student's stored progress can be read only by staff, by that student, or to record an attempt. That trusts sign-in.
+These hold for every input and any stored rows. They take the store's word for reading and writing a row, and say nothing of a call that panics or runs out of time or memory.
 
-**Checked on every write:** only the instructor changes a lab or removes results, only an open lab's own checker adds progress, progress belongs to the student whom it's about, and the limits on exercises and students.
+- **Saving an attempt** carries on from the student's stored row, and changes nobody else's. If it compiled, they're then passing and failing just the checks that it named. Their timer starts again if one of those is passed for the first time, and not otherwise. A first pass is never forgotten or made up, and it ends any alternating. No other code makes or changes progress. *Finding the student by name is only tested, and so is that the route accepts a valid attempt.*
+- **An attempt that didn't compile** changes nothing in the student's progress but the counts of attempts and compile errors, and the time of the last attempt. If it's the student's first, it also starts their timer. Any checks that were sent with it are ignored.
+- **Groups.** Each student who has a stored row for an exercise is in exactly one of its groups, and nobody else is in any. That rests on no two rows having one name, which is checked on every write. By their stored row, each member is at their group's stage and is failing all of its shared checks, and those are over half of their failures. *That similar students do end up together is only tested, and so is `also_failing`.*
+- **Who is stuck.** The list is made from all of a lab's stored rows, and has just the unfinished students who have stalled or are alternating, as defined above. Whatever came before, getting the wrong results A B A B makes a student stuck, finishing ends it, and sending the same attempt again changes nothing about it. A closed lab's timers stop. *The list's order and pages, `has_moved_on` and `alternating_between` are only tested.*
+- **At what.** The order of checks follows the rule above. Given that order, a stuck student is stuck at the failing checks that come after no other that they're failing, or at all of them if there's no such check. So there's always one, unless they've never compiled. *That each exercise's own order is used is only tested, and so are the counts in its report.*
+- **Obstacles.** Given an exercise's stuck students and the lab's size, everything that stops three of them and a fifth of the lab is found, and nothing else is. Each obstacle lists just the students whom it stops. *Counting the lab, merging checks and ranking obstacles are only tested.*
+- **Privacy.** A student's stored progress can be read only by staff, by that student, or to record an attempt. A student's view of their own progress, and any refusal of it, is the same whatever a classmate's row holds. An exercise's entry is the same whatever checks classmates have added to it. *This trusts sign-in, and says nothing of how long a reply takes. Any code can see who has a row. That no other route tells a student about their classmates is only tested, and so is that an exercise which only they have attempted stays hidden.*
+- **For every route,** only an open lab's own checker writes results, progress belongs to the student whom it's about, and a check keeps its name for as long as its lab exists.
 
-**Only tested:** loading the right rows for those functions, and turning their answers into JSON; that similar students do end up together; noticing alternation; the order of checks, and so which failing check a student is stuck at; obstacles; who may call each route; and that an acknowledged attempt survives a crash and counts once. The tests compare the server with a slow model, race attempts against each other and against disk faults, and run the largest lab through the built program.
+The proofs about reports stop short of the handlers. Passing in the caller, the lab and the time is only tested, and so is making the JSON. For stuck students and obstacles, that includes filling in each entry's fields.
+
+**Checked on every write:** only the instructor changes a lab or removes results, progress is only removed along with its lab or its student, an exercise has one row for each name, and the limits on exercises and students.
+
+**Also only tested:** who may call each route, and that an acknowledged attempt survives a crash and counts once. The tests:
+- compare every report with a slow model, in labs of up to twenty students and three exercises that are closed, restarted and lose a student;
+- run a scene twice, with classmates who form an order and obstacles in only one run, and compare all that a stalled student is sent;
+- race attempts against each other and against disk faults;
+- run the largest lab through the built program.
