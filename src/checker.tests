@@ -138,6 +138,18 @@ test "whatever fails, an acknowledged attempt is kept and a retry doesn't count 
   })
 }
 
+test "a retry with the lab's new key doesn't count again, or undo a later attempt" {
+  with_class(["ann"], (lab, prof, _) => {
+    expect report_once(lab, "ann").status() == 204
+    lab.submit("ann", "++")
+
+    with_new_key = TestLab { path: lab.path, checker: new_checker(prof, lab.path) }
+    expect report_once(with_new_key, "ann").status() == 204
+    ann = progress_of(prof, lab, "ann")
+    expect ann.int_at("exercises.0.attempts") == 2 and ann.json_at("exercises.0.finished") == "true"
+  })
+}
+
 test "a checker that has no results may send null for them" {
   with_class(["ann"], (lab, _, _) => {
     body = `{"student":"ann","exercise":"sort","compiled":false,"passed":null,"failed":null}`
