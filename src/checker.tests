@@ -1,5 +1,5 @@
 import tasks
-import server/scenarios { Reply, TestClient, anonymous, stored_rows }
+import server/scenarios { Reply, TestClient, anonymous, as_user, kill, start, stored_rows }
 import ./scene {
   TestLab, with_class, add_person, attempt_json, log_in, new_checker, open_lab, with_server,
 }
@@ -147,6 +147,54 @@ test "a retry with the lab's new key doesn't count again, or undo a later attemp
     expect report_once(with_new_key, "ann").status() == 204
     ann = progress_of(prof, lab, "ann")
     expect ann.int_at("exercises.0.attempts") == 2 and ann.json_at("exercises.0.finished") == "true"
+  })
+}
+
+// What may happen between an attempt and its retry.
+type Event = attempt | new_key | new_password | restart | an_hour | closing
+type Events = List<Event> where it.size <= 12
+
+fn report_numbered(lab: TestLab, number: Int) -> Reply {
+  lab.checker.with_header("idempotency-key", "attempt-{number}")
+    .post("{lab.path}/attempts", attempt_json("ann", ["+-", "-+", "!"][number % 3]))
+}
+
+test "whatever has happened since, a retry is acknowledged and changes nothing" (events: Events) {
+  with_server(() => {
+    var prof = log_in("prof")
+    _ = add_person(prof, "ann")
+    var lab = open_lab(prof), saved = 0, is_open = true
+    for event in [Event.attempt] + events {
+      match event {
+        :attempt => {
+          expect report_numbered(lab, saved).status() == if is_open { 204 } else { 409 }
+          if is_open { saved += 1 }
+        }
+        :new_key => {
+          ended = copy lab
+          lab.checker = new_checker(prof, lab.path)
+          expect report_numbered(ended, saved).status() == 401
+        }
+        :new_password => {
+          change = `{"password":"prof password","new_password":"prof password"}`
+          prof = as_user("prof").with_login(prof.post("/password", change))
+        }
+        :restart => {
+          kill()
+          start([])
+        }
+        :an_hour => scenarios.move_clock(1h)
+        :closing => {
+          expect prof.post("{lab.path}/close", "").status() == 200
+          is_open = false
+        }
+      }
+
+      before = progress_of(prof, lab, "ann")
+      expect before.int_at("exercises.0.attempts") == saved
+      for number in 0..saved { expect report_numbered(lab, number).status() == 204 }
+      expect progress_of(prof, lab, "ann").body == before.body
+    }
   })
 }
 
