@@ -29,4 +29,5 @@ SPEC.md is a short brief, so these were decided without the owner.
 - A student whose latest attempt didn't compile stays in the group of their last one that did.
 - A student who leaves an exercise unfinished for another stays stuck on it, and counts toward its obstacles. The list of stuck students marks that as `has_moved_on` and puts it last. Otherwise the longest without progress come first.
 - Students aren't shown which check they're stuck at, since that's inferred from their classmates' attempts.
-- A key can be issued without the password for ten minutes after logging in.
+- A key can be issued without the password for ten minutes after logging in. If two are asked for at once, one may get 409.
+- A retry with the same `Idempotency-Key` counts once for a day, even if the lab has a new key by then. So a checker that's given a new key mustn't reuse them for other attempts.

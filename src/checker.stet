@@ -3,6 +3,7 @@ import error
 import json { Json }
 import server/account
 import server/api_keys
+import server/auth
 import server/http { Request, Response, SignedIn }
 import server/members
 import server/verbs { Verbs }
@@ -25,10 +26,15 @@ pub fn add_routes(edit router: http.Router<Text>) {
   router.with(for_checkers, group => group.write("POST /labs/:lab/attempts", report))
 }
 
-// A lab has one key at a time, so a new one ends the last. Ten minutes after logging in, the
-// instructor has to send their password to do this.
+// A request that's sent with a key has this and the key's id as its caller's id.
+const key_caller = "key:"
+
+// A lab has one key at a time. A new one replaces the last, which ends that one and takes over its
+// idempotency keys. Ten minutes after logging in, the instructor has to send their password to do
+// this.
 fn issue_key(instructor: Instructor, request: Request, lab: Str) -> Response {
   password = account.password_if_sent(request)
+  last = database.state().labs.get(lab)?.checker
   api_keys.create(
     request,
     instructor.caller,
@@ -36,18 +42,18 @@ fn issue_key(instructor: Instructor, request: Request, lab: Str) -> Response {
     "checker",
     database,
     password_grace: 10m,
-    (state, tx, key) => {
-      if not state.labs.update(lab, row => { row.checker = "key:{key.id}" }) {
-        fail error.not_found()
+    (state, _, key) => {
+      var row = error.found(state.labs.get(lab))
+      if row.checker != last {
+        fail error.conflict("Another key has just been issued.", code: "key_changed")
       }
 
-      for earlier in api_keys.list(tx.members, :team(lab)) {
-        if earlier.id != key.id { api_keys.revoke(edit tx, :team(lab), earlier.id) }
-      }
-
+      row.checker = key_caller + key.id
+      state.labs.put(lab, row)
       http.json(201, json.object().put("lab", lab).finish())
     },
     rights: :team(lab),
+    replaces: last.map(caller => auth.Replaces { id: caller.trim_prefix(key_caller) }),
   )
 }
 

@@ -198,6 +198,33 @@ test "whatever has happened since, a retry is acknowledged and changes nothing" 
   })
 }
 
+test "keys that are issued together leave the lab with just one" {
+  with_class(["ann"], (keyed_lab, prof, _) => {
+    new_lab = "/labs/{prof.post("/labs", `{"title":"Week 2"}`).text_at("id")}"
+    path = if each(false, true) { keyed_lab.path[..] } else { new_lab[..] }
+    replies = simulate(only: [], () => tasks.map_index(2, _ => prof.post("{path}/key", "\{}")))
+    expect replies.all(reply => reply.status() == 201 or reply.text_at("error") == "key_changed")
+
+    statuses = replies.filter(reply => reply.status() == 201).map(reply => {
+      checker = as_user("checker").with_header("authorization", "Bearer {reply.text_at("key")}")
+      report_once(TestLab { path, checker }, "ann").status()
+    })
+
+    expect statuses.filter(status => status != 401) == [204]
+  })
+}
+
+// The library lists up to a hundred of a lab's keys, and then forgets those that have ended.
+test "a lab never runs out of keys" {
+  with_class(["ann"], (first, prof, _) => {
+    expect report_once(first, "ann").status() == 204
+    var lab = copy first
+    for _ in 0..101 { lab.checker = new_checker(prof, lab.path) }
+    expect report_once(lab, "ann").status() == 204
+    expect progress_of(prof, lab, "ann").int_at("exercises.0.attempts") == 1
+  })
+}
+
 test "a checker that has no results may send null for them" {
   with_class(["ann"], (lab, _, _) => {
     body = `{"student":"ann","exercise":"sort","compiled":false,"passed":null,"failed":null}`
