@@ -231,3 +231,14 @@ test "a checker that has no results may send null for them" {
     expect lab.post(body).status() == 204
   })
 }
+
+test "a student whose build fails is listed, even if the compiler's message is sent as a check" {
+  with_class(["ann"], (lab, _, tess) => {
+    failed: List<Text> = ["sort.c:7:1: error: expected ';' before 'return'\n".repeat(5)]
+    body = json.object().put("student", "ann").put("exercise", "sort").put("compiled", false)
+    expect lab.post(body.put("failed", failed).finish()).status() == 204
+
+    scenarios.move_clock(10m)
+    expect tess.get("{lab.path}/stuck").json_at("stuck.0.cannot_compile") == "true"
+  })
+}
