@@ -242,3 +242,25 @@ test "a student whose build fails is listed, even if the compiler's message is s
     expect tess.get("{lab.path}/stuck").json_at("stuck.0.cannot_compile") == "true"
   })
 }
+
+// Lists of different names, on each side of the limits on their number and their size.
+fn each_list_of_names() -> List<Text> {
+  (count, size) = each((0, 0), (1, 0), (1, 1), (1, 200), (1, 201), (250, 4), (251, 4))
+  List.filled_by(count, n => "{n}".pad_end(size).first_bytes(size))
+}
+
+test "the limits on checks apply just to an attempt that compiled" {
+  (compiled, field, names) = (each(false, true), each("passed", "failed"), each_list_of_names())
+  with_class(["ann"], (lab, prof, _) => {
+    body = json.object().put("student", "ann").put("exercise", "sort").put("compiled", compiled)
+    reply = lab.post(body.put(field, names).finish())
+    if compiled and not (1 <= names.size <= 250 and 1 <= names[0].size <= 200) {
+      expect reply.status() == 400 and stored_rows("progress").is_empty()
+    } else {
+      expect reply.status() == 204
+      expect progress_of(prof, lab, "ann").int_at("exercises.0.attempts") == 1
+      known = prof.get("{lab.path}/order?exercise=sort").int_at("checks.size")
+      expect known == if compiled { names.size } else { 0 }
+    }
+  })
+}
