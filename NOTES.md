@@ -22,7 +22,7 @@ SPEC.md is a short brief, so these were decided without the owner.
 - Nobody signs up by themselves. The instructor adds each person, and can't add another instructor or remove themselves.
 - Accounts and staff are shared by all labs, and anyone who is signed in sees every lab's title.
 - People's names ignore case. Exercises' and checks' names are compared exactly, and come into being when an attempt first names them.
-- An attempt for a name that isn't a student's gets 422. One that compiled gets 400 if it names no check, or names one as both passed and failed. One in a closed lab, or over a limit on the lab's exercises or an exercise's students or checks, gets 409. A list of over 250 checks gets 400.
+- An attempt for a name that isn't a student's gets 422. One that compiled gets 400 if it names no check, names one as both passed and failed, or has a list of over 250 checks or a name that's empty or too long. One in a closed lab, or over a limit on the lab's exercises or an exercise's students or checks, gets 409. One of over 400,000 bytes gets 413, whether or not it compiled.
 - Attempts are ordered and timed by when the server saves them. So a checker should send one student's attempts one after another.
 - Each exercise keeps a summary of a student's attempts, and not the attempts themselves.
 - Checks' tendencies can form a circle. If that leaves no failing check that comes first, a student is stuck at all that they're failing.

@@ -57,15 +57,21 @@ fn issue_key(instructor: Instructor, request: Request, lab: Str) -> Response {
   )
 }
 
-type CheckNames = List<CheckName> where it.size <= max_checks
+fn are_check_names(names: [Text]) -> Bool {
+  names.size <= max_checks and names.all(name => CheckName.of(name) is not none)
+}
 
+// If it didn't compile, its lists are ignored, so they may hold anything, such as the compiler's
+// messages.
 data NewAttempt is Json {
   student: Text,
   exercise: ExerciseName,
   compiled: Bool = true,
-  passed: CheckNames = [],
-  failed: CheckNames = [],
+  passed: List<Text> = [],
+  failed: List<Text> = [],
 }
+  where not compiled or (are_check_names(passed) and are_check_names(failed)),
+    "passed and failed may each have up to 250 names, of 1 to 200 bytes"
 
 // Gives a number to each check that's new to the exercise.
 fn NewAttempt.to_attempt(self, edit exercise: Exercise) -> Attempt {
@@ -100,8 +106,8 @@ fn NewAttempt.to_attempt(self, edit exercise: Exercise) -> Attempt {
 
   if not @compiled { return :did_not_compile }
   results = Results {
-    passed: exercise.numbers(@passed),
-    failed: exercise.numbers(@failed),
+    passed: exercise.numbers(@passed.map(name => CheckName(name))),
+    failed: exercise.numbers(@failed.map(name => CheckName(name))),
   } catch _ {
     fail error.conflict("The exercise has too many checks.", code: "too_many_checks")
   }
