@@ -96,14 +96,52 @@ fn check_reports(prof: web.Client, lab: Str) {
   )
 }
 
+// A second lab has what makes a reply longest. Each byte of this padding takes six in JSON.
+const widest_names: List<Text> = List.filled_by(checks, n => "{n}".pad_end(200, '\u{1}'))
+
+data Attempt is Json { student: Text, exercise: Text, passed: List<Text>, failed: List<Text> }
+
+fn report_wide(
+  checker: web.Client,
+  lab: Str,
+  student: Int,
+  exercise: Str,
+  passes: fn(Int) -> Bool,
+) {
+  var attempt = Attempt { student: "s{student}", exercise, passed: [], failed: [] }
+  for check, name in widest_names {
+    if passes(check) { attempt.passed.push(name) } else { attempt.failed.push(name) }
+  }
+
+  _ = checker.post("/labs/{lab}/attempts", :json(json.encode(attempt)))
+}
+
+// Everyone is in the longest loop, and fails all but one check in each of its states.
+fn check_longest_stuck_list(prof: web.Client, checker: web.Client, lab: Str) {
+  _ = tasks.map_index(students, student => {
+    for state in long_loop {
+      report_wide(checker, lab, student, "loops", check => check == state)
+    }
+  })
+
+  stuck = prof.get_json<json.Tree>("/labs/{lab}/stuck")
+  expect_count("stuck", stuck.at("total").int(), students)
+}
+
+// Returns a new lab's id, and a client that has its key.
+fn open_lab(prof: web.Client, url: Url) -> (Text, web.Client) {
+  lab = prof.post_json<Lab>("/labs", `{"title":"A large lab"}`).id
+  key = prof.post_json<Key>("/labs/{lab}/key", `{}`).key
+  (lab, web.Client { site: web.site(url), auth: web.bearer_from_secret(copy key, url) })
+}
+
 fn main() {
   url = settings.url("URL") else panic("URL isn't set")
   var prof = web.Client { site: web.site(url) }, server = start()
   session = prof.post_json<Session>("/login", json.encode(Login { name: "prof", password }))
   prof.auth = web.bearer_from_secret(copy session.token, url)
-  lab = prof.post_json<Lab>("/labs", `{"title":"The largest lab"}`).id
-  key = prof.post_json<Key>("/labs/{lab}/key", `{}`).key
-  checker = web.Client { site: web.site(url), auth: web.bearer_from_secret(copy key, url) }
+  (lab, checker) = open_lab(prof, url)
+  (wide_lab, wide_checker) = open_lab(prof, url)
 
   for student in 0..students {
     _ = prof.post("/people", :json(json.encode(Login { name: "s{student}", password })))
@@ -115,6 +153,7 @@ fn main() {
   _ = exec.stop(server, :kill, 0s)
   server = start()
   check_reports(prof, lab)
+  check_longest_stuck_list(prof, wide_checker, wide_lab)
 
   _ = prof.request("/labs/{lab}", web.Request { method: "DELETE" })
   if exec.stop(server, :term, 10s) is not :exited(0) { panic("the server didn't stop cleanly") }
