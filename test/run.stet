@@ -3,6 +3,7 @@
 // address in URL.
 import exec
 import json { Json }
+import random
 import settings
 import tasks
 import web
@@ -96,7 +97,8 @@ fn check_reports(prof: web.Client, lab: Str) {
   )
 }
 
-// A second lab has what makes a reply longest. Each byte of this padding takes six in JSON.
+// Each report below gets a lab that makes its reply about as long as the limits allow. Each byte of
+// this padding takes six in JSON.
 const widest_names: List<Text> = List.filled_by(checks, n => "{n}".pad_end(200, '\u{1}'))
 
 data Attempt is Json { student: Text, exercise: Text, passed: List<Text>, failed: List<Text> }
@@ -116,16 +118,76 @@ fn report_wide(
   _ = checker.post("/labs/{lab}/attempts", :json(json.encode(attempt)))
 }
 
+fn get_long(prof: web.Client, path: Url) -> json.Tree {
+  json.decode<json.Tree>(prof.request(path, web.Request { max_body: 48 << 20 }).body)
+}
+
 // Everyone is in the longest loop, and fails all but one check in each of its states.
-fn check_longest_stuck_list(prof: web.Client, checker: web.Client, lab: Str) {
+fn check_longest_stuck_list(prof: web.Client, url: Url) {
+  (lab, checker) = open_lab(prof, url)
   _ = tasks.map_index(students, student => {
     for state in long_loop {
       report_wide(checker, lab, student, "loops", check => check == state)
     }
   })
 
-  stuck = prof.get_json<json.Tree>("/labs/{lab}/stuck")
-  expect_count("stuck", stuck.at("total").int(), students)
+  var listed = List<Text>()
+  while listed.size < students {
+    page = get_long(prof, "/labs/{lab}/stuck?skip={listed.size}")
+    expect_count("stuck", page.at("total").int(), students)
+    names: List<Text> = page.at("stuck").items().map(entry => entry.at("student").text())
+    if names.is_empty() { panic("a page is empty before the list's end") }
+    listed += names
+  }
+
+  expect_count("entries", listed.size, students)
+  expect_count("different students", Set.of(listed).size, students)
+}
+
+// Everyone fails another half of the checks, so they share few groups.
+fn check_longest_groups(prof: web.Client, url: Url) {
+  (lab, checker) = open_lab(prof, url)
+  _ = tasks.map_index(students, student => {
+    var rng = random.new(student)
+    report_wide(checker, lab, student, "scattered", _ => rng.below(2) == 0)
+  })
+
+  reply = get_long(prof, "/labs/{lab}/groups?exercise=scattered")
+  sizes = reply.at("groups").items().map(group => group.at("students").items().count())
+  expect_count("grouped students", sizes.sum(), students)
+}
+
+// Three students pass the checks one at a time, which puts every pair of them in order.
+fn check_longest_order(prof: web.Client, url: Url) {
+  (lab, checker) = open_lab(prof, url)
+  _ = tasks.map_index(3, student => {
+    for last in 0..checks {
+      report_wide(checker, lab, student, "stairs", check => check <= last)
+    }
+  })
+
+  reply = get_long(prof, "/labs/{lab}/order?exercise=stairs")
+  pairs = reply.at("checks").items().map(check => check.at("usually_after").items().count())
+  expect_count("ordered pairs", pairs.sum(), checks * (checks - 1) / 2)
+}
+
+// In each exercise, three students pass everything, and then get stuck at all of it.
+fn check_longest_progress_and_obstacles(prof: web.Client, url: Url) {
+  (lab, checker) = open_lab(prof, url)
+  _ = tasks.map_index(3, student => {
+    for exercise in 0..exercises {
+      for score in [checks, 1, 0, 1, 0] {
+        report_wide(checker, lab, student, "e{exercise}", check => check < score)
+      }
+    }
+  })
+
+  progress = get_long(prof, "/labs/{lab}/students/s0")
+  expect_count("exercises", progress.at("exercises").items().count(), exercises)
+
+  reply = get_long(prof, "/labs/{lab}/obstacles")
+  sizes = reply.at("obstacles").items().map(obstacle => obstacle.at("checks").items().count())
+  expect_count("checks in obstacles", sizes.sum(), exercises * checks)
 }
 
 // Returns a new lab's id, and a client that has its key.
@@ -141,7 +203,6 @@ fn main() {
   session = prof.post_json<Session>("/login", json.encode(Login { name: "prof", password }))
   prof.auth = web.bearer_from_secret(copy session.token, url)
   (lab, checker) = open_lab(prof, url)
-  (wide_lab, wide_checker) = open_lab(prof, url)
 
   for student in 0..students {
     _ = prof.post("/people", :json(json.encode(Login { name: "s{student}", password })))
@@ -153,7 +214,11 @@ fn main() {
   _ = exec.stop(server, :kill, 0s)
   server = start()
   check_reports(prof, lab)
-  check_longest_stuck_list(prof, wide_checker, wide_lab)
+
+  check_longest_stuck_list(prof, url)
+  check_longest_groups(prof, url)
+  check_longest_order(prof, url)
+  check_longest_progress_and_obstacles(prof, url)
 
   _ = prof.request("/labs/{lab}", web.Request { method: "DELETE" })
   if exec.stop(server, :term, 10s) is not :exited(0) { panic("the server didn't stop cleanly") }
