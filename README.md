@@ -48,8 +48,8 @@ Bodies and replies are JSON. A token or a key goes in `Authorization: Bearer …
 | `GET /labs/:lab/exercises` | staff | How many have attempted and finished each |
 | `GET /labs/:lab/groups?exercise=` | staff | The current groups |
 | `GET /labs/:lab/order?exercise=` | staff | Which checks tend to be passed before others |
-| `GET /labs/:lab/stuck` | staff | Who is stuck, why and at what. Takes `?skip=` and `?limit=` (up to 200) |
-| `GET /labs/:lab/obstacles` | instructor | What's worth explaining, most students first. Takes the same |
+| `GET /labs/:lab/stuck` | staff | Who is stuck, why and at what. Takes `?limit=` (up to 200), and the last page's `next` as `?skip=`. A page ends early once it has 8 MB |
+| `GET /labs/:lab/obstacles` | instructor | What's worth explaining, most students first. Takes `?skip=` and `?limit=` (up to 200) |
 | `GET /healthz` | anyone | Whether the server is up |
 
 A lab holds up to 30 exercises, each with up to 200 students and 250 checks. An exercise's or a check's name has up to 200 bytes.

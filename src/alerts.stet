@@ -70,7 +70,8 @@ data StuckView is Json {
   has_moved_on: Bool,
 }
 
-data StuckListView is Json { total: Int, stuck: List<StuckView> }
+// `next` is the `skip` for the next page, if there is one.
+data StuckListView is Json { total: Int, stuck: List<StuckView>, next: Int? }
 
 fn Call.view(self, now: Moment) -> StuckView {
   exercise = @class.exercise
@@ -89,13 +90,29 @@ fn Call.view(self, now: Moment) -> StuckView {
   }
 }
 
+// An entry repeats its checks' names up to eight times, so 200 of them can be too much for a reply.
+const full_page_bytes = 8_000_000
+
+// Ends early once it's full, but never before its first entry.
+fn page_of(calls: [Call], ranks: Ranks, now: Moment) -> StuckListView {
+  var stuck = List<StuckView>(), bytes = 0
+  for call in ranks.of(calls) {
+    if bytes >= full_page_bytes { break }
+    view = call.view(now)
+    bytes += json.encode(view).size
+    stuck.push(view)
+  }
+
+  end = ranks.skip + stuck.size
+  StuckListView { total: calls.size, stuck, next: if end < calls.size { end } else { none } }
+}
+
 fn list_stuck(staff: Staff, request: Request, lab: Str, ranks: Ranks) -> StuckListView {
   now = Clock.now()
   database.read(request, state => {
     timing = error.found(state.labs.get(lab)).timing(now)
     in_lab = classes.in_lab(state, access.staff_viewer(staff), lab)
-    calls = calls_for_help(in_lab, timing)
-    StuckListView { total: calls.size, stuck: ranks.of(calls).map(call => call.view(timing.now)) }
+    page_of(calls_for_help(in_lab, timing), ranks, timing.now)
   })
 }
 

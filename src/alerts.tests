@@ -36,8 +36,11 @@ test "an assistant sees who is stuck and at what, longest first" {
       has_moved_on: false,
     })
 
+    first = tess.get("{lab.path}/stuck?limit=1")
+    expect who(first) == "di on sort" and first.int_at("next") == 1
     second = tess.get("{lab.path}/stuck?skip=1&limit=1")
     expect who(second) == "ann on sort" and second.int_at("total") == 2
+    expect json.decode<StuckListView>(second.body).next is none
     expect who(tess.get("{lab.path}/stuck?skip=3")) == ""
   })
 }

@@ -138,6 +138,7 @@ fn check_longest_stuck_list(prof: web.Client, url: Url) {
     names: List<Text> = page.at("stuck").items().map(entry => entry.at("student").text())
     if names.is_empty() { panic("a page is empty before the list's end") }
     listed += names
+    expect_count("next", page.at("next").opt_int() else students, listed.size)
   }
 
   expect_count("entries", listed.size, students)
