@@ -25,6 +25,7 @@ pub spec fn Member.describes(self, work: Work) -> Bool {
   @student == work.student
     and (@stage is :never_compiled) == not work.progress.has_compiled()
     and (@stage is :finished) == work.progress.has_finished()
+    and @failing.size == work.progress.failure_count()
     and every check: Check { @failing.has(check) == work.progress.is_failing(check) }
 }
 

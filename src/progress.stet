@@ -59,6 +59,10 @@ pub spec fn Progress.is_failing(self, check: Check) -> Bool {
   @has_compiled() and @trail[@trail.size - 1].failed.has(check)
 }
 
+pub spec fn Progress.failure_count(self) -> Int {
+  if @has_compiled() { @trail[@trail.size - 1].failed.size } else { 0 }
+}
+
 pub spec fn Progress.has_finished(self) -> Bool {
   @has_compiled() and @trail[@trail.size - 1].failed.size == 0
 }

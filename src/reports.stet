@@ -50,9 +50,17 @@ spec fn is_failing(work: Work, exercise: Exercise, name: Text) -> Bool {
   }
 }
 
+// Whether these names cover over half as many checks as the student is failing, if they fail any.
+spec fn are_most_failures(names: [Text], work: Work, exercise: Exercise) -> Bool {
+  work.progress.failure_count() == 0 or any checks: Set<Check> {
+    exercise.are_named(checks, names) and 2 * checks.size > work.progress.failure_count()
+  }
+}
+
 spec fn GroupView.is_true_of(self, work: Work, exercise: Exercise) -> Bool {
   (@stage is :never_compiled) == not work.progress.has_compiled()
     and (@stage is :finished) == work.progress.has_finished()
+    and are_most_failures(@failing, work, exercise)
     and every name in @failing { is_failing(work, exercise, name) }
 }
 
@@ -101,7 +109,8 @@ fn stored_groups(state: State, viewer: Viewer, lab: Str, name: Str) -> GroupsVie
     }
   }
 
-  // Everyone who is listed has such a row, and by that row is failing all that their group is.
+  // Everyone who is listed has such a row, and by that row is failing all that their group is,
+  // which is over half of their failures.
   claim if succeeds and state.exercises.row((lab, name)) is some(exercise) {
     every group in result.groups {
       every member in group.students {
