@@ -70,6 +70,10 @@ pub fn State.remove_lab(edit self, lab: Str) {
 
 pub fn State.is_checker(self, lab: Str, user_id: Str) -> Bool { @labs.get(lab)?.checker == user_id }
 
+fn State.is_open(self, lab: Str) -> Bool {
+  @labs.get(lab) is some(found) and found.closed_at is none
+}
+
 pub State is saved_state.Stored {
   keeps_members = true
 
@@ -113,11 +117,14 @@ pub State is saved_state.Stored {
 
     tx.guard_rule("progress is only removed along with its lab or its student", is_never_lost)
 
-    in_open_lab = progress.all_changes(before.progress, ((lab, _, _), _, row) => {
-      row is none or (labs.get(lab) is some(found) and found.closed_at is none)
+    in_open_lab = exercises.all_changes(before.exercises, ((lab, _), _, row) => {
+      row is none or after.is_open(lab)
     })
+      and progress.all_changes(before.progress, ((lab, _, _), _, row) => {
+        row is none or after.is_open(lab)
+      })
 
-    kept_in_open_lab = tx.keeps_rule("progress is only made in an open lab", in_open_lab)
+    kept_in_open_lab = tx.keeps_rule("results are only written in an open lab", in_open_lab)
     proved require kept_in_open_lab
 
     // A row's owner decides who can read it.

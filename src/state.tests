@@ -80,9 +80,14 @@ test "an exercise has at most 200 students" {
   )
 }
 
-test "progress is only made in an open lab" {
+test "results are only written in an open lab" {
   key: ProgressKey = ("past", "sort", "ann")
   expect not is_allowed("key:1", :student, state => state.progress.put(key, row_of("ann")))
+  expect not is_allowed(
+    "key:1",
+    :student,
+    state => state.exercises.put(("past", "sort"), Exercise()),
+  )
 }
 
 test "an exercise can't have two rows with one name" {
