@@ -6,9 +6,14 @@ SPEC.md is a short brief, so these were decided without the owner.
 - **How long is "stopped making progress"?** Ten minutes, unless the instructor sets another time for the lab.
 - **What's "worth explaining to everyone"?** Something that at least three students, and at least a fifth of the lab, are stuck at.
 - **Is a student stuck if they break an exercise that they had finished?** Yes, and at once if their last first pass was long ago, since passing a check again doesn't reset the timer.
-- **Does the checker report every check each time?** An attempt that compiled is taken as the whole picture, so a check that it leaves out isn't failing any more. That lets the instructor drop a check during a lab, but a checker that ran only a few, and saw them pass, would make a student look finished.
+- **Does the checker report every check each time?** An attempt that compiled is taken as the whole picture, so a check that it leaves out isn't failing any more. That lets the instructor drop a check during a lab, but a checker that ran only a few, and saw them pass, would make a student look finished. The alternative is that a check stays failing until it passes.
+- **What does the checker send if a program compiles, but crashes or hangs before any check ends?** It has to list the checks as failed. An attempt that names none gets 400, so a student who has only those is in no group and is never called stuck. The alternative is to count it as a compile error is counted.
+- **Should students who have moved on count toward an obstacle?** They do, so an exercise that the class has left unfinished can stay at the top of the instructor's list. The alternative is to count only those who are still at it.
 - **Should staff see students who have submitted nothing?** They don't. A lab has no roster, so its students are those who have made an attempt in it.
 - **May a student learn that a limit was reached?** They can. An attempt that's refused because classmates have filled the lab or the exercise is missing from their progress.
+- **Can a student choose the names that the checker sends?** It's assumed that they can't. A name is kept until its lab is removed, so 30 made-up exercises, or 250 made-up checks, shut out every new one. The alternative is for the instructor to list them, or be able to remove one.
+- **Who can remove an instructor?** Nobody. One who loses their password can be given a second account in the server's settings, but the first keeps its access, even if it was stolen. The alternative is for the settings to name the only instructor.
+- **Do people share the lab's machines, or one network address?** It's assumed that they log out, and have addresses of their own. A session lasts 30 days, and repeated wrong passwords for a name can get its real owner 429 at the same address. The alternatives are sessions of a few hours, and keeping staff on another network.
 
 ## Rules that must always hold
 1. I'm in exactly one group for each exercise that I've attempted, however often I submit.

@@ -25,6 +25,8 @@ It listens on `HOST` and `PORT` (127.0.0.1:8080), and keeps its data in the fold
 
 The last call shows that Ann is alternating between failing `ties` and failing `empty`.
 
+Behind a proxy, set `STET_BEHIND_PROXY` (see `stet doc DEPLOY`). Otherwise everyone has one address, and a student's wrong guesses at an assistant's password can keep that assistant from logging in.
+
 ## Routes
 Bodies and replies are JSON. A token or a key goes in `Authorization: Bearer …`. Staff are the assistants and the instructor.
 
@@ -66,16 +68,16 @@ A lab holds up to 30 exercises, each with up to 200 students and 250 checks. An 
 ## What's proved
 These hold for every input and any stored rows. They take the store's word for reading and writing a row, and say nothing of a call that panics or runs out of time or memory.
 
-- **Saving an attempt** carries on from the student's stored row, and changes nobody else's. If it compiled, they're then passing and failing just the checks that it named. Their timer starts again if one of those is passed for the first time, and not otherwise. A first pass is never forgotten or made up, and it ends any alternating. No other code makes or changes progress. *Finding the student by name is only tested, and so is that the route accepts a valid attempt.*
-- **An attempt that didn't compile** changes nothing in the student's progress but the counts of attempts and compile errors, and the time of the last attempt. If it's the student's first, it also starts their timer. Any checks that were sent with it are ignored.
+- **Saving an attempt** carries on from the student's stored row, and changes nobody else's. If it compiled, they're then passing and failing just the checks that it named. Their timer starts again if one of those is passed for the first time, and not otherwise. A first pass is never forgotten or made up, and it ends any alternating. No other code works out a student's progress. *Finding the student by name is only tested. So is that the route accepts a valid attempt and saves it just once, and that no code copies a row or puts an old one back.*
+- **An attempt that didn't compile** changes nothing in the student's progress but the counts of attempts and compile errors, and the time of the last attempt. If it's the student's first, it also starts their timer. Any checks that were sent with it are ignored. *That reading the request doesn't refuse them first is only tested.*
 - **Groups.** Each student who has a stored row for an exercise is in exactly one of its groups, and nobody else is in any. That rests on no two rows having one name, which is checked on every write. By their stored row, each member is at their group's stage and is failing all of its shared checks, and those are over half of their failures. *That similar students do end up together is only tested, and so is `also_failing`.*
 - **Who is stuck.** The list is made from all of a lab's stored rows, and has just the unfinished students who have stalled or are alternating, as defined above. Whatever came before, getting the wrong results A B A B makes a student stuck, finishing ends it, and sending the same attempt again changes nothing about it. A closed lab's timers stop. *The list's order and pages, `has_moved_on` and `alternating_between` are only tested.*
 - **At what.** The order of checks follows the rule above. Given that order, a stuck student is stuck at the failing checks that come after no other that they're failing, or at all of them if there's no such check. So there's always one, unless they've never compiled. *That each exercise's own order is used is only tested, and so are the counts in its report.*
 - **Obstacles.** Given an exercise's stuck students and the lab's size, everything that stops three of them and a fifth of the lab is found, and nothing else is. Each obstacle lists just the students whom it stops. *Counting the lab, merging checks and ranking obstacles are only tested.*
-- **Privacy.** A student's stored progress can be read only by staff, by that student, or to record an attempt. A student's view of their own progress, and any refusal of it, is the same whatever a classmate's row holds. An exercise's entry is the same whatever checks classmates have added to it. *This trusts sign-in, and says nothing of how long a reply takes. Any code can see who has a row. That no other route tells a student about their classmates is only tested, and so is that an exercise which only they have attempted stays hidden.*
+- **Privacy.** A student's stored progress can be read only by staff, by that student, or to record an attempt. A student's view of their own progress, and any refusal of it, is the same whatever a classmate's row holds. An exercise's entry is the same whatever checks classmates add to it afterward. *This trusts sign-in, and says nothing of how long a reply takes. Any code can see who has a row. That no other route tells a student about their classmates is only tested. So is that the student can't tell which checks they named beforehand, or see an exercise that only they have attempted.*
 - **For every route,** only an open lab's own checker writes results, progress belongs to the student whom it's about, and a check keeps its name for as long as its lab exists.
 
-The proofs about reports stop short of the handlers. Passing in the caller, the lab and the time is only tested, and so is making the JSON. For stuck students and obstacles, that includes filling in each entry's fields.
+The proofs about reports stop short of the handlers. Passing in the caller, the lab and the time is only tested, and so is making the JSON. For stuck students, obstacles and a student's progress, that includes filling in each entry's fields.
 
 **Checked on every write:** only the instructor changes a lab or removes results, progress is only removed along with its lab or its student, an exercise has one row for each name, and the limits on exercises and students.
 
@@ -83,4 +85,5 @@ The proofs about reports stop short of the handlers. Passing in the caller, the 
 - compare every report with a slow model, in labs of up to twenty students and three exercises that are closed, restarted and lose a student;
 - run a scene twice, with classmates who form an order and obstacles in only one run, and compare all that a stalled student is sent;
 - race attempts against each other and against disk faults;
-- run the largest lab through the built program.
+- retry attempts after new keys, restarts and closing;
+- run the largest lab, and each report at its longest, through the built program.
