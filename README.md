@@ -25,7 +25,7 @@ It listens on `HOST` and `PORT` (127.0.0.1:8080), and keeps its data in the fold
 
 The last call shows that Ann is alternating between failing `ties` and failing `empty`.
 
-Behind a proxy, set `STET_BEHIND_PROXY` (see `stet doc DEPLOY`). Otherwise everyone has one address, and a student's wrong guesses at an assistant's password can keep that assistant from logging in.
+Behind a proxy, set `STET_BEHIND_PROXY` (see `stet doc http.Config.proxies`). Otherwise everyone has one address, and a student's wrong guesses at an assistant's password can keep that assistant from logging in.
 
 ## Routes
 Bodies and replies are JSON. A token or a key goes in `Authorization: Bearer …`. Staff are the assistants and the instructor.
