@@ -54,6 +54,18 @@ test "an assistant sees the states that a student alternates between" {
   })
 }
 
+test "alternating goes by a student's whole results, and not by what each report names" {
+  with_class(["ann", "bo"], (lab, _, tess) => {
+    lab.submit("ann", "-. .- -. .-")
+    lab.submit("bo", "+-- -+. +-. -+.")
+    expect tess.get("{lab.path}/students/ann").json_at("exercises.0.failing") == `["a","b"]`
+
+    stuck = tess.get("{lab.path}/stuck")
+    expect who(stuck) == "bo on sort" and stuck.json_at("stuck.0.reasons") == `["alternating"]`
+    expect stuck.json_at("stuck.0.alternating_between") == `[["b","c"],["a","c"]]`
+  })
+}
+
 test "a student who has left an exercise for another is listed last" {
   with_class(["ann"], (lab, _, tess) => {
     lab.submit("ann", "-", "first")

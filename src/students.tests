@@ -1,5 +1,5 @@
-import server/scenarios { wait }
-import ./scene { add_person, log_in, open_lab, with_server }
+import server/scenarios { Reply, wait }
+import ./scene { add_person, log_in, open_lab, with_class, with_server }
 
 with scenarios
 
@@ -65,5 +65,49 @@ test "a student sees that they've stalled, by the lab's own time limit" {
     expect ann.get("{path}/progress").json_at("exercises.0.stuck_because") == "[]"
     wait(1s)
     expect ann.get("{path}/progress").json_at("exercises.0.stuck_because") == `["stalled"]`
+  })
+}
+
+// Writes the first exercise's results, as in "+a -b".
+fn results_in(reply: Reply) -> Text {
+  view = json.decode<StudentView>(reply.body).exercises[0]
+  (view.passed.map(name => "+{name}") + view.failing.map(name => "-{name}")).join(" ")
+}
+
+test "a student whose program crashes partway is still failing the checks that it didn't reach" {
+  with_class(["ann"], (lab, _, tess) => {
+    lab.submit("ann", "+--")
+    wait(5m)
+    lab.submit("ann", "+..")
+    own = log_in("ann").get("{lab.path}/progress")
+    expect results_in(own) == "+a -b -c" and own.int_at("exercises.0.attempts") == 2
+    expect own.json_at("exercises.0.finished") == "false"
+
+    wait(5m)
+    stuck = tess.get("{lab.path}/stuck")
+    expect stuck.json_at("stuck.0.reasons") == `["stalled"]`
+    expect stuck.json_at("stuck.0.stuck_at") == `["b","c"]`
+  })
+}
+
+test "a student can finish, and break a check, by reports of one check at a time" {
+  with_class(["ann"], (lab, _, _) => {
+    (ann, path) = (log_in("ann"), "{lab.path}/progress")
+    lab.submit("ann", "+--")
+    wait(10m)
+    expect ann.get(path).json_at("exercises.0.stuck_because") == `["stalled"]`
+
+    lab.submit("ann", ".+.")
+    second = ann.get(path)
+    expect results_in(second) == "+a +b -c" and second.json_at("exercises.0.stuck_because") == "[]"
+    expect second.text_at("exercises.0.progressed_at")
+      == second.text_at("exercises.0.last_attempt_at")
+
+    lab.submit("ann", "..+")
+    third = ann.get(path)
+    expect results_in(third) == "+a +b +c" and third.json_at("exercises.0.finished") == "true"
+
+    lab.submit("ann", "-..")
+    expect results_in(ann.get(path)) == "+b +c -a"
   })
 }
