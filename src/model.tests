@@ -33,7 +33,17 @@ fn History.compiled(self) -> List<Text> {
   @log.map(entry => entry.marks).filter(marks => marks != "!")
 }
 
-fn History.failing(self) -> List<Text> { marked(@compiled().last() else "", '-') }
+// Each check's last result in these attempts, as marks.
+fn whole_picture(attempts: [Text]) -> Text {
+  var picture = ""
+  for at in 0..checks.size {
+    picture.add(attempts.last_where(marks => marks[at] != '.')?.slice(at, at + 1) else ".")
+  }
+
+  picture
+}
+
+fn History.failing(self) -> List<Text> { marked(whole_picture(@compiled()), '-') }
 
 fn History.stage(self) -> Text {
   if @compiled().is_empty() { return "never_compiled" }
@@ -55,7 +65,8 @@ fn History.last_progress(self) -> Entry {
 
 // What fails in each wrong state, from the earlier of the two that the student has gone back to.
 fn History.alternating_between(self) -> List<List<Text>> {
-  var moves = @compiled()
+  attempts = @compiled()
+  var moves = List.filled_by(attempts.size, at => whole_picture(attempts[..at + 1]))
   moves.dedup()
   recent = moves.last_items(8)
   if recent.size < 2 { return [] }
@@ -304,7 +315,7 @@ fn Model.expect_progress(self, prof: TestClient, student: Str) {
     attempts: one.log.size,
     compile_errors_in_a_row: one.log.reversed().find_where(entry => entry.marks != "!")
       else one.log.size,
-    passed: marked(one.compiled().last() else "", '+'),
+    passed: marked(whole_picture(one.compiled()), '+'),
     failing: one.failing(),
     ever_passed: checks.filter(check => one.first_pass(check) is not none),
   })
@@ -327,6 +338,8 @@ type Situation =
   | behind_an_earlier_check
   | stuck_when_closed
   | spared_by_closing
+  | stuck_though_last_report_only_passed
+  | alternating_by_partial_reports
 
 fn Model.meets(self, situation: Situation, stuck: [StuckEntry]) -> Bool {
   (troubles, obstacles) = (@shared_troubles(stuck), @obstacles(stuck))
@@ -347,6 +360,12 @@ fn Model.meets(self, situation: Situation, stuck: [StuckEntry]) -> Bool {
     :stuck_when_closed => @is_closed and not stuck.is_empty()
     :spared_by_closing =>
       @is_closed and stuck.size < @histories.count(one => one.stage() != "finished")
+    :stuck_though_last_report_only_passed => @histories.any(one => {
+      not @reasons(one).is_empty() and one.compiled().last() == "+..."
+    })
+    :alternating_by_partial_reports => @histories.any(one => {
+      @reasons(one).has("alternating") and one.compiled().last()?.has('.') == true
+    })
   }
 }
 
@@ -382,6 +401,11 @@ const steps: List<Str> = [
   "+-++",
   "+-..",
   "++++",
+  "+...",
+  ".+.+",
+  "..-.",
+  "-... .-.. -... .-..",
+  "+-.. -+.. +-.. -+..",
   "+--- ++-- +---",
   "++-- +-+- ++-- +-+-",
 ]

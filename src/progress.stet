@@ -51,9 +51,17 @@ spec fn passes(attempt: Attempt, check: Check) -> Bool {
   attempt is :compiled(results) and results.passed.has(check)
 }
 
+spec fn names(attempt: Attempt, check: Check) -> Bool {
+  attempt is :compiled(results) and (results.passed.has(check) or results.failed.has(check))
+}
+
 // These say what README.md's words mean. They call none of the code that they judge, so a slip in
 // that code can't change a claim along with it.
 pub spec fn Progress.has_compiled(self) -> Bool { @trail.size > 0 }
+
+pub spec fn Progress.is_passing(self, check: Check) -> Bool {
+  @has_compiled() and @trail[@trail.size - 1].passed.has(check)
+}
 
 pub spec fn Progress.is_failing(self, check: Check) -> Bool {
   @has_compiled() and @trail[@trail.size - 1].failed.has(check)
@@ -99,6 +107,24 @@ pub fn Progress.record(edit self, attempt: Attempt, now: Moment) {
       } else {
         none
       }
+  }
+
+  // Once a student is failing a check, they're failing it until an attempt of theirs passes it.
+  claim every check: Check {
+    if (old self).is_failing(check) and not passes(attempt, check) {
+      @is_failing(check) and not @has_finished()
+    }
+  }
+
+  // A check has the result that the attempt gives it, or else keeps its last one, if it had any.
+  claim every check: Check {
+    if attempt is :compiled(results) and names(attempt, check) {
+      @is_passing(check) == results.passed.has(check)
+        and @is_failing(check) == results.failed.has(check)
+    } else {
+      @is_passing(check) == (old self).is_passing(check)
+        and @is_failing(check) == (old self).is_failing(check)
+    }
   }
 
   // An attempt that didn't compile is counted, and changes nothing else.
