@@ -6,7 +6,6 @@ SPEC.md is a short brief, so these were decided without the owner.
 - **How long is "stopped making progress"?** Ten minutes, unless the instructor sets another time for the lab.
 - **What's "worth explaining to everyone"?** Something that at least three students, and at least a fifth of the lab, are stuck at.
 - **Is a student stuck if they break an exercise that they had finished?** Yes, and at once if their last first pass was long ago, since passing a check again doesn't reset the timer.
-- **Does the checker report every check each time?** An attempt that compiled is taken as the whole picture, so a check that it leaves out isn't failing any more. That lets the instructor drop a check during a lab, but a checker that ran only a few, and saw them pass, would make a student look finished. The alternative is that a check stays failing until it passes.
 - **What does the checker send if a program compiles, but crashes or hangs before any check ends?** It has to list the checks as failed. An attempt that names none gets 400, so a student who has only those is in no group and is never called stuck. The alternative is to count it as a compile error is counted.
 - **Should students who have moved on count toward an obstacle?** They do, so an exercise that the class has left unfinished can stay at the top of the instructor's list. The alternative is to count only those who are still at it.
 - **Should staff see students who have submitted nothing?** They don't. A lab has no roster, so its students are those who have made an attempt in it.
@@ -22,6 +21,7 @@ SPEC.md is a short brief, so these were decided without the owner.
 4. No other student can see my progress.
 5. If I've stopped making progress, the assistants are told, and told at what. If I've finished, they aren't.
 6. Only the lab's checker can report an attempt, and one that it was told is saved is never lost.
+7. Once I'm failing a check, I'm failing it until an attempt of mine passes it.
 
 ## Other rules
 - Nobody signs up by themselves. The instructor adds each person, and can't add another instructor or remove themselves.
@@ -31,7 +31,7 @@ SPEC.md is a short brief, so these were decided without the owner.
 - Attempts are ordered and timed by when the server saves them. So a checker should send one student's attempts one after another.
 - Each exercise keeps a summary of a student's attempts, and not the attempts themselves.
 - Checks' tendencies can form a circle. If that leaves no failing check that comes first, a student is stuck at all that they're failing.
-- A student whose latest attempt didn't compile stays in the group of their last one that did.
+- A student whose latest attempt didn't compile stays in the group that their results put them in.
 - A student who leaves an exercise unfinished for another stays stuck on it, and counts toward its obstacles. The list of stuck students marks that as `has_moved_on` and puts it last. Otherwise the longest without progress come first.
 - Students aren't shown which check they're stuck at, since that's inferred from their classmates' attempts.
 - A key can be issued without the password for ten minutes after logging in. If two are asked for at once, one may get 409.

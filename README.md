@@ -54,10 +54,14 @@ Bodies and replies are JSON. A token or a key goes in `Authorization: Bearer …
 | `GET /labs/:lab/obstacles` | instructor | What's worth explaining, most students first. Takes `?skip=` and `?limit=` (up to 200) |
 | `GET /healthz` | anyone | Whether the server is up |
 
-A lab holds up to 30 exercises, each with up to 200 students and 250 checks. An exercise's or a check's name has up to 200 bytes.
+## Limits
+- A lab holds up to 30 exercises, each with up to 200 students and 250 checks. An exercise's or a check's name has up to 200 bytes.
+- A student whose reports have named only passes looks finished. So the checker should list the checks that it didn't reach as failed.
+- To withdraw a check, the checker reports it as passed. That counts like any other pass, so a first one restarts the student's timer.
 
 ## How it decides
-- **Failing and finished.** A student is failing what their latest attempt to compile failed. If that's nothing, they've finished.
+- **Results.** An attempt that compiled changes only the checks that it names. Every other check keeps that student's last result for it, or has none if their own attempts have never named it. That whole picture is their result in all that follows.
+- **Finished.** They've compiled, and are failing nothing.
 - **Stalled.** Each student has a timer for each exercise. It starts at their first attempt, and again whenever they pass a check for the first time. They've stalled if it reaches `stuck_after_minutes` and they haven't finished.
 - **Alternating.** Their last two changes of result each went back to a wrong one that they'd had before, as in A B A B. Their last eight results are remembered, leaving out repeats in a row and compile errors. A student who has stalled or is alternating is *stuck*.
 - **Order.** One check usually comes before another if at least three students passed it first, and they're at least four in five of those who passed either one first. Passing both in one attempt counts for neither.
@@ -68,10 +72,10 @@ A lab holds up to 30 exercises, each with up to 200 students and 250 checks. An 
 ## What's proved
 These hold for every input and any stored rows. They take the store's word for reading and writing a row, and say nothing of a call that panics or runs out of time or memory.
 
-- **Saving an attempt** carries on from the student's stored row, and changes nobody else's. If it compiled, they're then passing and failing just the checks that it named. Their timer starts again if one of those is passed for the first time, and not otherwise. A first pass is never forgotten or made up, and it ends any alternating. No other code works out a student's progress. *Finding the student by name is only tested. So is that the route accepts a valid attempt and saves it just once, and that no code copies a row or puts an old one back.*
+- **Saving an attempt** carries on from the student's stored row, and changes nobody else's. If it compiled, each check that it named then has that result, and every other keeps the one it had. So a student who is failing a check goes on failing it, and hasn't finished, until an attempt of theirs passes it. Their timer starts again if a check is passed for the first time, and not otherwise. A first pass is never forgotten or made up, and it ends any alternating. No other code works out a student's progress. *Finding the student by name is only tested. So is that the route accepts a valid attempt and saves it just once, and that no code copies a row or puts an old one back.*
 - **An attempt that didn't compile** changes nothing in the student's progress but the counts of attempts and compile errors, and the time of the last attempt. If it's the student's first, it also starts their timer. Any checks that were sent with it are ignored. *That reading the request doesn't refuse them first is only tested.*
 - **Groups.** Each student who has a stored row for an exercise is in exactly one of its groups, and nobody else is in any. That rests on no two rows having one name, which is checked on every write. By their stored row, each member is at their group's stage and is failing all of its shared checks, and those are over half of their failures. *That similar students do end up together is only tested, and so is `also_failing`.*
-- **Who is stuck.** The list is made from all of a lab's stored rows, and has just the unfinished students who have stalled or are alternating, as defined above. Whatever came before, getting the wrong results A B A B makes a student stuck, finishing ends it, and sending the same attempt again changes nothing about it. A closed lab's timers stop. *The list's order and pages, `has_moved_on` and `alternating_between` are only tested.*
+- **Who is stuck.** The list is made from all of a lab's stored rows, and has just the unfinished students who have stalled or are alternating, as defined above. Whatever came before, having the wrong results A B A B makes a student stuck, passing all that they're failing without failing anything ends it, and sending the same attempt again changes nothing about it. A closed lab's timers stop. *The list's order and pages, `has_moved_on` and `alternating_between` are only tested.*
 - **At what.** The order of checks follows the rule above. Given that order, a stuck student is stuck at the failing checks that come after no other that they're failing, or at all of them if there's no such check. So there's always one, unless they've never compiled. *That each exercise's own order is used is only tested, and so are the counts in its report.*
 - **Obstacles.** Given an exercise's stuck students and the lab's size, everything that stops three of them and a fifth of the lab is found, and nothing else is. Each obstacle lists just the students whom it stops. *Counting the lab, merging checks and ranking obstacles are only tested.*
 - **Privacy.** A student's stored progress can be read only by staff, by that student, or to record an attempt. A student's view of their own progress, and any refusal of it, is the same whatever a classmate's row holds. An exercise's entry is the same whatever checks classmates add to it afterward. *This trusts sign-in, and says nothing of how long a reply takes. Any code can see who has a row. That no other route tells a student about their classmates is only tested. So is that the student can't tell which checks they named beforehand, or see an exercise that only they have attempted.*

@@ -126,6 +126,14 @@ spec fn has_passed(progress: Progress, exercise: Exercise, name: Text) -> Bool {
   }
 }
 
+spec fn has_result(progress: Progress, exercise: Exercise, name: Text, is_pass: Bool) -> Bool {
+  any check: Check {
+    exercise.number_of(name) == check
+      and progress.is_passing(check) == is_pass
+      and progress.is_failing(check) == not is_pass
+  }
+}
+
 // Records the attempt as this student's. Its claims give the rules from end to end: from the names
 // that the checker sent to the rows that are stored.
 fn NewAttempt.save(
@@ -157,17 +165,22 @@ fn NewAttempt.save(
       and work.progress.progressed_at == was.progressed_at
   }
 
-  // Otherwise, the student is now passing and failing just the checks that it names.
+  // Otherwise, each check that it names now has that result, and every other keeps the one it had.
   claim if succeeds
       and @compiled
       and access.work_at(state, own) is some(work)
       and state.exercises.row(place) is some(exercise) {
-    work.progress.trail.last() is some(results)
-      and exercise.are_named(results.passed, @passed)
-      and exercise.are_named(results.failed, @failed)
+    work.progress.has_compiled()
+      and (every name in @passed { has_result(work.progress, exercise, name, true) })
+      and (every name in @failed { has_result(work.progress, exercise, name, false) })
+      and every check: Check {
+        (exercise.name_at(check) is some(name) and (@passed.has(name) or @failed.has(name)))
+          or (work.progress.is_passing(check) == was.is_passing(check)
+            and work.progress.is_failing(check) == was.is_failing(check))
+      }
   }
 
-  // Their timer starts again if one of those is passed for the first time, and only then.
+  // Their timer starts again if it passes a check for the first time, and only then.
   claim if succeeds
       and @compiled
       and access.work_at(state, own) is some(work)
@@ -202,6 +215,16 @@ fn NewAttempt.save(
   checker.record(edit state, @exercise, student, attempt, now)
   proof {
     if attempt is :compiled(results) and access.work_at(state, own) is some(work) {
+      prove every check in results.passed {
+        work.progress.is_passing(check) and not work.progress.is_failing(check)
+      }
+
+      prove every check in results.failed {
+        work.progress.is_failing(check) and not work.progress.is_passing(check)
+      }
+
+      prove every name in @passed { has_result(work.progress, named, name, true) }
+      prove every name in @failed { has_result(work.progress, named, name, false) }
       prove every check in results.passed { work.progress.first_passed.has(check) }
       prove every name in @passed { has_passed(work.progress, named, name) }
       if (every name in @passed { has_passed(was, named, name) }) {

@@ -25,7 +25,8 @@ test "a group forms around the commonest pattern" {
   expect grouped(["---++", "+---+", "++---", "++---"]) == "1 2 3 | 0"
 }
 
-test "only the latest attempt to compile decides a student's group" {
+test "only each check's last result decides a student's group" {
+  expect grouped(["+-- +..", "+--", "+-- .+."]) == "0 1 | 2"
   expect grouped(["-+ +- -+ +-", "+- ! !", "-+"]) == "0 1 | 2"
 }
 

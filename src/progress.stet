@@ -9,8 +9,16 @@ const trail_size = 8
 // A check's number within its exercise.
 pub type Check = Int where 0 <= it < max_checks
 
-// What an attempt that compiled found. A check in neither set wasn't run.
+// What one attempt found, or what all of a student's have. A check in neither set has no result.
 pub data Results { passed: Set<Check>, failed: Set<Check> }
+
+// A program may crash before it reaches a check, so one that the report leaves out stays as it was.
+fn Results.updated_by(self, report: Results) -> Results {
+  Results {
+    passed: @passed.difference(report.failed).union(report.passed),
+    failed: @failed.difference(report.passed).union(report.failed),
+  }
+}
 
 // An attempt that didn't compile has no results, so nothing can be read into it about a check.
 pub type Attempt = did_not_compile | compiled(Results)
@@ -29,8 +37,8 @@ pub type Progress {
   // For each check that was ever passed, the number of the attempt that first passed it.
   pub readonly first_passed: Map<Check, Int> = Map(),
 
-  // The results of the latest attempts that compiled, oldest first. Getting the same results twice
-  // running adds nothing, so each is a move from the one before.
+  // The student's whole results after each of the latest attempts that compiled, oldest first.
+  // Having the same results twice running adds nothing, so each is a move from the one before.
   pub readonly trail: List<Results> = [],
 }
   claim every results in @trail {
@@ -138,15 +146,15 @@ pub fn Progress.record(edit self, attempt: Attempt, now: Moment) {
   }
 
   // The last eight results are remembered, leaving out repeats in a row.
-  claim if attempt is :compiled(results) { @trail.last() == results }
-  claim if attempt is :compiled(results) {
-    if (old @trail).last() == results {
-      identical(@trail, old @trail)
-    } else if (old @trail).size < 8 {
-      identical(@trail, old @trail + [results])
-    } else {
-      identical(@trail, (old @trail)[1..] + [results])
-    }
+  claim if attempt is :compiled(_) {
+    @trail.last() is some(results)
+      and if (old @trail).last() == results {
+        identical(@trail, old @trail)
+      } else if (old @trail).size < 8 {
+        identical(@trail, old @trail + [results])
+      } else {
+        identical(@trail, (old @trail)[1..] + [results])
+      }
   }
 
   // Nobody who has just passed something new is said to be alternating.
@@ -160,17 +168,18 @@ pub fn Progress.record(edit self, attempt: Attempt, now: Moment) {
 
   @attempts += 1
   @last_attempt_at = now
-  :compiled(results) = attempt else {
+  :compiled(report) = attempt else {
     @compile_errors_in_a_row += 1
     return
   }
 
   @compile_errors_in_a_row = 0
-  if results.passed.any(check => not @first_passed.has(check)) { @progressed_at = now }
-  for check in results.passed {
+  if report.passed.any(check => not @first_passed.has(check)) { @progressed_at = now }
+  for check in report.passed {
     if not @first_passed.has(check) { @first_passed[check] = @attempts }
   }
 
+  results = if @latest() is some(earlier) { earlier.updated_by(report) } else { report }
   if @trail.last() == results { return }
   if @trail.size >= trail_size { @trail.remove(0) }
   @trail.push(results)
@@ -183,15 +192,13 @@ pub fn Progress.after(self, attempt: Attempt, now: Moment) -> Progress {
   next
 }
 
-// The results of the latest attempt that compiled.
+// Each check's last result, or none if no attempt has compiled.
 pub fn Progress.latest(self) -> read Results? { @trail.last() }
 
-// The checks that the latest attempt to compile passed.
 pub fn Progress.passing(self) -> Set<Check> {
   if @latest() is some(results) { results.passed } else { Set() }
 }
 
-// The checks that the latest attempt to compile failed.
 pub fn Progress.failing(self) -> Set<Check> {
   claim every check: Check { result.has(check) == @is_failing(check) }
 

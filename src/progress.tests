@@ -23,8 +23,9 @@ test "an attempt that didn't compile leaves the checks as they were" {
   expect after("+-- ! ! +--").compile_errors_in_a_row == 0
 }
 
-test "an exercise is finished while the latest attempt to compile failed nothing" {
+test "an exercise is finished while no check's last result is a failure" {
   expect after("+- ++").is_finished() and after("++ !").is_finished()
+  expect after("+- .+").is_finished() and not after("+- +.").is_finished()
   expect not after("!").is_finished() and not after("++ +-").is_finished()
 }
 

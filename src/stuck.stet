@@ -67,29 +67,30 @@ spec fn ago(progress: Progress, moves: Int) -> Results? {
   progress.trail.get(progress.trail.size - 1 - moves)
 }
 
-// Whoever has just got the wrong results A B A B is found stuck at once.
-pub fn circling_is_noticed(
-  take progress: Progress,
-  a: Results,
-  b: Results,
-  timing: Timing,
-) -> Bool {
+// Whoever has just had the wrong results A B A B is found stuck at once, whichever checks those
+// four reports named.
+pub fn circling_is_noticed(take progress: Progress, reports: [Results; 4], timing: Timing) -> Bool {
   claim result
 
+  progress.record(:compiled(reports[0]), timing.now)
+  a = copy progress.latest() else return false
+  progress.record(:compiled(reports[1]), timing.now)
+  b = copy progress.latest() else return false
   if a == b or a.failed.is_empty() or b.failed.is_empty() { return true }
-  progress.record(:compiled(a), timing.now)
-  progress.record(:compiled(b), timing.now)
   prove ago(progress, 1) == a and ago(progress, 0) == b
-  progress.record(:compiled(a), timing.now)
+  progress.record(:compiled(reports[2]), timing.now)
+  if progress.latest() != a { return true }
   prove ago(progress, 2) == a and ago(progress, 1) == b and ago(progress, 0) == a
-  progress.record(:compiled(b), timing.now)
+  progress.record(:compiled(reports[3]), timing.now)
+  if progress.latest() != b { return true }
   prove ago(progress, 3) == a and ago(progress, 2) == b
   prove ago(progress, 1) == a and ago(progress, 0) == b
   prove progress.goes_in_circles()
   reasons(progress, timing).has(:alternating)
 }
 
-// Whoever has just failed nothing isn't stuck, however long they then wait.
+// Whoever has just passed all that they were failing, and failed nothing, isn't stuck, however long
+// they then wait.
 pub fn finishing_ends_it(
   take progress: Progress,
   passed: Set<Check>,
@@ -98,6 +99,7 @@ pub fn finishing_ends_it(
 ) -> Bool {
   claim result
 
+  if not passed.has_all(progress.failing()) { return true }
   progress.record(:compiled(Results { passed, failed: Set() }), at)
   reasons(progress, later).is_empty()
 }
