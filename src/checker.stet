@@ -92,14 +92,10 @@ fn NewAttempt.to_attempt(self, edit exercise: Exercise) -> Attempt {
   claim exercise.extends(old exercise)
 
   // It's refused only for the reasons in NOTES.md.
-  claim if @compiled
-      and (@passed.size + @failed.size == 0 or @passed.any(name => @failed.has(name))) {
-    fails
-  }
+  claim if @compiled and @passed.any(name => @failed.has(name)) { fails }
 
   claim if fails {
-    @passed.size + @failed.size == 0
-      or @passed.any(name => @failed.has(name))
+    @passed.any(name => @failed.has(name))
       or exercise.has_no_room_for(@passed)
       or exercise.has_no_room_for(@failed)
   }
@@ -155,6 +151,9 @@ fn NewAttempt.save(
     state.exercises.row(place) is not none
       and access.work_at(state, own)?.progress.attempts == was.attempts + 1
   }
+
+  // One that names no check is always taken, so its student is seen.
+  claim if @passed.is_empty() and @failed.is_empty() { succeeds }
 
   // An attempt that didn't compile is always taken, and says nothing about a check.
   claim if not @compiled {

@@ -47,6 +47,7 @@ fn History.failing(self) -> List<Text> { marked(whole_picture(@compiled()), '-')
 
 fn History.stage(self) -> Text {
   if @compiled().is_empty() { return "never_compiled" }
+  if whole_picture(@compiled()) == "...." { return "no_results" }
   if @failing().is_empty() { "finished" } else { "failing" }
 }
 
@@ -65,7 +66,7 @@ fn History.last_progress(self) -> Entry {
 
 // What fails in each wrong state, from the earlier of the two that the student has gone back to.
 fn History.alternating_between(self) -> List<List<Text>> {
-  attempts = @compiled()
+  attempts = @compiled().filter(marks => marks != "....")
   var moves = List.filled_by(attempts.size, at => whole_picture(attempts[..at + 1]))
   moves.dedup()
   recent = moves.last_items(8)
@@ -156,6 +157,7 @@ data StuckEntry is Json {
   stuck_at: List<Text>,
   failing: List<Text>,
   cannot_compile: Bool,
+  no_results: Bool,
   alternating_between: List<List<Text>>,
   has_moved_on: Bool,
 }
@@ -174,6 +176,7 @@ fn Model.stuck(self) -> List<StuckEntry> {
       stuck_at: @stuck_at(one),
       failing: one.failing(),
       cannot_compile: one.cannot_compile(),
+      no_results: one.stage() == "no_results",
       alternating_between: one.alternating_between(),
       has_moved_on: @has_moved_on(one),
     })
@@ -239,6 +242,9 @@ fn Model.expect_groups(self, prof: TestClient, exercise: Str) {
   (groups, class) = (json.decode<List<GroupEntry>>(reply.json_at("groups")), @class(exercise))
   grouped = groups.flat_map(group => group.students.map(member => member.student))
   expect grouped.sorted() == class.map(one => one.student)
+
+  stages: List<Text> = ["failing", "no_results", "never_compiled", "finished"]
+  expect groups.map(group => stages.find(group.stage) else panic("no such stage")).is_sorted()
   for group in groups {
     for member in group.students {
       one = class.first_where(one => one.student == member.student) else panic("they're not in it")
@@ -340,6 +346,8 @@ type Situation =
   | spared_by_closing
   | stuck_though_last_report_only_passed
   | alternating_by_partial_reports
+  | stalled_with_no_results
+  | stuck_after_an_empty_report
 
 fn Model.meets(self, situation: Situation, stuck: [StuckEntry]) -> Bool {
   (troubles, obstacles) = (@shared_troubles(stuck), @obstacles(stuck))
@@ -365,6 +373,10 @@ fn Model.meets(self, situation: Situation, stuck: [StuckEntry]) -> Bool {
     })
     :alternating_by_partial_reports => @histories.any(one => {
       @reasons(one).has("alternating") and one.compiled().last()?.has('.') == true
+    })
+    :stalled_with_no_results => stuck.any(entry => entry.no_results)
+    :stuck_after_an_empty_report => @histories.any(one => {
+      not @reasons(one).is_empty() and one.stage() == "failing" and one.compiled().last() == "...."
     })
   }
 }
@@ -404,6 +416,10 @@ const steps: List<Str> = [
   "+...",
   ".+.+",
   "..-.",
+  "....",
+  "! ....",
+  ".... ! ! !",
+  "++-- .... +-+- ++-- +-+- ....",
   "-... .-.. -... .-..",
   "+-.. -+.. +-.. -+..",
   "+--- ++-- +---",

@@ -79,9 +79,11 @@ pub spec fn Progress.failure_count(self) -> Int {
   if @has_compiled() { @trail[@trail.size - 1].failed.size } else { 0 }
 }
 
-pub spec fn Progress.has_finished(self) -> Bool {
-  @has_compiled() and @trail[@trail.size - 1].failed.size == 0
+spec fn Progress.pass_count(self) -> Int {
+  if @has_compiled() { @trail[@trail.size - 1].passed.size } else { 0 }
 }
+
+pub spec fn Progress.has_finished(self) -> Bool { @pass_count() > 0 and @failure_count() == 0 }
 
 spec fn is_wrong_again(trail: [Results], at: Int) -> Bool {
   0 <= at < trail.size

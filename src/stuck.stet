@@ -16,6 +16,12 @@ pub fn reasons(progress: Progress, timing: Timing) -> List<Reason> {
     == (not progress.has_finished() and timing.now - progress.progressed_at >= timing.patience)
   claim result.has(:alternating) == progress.goes_in_circles()
 
+  // So whoever is passing no check is called for in time, whatever their program did.
+  claim if timing.now - progress.progressed_at >= timing.patience
+      and every check: Check { not progress.is_passing(check) } {
+    result.has(:stalled)
+  }
+
   // An assistant is never sent to someone who has finished.
   claim if progress.has_finished() { result.is_empty() }
 
