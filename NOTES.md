@@ -6,7 +6,6 @@ SPEC.md is a short brief, so these were decided without the owner.
 - **How long is "stopped making progress"?** Ten minutes, unless the instructor sets another time for the lab.
 - **What's "worth explaining to everyone"?** Something that at least three students, and at least a fifth of the lab, are stuck at.
 - **Is a student stuck if they break an exercise that they had finished?** Yes, and at once if their last first pass was long ago, since passing a check again doesn't reset the timer.
-- **What does the checker send if a program compiles, but crashes or hangs before any check ends?** It has to list the checks as failed. An attempt that names none gets 400, so a student who has only those is in no group and is never called stuck. The alternative is to count it as a compile error is counted.
 - **Should students who have moved on count toward an obstacle?** They do, so an exercise that the class has left unfinished can stay at the top of the instructor's list. The alternative is to count only those who are still at it.
 - **Should staff see students who have submitted nothing?** They don't. A lab has no roster, so its students are those who have made an attempt in it.
 - **May a student learn that a limit was reached?** They can. An attempt that's refused because classmates have filled the lab or the exercise is missing from their progress.
@@ -22,12 +21,13 @@ SPEC.md is a short brief, so these were decided without the owner.
 5. If I've stopped making progress, the assistants are told, and told at what. If I've finished, they aren't.
 6. Only the lab's checker can report an attempt, and one that it was told is saved is never lost.
 7. Once I'm failing a check, I'm failing it until an attempt of mine passes it.
+8. If my program compiles but no check has ever given a result, I'm in exactly one group, I haven't finished, and the assistants are told when my time runs out.
 
 ## Other rules
 - Nobody signs up by themselves. The instructor adds each person, and can't add another instructor or remove themselves.
 - Accounts and staff are shared by all labs, and anyone who is signed in sees every lab's title.
 - People's names ignore case. Exercises' and checks' names are compared exactly, and come into being when an attempt first names them.
-- An attempt for a name that isn't a student's gets 422. One that compiled gets 400 if it names no check, names one as both passed and failed, or has a list of over 250 checks or a name that's empty or too long. One in a closed lab, or over a limit on the lab's exercises or an exercise's students or checks, gets 409. One of over 400,000 bytes gets 413, whether or not it compiled.
+- An attempt for a name that isn't a student's gets 422. One that compiled gets 400 if it names a check as both passed and failed, or has a list of over 250 checks or a name that's empty or too long. One in a closed lab, or over a limit on the lab's exercises or an exercise's students or checks, gets 409. One of over 400,000 bytes gets 413, whether or not it compiled.
 - Attempts are ordered and timed by when the server saves them. So a checker should send one student's attempts one after another.
 - Each exercise keeps a summary of a student's attempts, and not the attempts themselves.
 - Checks' tendencies can form a circle. If that leaves no failing check that comes first, a student is stuck at all that they're failing.

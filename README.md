@@ -44,7 +44,7 @@ Bodies and replies are JSON. A token or a key goes in `Authorization: Bearer …
 | `POST /labs/:lab/key` | instructor | `password`. Returns the checker's `key`, once, and ends the last one |
 | `POST /labs/:lab/close` | instructor | Stops attempts and timers, for good |
 | `DELETE /labs/:lab` | instructor | Removes the lab, its results and its key |
-| `POST /labs/:lab/attempts` | the lab's checker | `student`, `exercise`, `passed`, `failed`, and `"compiled":false` if it didn't. Send an `Idempotency-Key` header so that a retry counts once |
+| `POST /labs/:lab/attempts` | the lab's checker | `student`, `exercise`, `passed`, `failed`, and `"compiled":false` if it didn't. Both lists may be empty. Send an `Idempotency-Key` header so that a retry counts once |
 | `GET /labs/:lab/progress` | signed in | The caller's own progress |
 | `GET /labs/:lab/students/:name` | staff | One student's progress |
 | `GET /labs/:lab/exercises` | staff | How many have attempted and finished each |
@@ -61,22 +61,24 @@ Bodies and replies are JSON. A token or a key goes in `Authorization: Bearer …
 
 ## How it decides
 - **Results.** An attempt that compiled changes only the checks that it names. Every other check keeps that student's last result for it, or has none if their own attempts have never named it. That whole picture is their result in all that follows.
-- **Finished.** They've compiled, and are failing nothing.
+- **Finished.** They're passing a check, and failing none.
+- **No results.** They've compiled at some time, but have no result for any check, as when their program crashes at once. They haven't finished, so they stall like anyone else, and the stuck list marks them `no_results`. An attempt that names no check is counted and ends a run of compile errors, but changes no result.
 - **Stalled.** Each student has a timer for each exercise. It starts at their first attempt, and again whenever they pass a check for the first time. They've stalled if it reaches `stuck_after_minutes` and they haven't finished.
 - **Alternating.** Their last two changes of result each went back to a wrong one that they'd had before, as in A B A B. Their last eight results are remembered, leaving out repeats in a row and compile errors. A student who has stalled or is alternating is *stuck*.
 - **Order.** One check usually comes before another if at least three students passed it first, and they're at least four in five of those who passed either one first. Passing both in one attempt counts for neither.
 - **Stuck at.** The failing checks that don't usually come after another that the student is failing. They also `cannot_compile` if they never have, or after three compile errors in a row.
-- **Groups.** The checks that a whole group is failing are over half of what each member is failing. Groups form around the commonest patterns. Those who never compiled and those who finished have a group each.
-- **Obstacles.** A check, or compiling, that at least three students and a fifth of the lab are stuck at. Checks that stop the very same students are one obstacle.
+- **Groups.** The checks that a whole group is failing are over half of what each member is failing. Groups form around the commonest patterns. After those `failing` groups come one each for `no_results`, `never_compiled` and `finished`.
+- **Obstacles.** A check, or compiling, that at least three students and a fifth of the lab are stuck at. Checks that stop the very same students are one obstacle. Having no results is never one, though those students count toward the lab's size.
 
 ## What's proved
 These hold for every input and any stored rows. They take the store's word for reading and writing a row, and say nothing of a call that panics or runs out of time or memory.
 
 - **Saving an attempt** carries on from the student's stored row, and changes nobody else's. If it compiled, each check that it named then has that result, and every other keeps the one it had. So a student who is failing a check goes on failing it, and hasn't finished, until an attempt of theirs passes it. Their timer starts again if a check is passed for the first time, and not otherwise. A first pass is never forgotten or made up, and it ends any alternating. No other code works out a student's progress. *Finding the student by name is only tested. So is that the route accepts a valid attempt and saves it just once, and that no code copies a row or puts an old one back.*
 - **An attempt that didn't compile** changes nothing in the student's progress but the counts of attempts and compile errors, and the time of the last attempt. If it's the student's first, it also starts their timer. Any checks that were sent with it are ignored. *That reading the request doesn't refuse them first is only tested.*
+- **An attempt that compiled but names no check** is saved like any other, and changes no result and nothing about alternating. A student who has compiled but has no result hasn't finished, is in a `no_results` group, and has stalled once their time runs out. *That they all share one group is only tested, and so is the order of the groups.*
 - **Groups.** Each student who has a stored row for an exercise is in exactly one of its groups, and nobody else is in any. That rests on no two rows having one name, which is checked on every write. By their stored row, each member is at their group's stage and is failing all of its shared checks, and those are over half of their failures. *That similar students do end up together is only tested, and so is `also_failing`.*
-- **Who is stuck.** The list is made from all of a lab's stored rows, and has just the unfinished students who have stalled or are alternating, as defined above. Whatever came before, having the wrong results A B A B makes a student stuck, passing all that they're failing without failing anything ends it, and sending the same attempt again changes nothing about it. A closed lab's timers stop. *The list's order and pages, `has_moved_on` and `alternating_between` are only tested.*
-- **At what.** The order of checks follows the rule above. Given that order, a stuck student is stuck at the failing checks that come after no other that they're failing, or at all of them if there's no such check. So there's always one, unless they've never compiled. *That each exercise's own order is used is only tested, and so are the counts in its report.*
+- **Who is stuck.** The list is made from all of a lab's stored rows, and has just the unfinished students who have stalled or are alternating, as defined above. Whatever came before, having the wrong results A B A B makes a student stuck, an attempt that only passes checks, including all that they're failing, ends it, and sending the same attempt again changes nothing about it. A closed lab's timers stop. *The list's order and pages, `has_moved_on`, `no_results` and `alternating_between` are only tested.*
+- **At what.** The order of checks follows the rule above. Given that order, a stuck student is stuck at the failing checks that come after no other that they're failing, or at all of them if there's no such check. So there's always one, unless they've never compiled or have no results. *That each exercise's own order is used is only tested, and so are the counts in its report.*
 - **Obstacles.** Given an exercise's stuck students and the lab's size, everything that stops three of them and a fifth of the lab is found, and nothing else is. Each obstacle lists just the students whom it stops. *Counting the lab, merging checks and ranking obstacles are only tested.*
 - **Privacy.** A student's stored progress can be read only by staff, by that student, or to record an attempt. A student's view of their own progress, and any refusal of it, is the same whatever a classmate's row holds. An exercise's entry is the same whatever checks classmates add to it afterward. *This trusts sign-in, and says nothing of how long a reply takes. Any code can see who has a row. That no other route tells a student about their classmates is only tested. So is that the student can't tell which checks they named beforehand, or see an exercise that only they have attempted.*
 - **For every route,** only an open lab's own checker writes results, progress belongs to the student whom it's about, and a check keeps its name for as long as its lab exists.

@@ -66,6 +66,7 @@ data StuckView is Json {
   stuck_at: List<Text>,
   failing: List<Text>,
   cannot_compile: Bool,
+  no_results: Bool,
   alternating_between: List<List<Text>>,
   has_moved_on: Bool,
 }
@@ -85,6 +86,7 @@ fn Call.view(self, now: Moment) -> StuckView {
     stuck_at: exercise.names_of(@stuck.blockers),
     failing: exercise.names_of(progress.failing()),
     cannot_compile: @stuck.cannot_compile(),
+    no_results: progress.has_no_results(),
     alternating_between: progress.alternating_between().map(state => exercise.names_of(state)),
     has_moved_on: @has_moved_on,
   }

@@ -32,6 +32,7 @@ test "an assistant sees who is stuck and at what, longest first" {
       stuck_at: ["a"],
       failing: ["a", "b", "c"],
       cannot_compile: false,
+      no_results: false,
       alternating_between: [],
       has_moved_on: false,
     })

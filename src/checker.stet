@@ -108,9 +108,6 @@ fn NewAttempt.to_attempt(self, edit exercise: Exercise) -> Attempt {
     fail error.conflict("The exercise has too many checks.", code: "too_many_checks")
   }
 
-  // With no checks, it would look as if the student had finished.
-  names_a_check = not results.passed.is_empty() or not results.failed.is_empty()
-  error.check(names_a_check, "An attempt that compiled has to name a check.", code: "no_checks")
   is_consistent = not results.passed.has_any(results.failed)
   error.check(is_consistent, "A check can't both pass and fail.", code: "passed_and_failed")
   :compiled(results)

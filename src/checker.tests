@@ -45,7 +45,6 @@ test "an attempt that makes no sense is refused, and leaves nothing behind" {
     lab = open_lab(prof)
     expect lab.post(attempt_json("nobody", "+")).text_at("error") == "unknown_student"
     expect lab.post(attempt_json("prof", "+")).text_at("error") == "unknown_student"
-    expect lab.post(attempt_json("ann", "..")).text_at("error") == "no_checks"
     expect lab.post(attempt_json("ann", "+", exercise: "")).status() == 400
     both = `{"student":"ann","exercise":"sort","passed":["a"],"failed":["a"]}`
     expect lab.post(both).text_at("error") == "passed_and_failed"
@@ -227,7 +226,12 @@ test "a lab never runs out of keys" {
 
 test "a checker that has no results may send null for them" {
   with_class(["ann"], (lab, _, _) => {
-    body = `{"student":"ann","exercise":"sort","compiled":false,"passed":null,"failed":null}`
+    body = each(
+      `{"student":"ann","exercise":"sort","compiled":false,"passed":null,"failed":null}`,
+      `{"student":"ann","exercise":"sort","passed":null,"failed":null}`,
+      `{"student":"ann","exercise":"sort"}`,
+    )
+
     expect lab.post(body).status() == 204
   })
 }
@@ -254,7 +258,7 @@ test "the limits on checks apply just to an attempt that compiled" {
   with_class(["ann"], (lab, prof, _) => {
     body = json.object().put("student", "ann").put("exercise", "sort").put("compiled", compiled)
     reply = lab.post(body.put(field, names).finish())
-    if compiled and not (1 <= names.size <= 250 and 1 <= names[0].size <= 200) {
+    if compiled and (names.size > 250 or names.any(name => not (1 <= name.size <= 200))) {
       expect reply.status() == 400 and stored_rows("progress").is_empty()
     } else {
       expect reply.status() == 204

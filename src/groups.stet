@@ -2,7 +2,8 @@
 import json { Json }
 import ./progress { Check, Work }
 
-pub type Stage = failing | never_compiled | finished
+// Groups are listed in this order.
+pub type Stage = failing | no_results | never_compiled | finished
 pub Stage is Json
 
 pub data Member { student: Text, stage: Stage, failing: Set<Check> }
@@ -24,6 +25,7 @@ pub type Group {
 pub spec fn Member.describes(self, work: Work) -> Bool {
   @student == work.student
     and (@stage is :never_compiled) == not work.progress.has_compiled()
+    and (@stage is :no_results) == work.progress.compiled_without_results()
     and (@stage is :finished) == work.progress.has_finished()
     and @failing.size == work.progress.failure_count()
     and every check: Check { @failing.has(check) == work.progress.is_failing(check) }
@@ -35,6 +37,8 @@ fn Member.of(work: Work) -> Member {
   progress = work.progress
   stage: Stage = if progress.latest() is none {
     :never_compiled
+  } else if progress.has_no_results() {
+    :no_results
   } else if progress.is_finished() {
     :finished
   } else {

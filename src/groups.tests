@@ -30,11 +30,11 @@ test "only each check's last result decides a student's group" {
   expect grouped(["-+ +- -+ +-", "+- ! !", "-+"]) == "0 1 | 2"
 }
 
-test "those who never compiled and those who finished have groups of their own" {
-  histories: List<Str> = ["++", "!", "+-", "++ !", "! !"]
-  expect grouped(histories) == "2 | 1 4 | 0 3"
+test "those who have no results, never compiled or finished have groups of their own" {
+  histories: List<Str> = ["++", "!", "+-", "++ !", "! !", "..", "! .. !"]
+  expect grouped(histories) == "2 | 5 6 | 1 4 | 0 3"
   expect cluster(class_of(histories)).map(group => group.stage)
-    == [:failing, :never_compiled, :finished]
+    == [:failing, :no_results, :never_compiled, :finished]
 }
 
 test "students with the same failures are in the same group" (patterns: List<[Bool; 5]>) {

@@ -506,5 +506,5 @@ test "the server agrees with the model in a large lab" (seed: u16) {
 // If an edit to `play` loses a situation, look for another seed that has them all.
 test "a large lab meets every situation" {
   set_time_limit(120s)
-  expect Set.of(Situation.all).difference(play(large_lab(), 11)).keys() == []
+  expect Set.of(Situation.all).difference(play(large_lab(), 117)).keys() == []
 }

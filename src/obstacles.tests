@@ -34,3 +34,8 @@ test "students who can't compile are an obstacle of their own, and add to no che
   expect found(["!", "! !", "!", "++-", "++-"], 5) == ["compiling: 0 1 2"]
   expect found(["++- !", "++- !", "++- !"], 3) == ["checks 2: 0 1 2"]
 }
+
+test "students who have no results are an obstacle only if they've since stopped compiling" {
+  expect found(["...", "! ...", "... ! !"], 3).is_empty()
+  expect found(["... ! ! !", "... ! ! !", "!"], 3) == ["compiling: 0 1 2"]
+}

@@ -85,6 +85,10 @@ spec fn Progress.pass_count(self) -> Int {
 
 pub spec fn Progress.has_finished(self) -> Bool { @pass_count() > 0 and @failure_count() == 0 }
 
+pub spec fn Progress.compiled_without_results(self) -> Bool {
+  @has_compiled() and @pass_count() == 0 and @failure_count() == 0
+}
+
 spec fn is_wrong_again(trail: [Results], at: Int) -> Bool {
   0 <= at < trail.size
     and trail[at].failed.size > 0
@@ -145,6 +149,16 @@ pub fn Progress.record(edit self, attempt: Attempt, now: Moment) {
       last_attempt_at: now,
       compile_errors_in_a_row: @compile_errors_in_a_row,
     })
+  }
+
+  // One that names no check changes nothing about alternating.
+  claim if attempt is :compiled(report) and report.passed.is_empty() and report.failed.is_empty() {
+    @goes_in_circles() == (old self).goes_in_circles()
+      and if (old self).has_compiled() {
+        identical(@trail, old @trail)
+      } else {
+        @compiled_without_results()
+      }
   }
 
   // The last eight results are remembered, leaving out repeats in a row.
@@ -210,7 +224,14 @@ pub fn Progress.failing(self) -> Set<Check> {
 pub fn Progress.is_finished(self) -> Bool {
   claim result == @has_finished()
 
-  @latest() is some(results) and results.failed.is_empty()
+  @latest() is some(results) and results.failed.is_empty() and not results.passed.is_empty()
+}
+
+// Whether their program has compiled, but has never got as far as a check.
+pub fn Progress.has_no_results(self) -> Bool {
+  claim result == @compiled_without_results()
+
+  @latest() is some(results) and results.failed.is_empty() and results.passed.is_empty()
 }
 
 // Whether the move at this place in the trail went back to a wrong state that the student had left.

@@ -45,6 +45,12 @@ test "resubmitting and compile errors neither make a loop nor break one" {
   expect loop_of("+- +- ! -+ -+ +- ! -+ -+ !") == [[1], [0]]
 }
 
+test "an attempt that names no check neither makes a loop nor breaks one" {
+  expect loop_of(".. +- .. +- ..").is_empty()
+  expect loop_of(".. +- .. -+ .. +- .. -+ ..") == [[1], [0]]
+  expect loop_of("... --- +-- -+- --+ ++- +-+ --- +--").size == 6
+}
+
 test "a loop ends with a new state, or with finishing" {
   expect loop_of("+-- -+- +-- -+- ---").is_empty()
   expect loop_of("+- -+ +- -+ ++").is_empty()

@@ -59,6 +59,7 @@ spec fn are_most_failures(names: [Text], work: Work, exercise: Exercise) -> Bool
 
 spec fn GroupView.is_true_of(self, work: Work, exercise: Exercise) -> Bool {
   (@stage is :never_compiled) == not work.progress.has_compiled()
+    and (@stage is :no_results) == work.progress.compiled_without_results()
     and (@stage is :finished) == work.progress.has_finished()
     and are_most_failures(@failing, work, exercise)
     and every name in @failing { is_failing(work, exercise, name) }

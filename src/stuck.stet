@@ -53,10 +53,12 @@ pub fn diagnose(work: Work, order: Order, timing: Timing) -> Stuck? {
     identical(stuck.work, work) and stuck.reasons == reasons(work.progress, timing)
   }
 
-  // There's always something to point to: a check that's failing, or code that never compiled.
+  // There's always something to point to: a check that's failing, code that never compiled, or a
+  // program that never reached a check.
   claim if result is some(stuck) {
     (every check in stuck.blockers { work.progress.is_failing(check) })
-      and stuck.blockers.is_empty() == not work.progress.has_compiled()
+      and stuck.blockers.is_empty()
+        == (not work.progress.has_compiled() or work.progress.compiled_without_results())
   }
 
   claim if result is some(stuck) { stuck.blockers == order.blockers(work.progress.failing()) }
@@ -95,8 +97,8 @@ pub fn circling_is_noticed(take progress: Progress, reports: [Results; 4], timin
   reasons(progress, timing).has(:alternating)
 }
 
-// Whoever has just passed all that they were failing, and failed nothing, isn't stuck, however long
-// they then wait.
+// Whoever has just passed some checks, including all that they were failing, and failed none, isn't
+// stuck, however long they then wait.
 pub fn finishing_ends_it(
   take progress: Progress,
   passed: Set<Check>,
@@ -105,7 +107,7 @@ pub fn finishing_ends_it(
 ) -> Bool {
   claim result
 
-  if not passed.has_all(progress.failing()) { return true }
+  if passed.is_empty() or not passed.has_all(progress.failing()) { return true }
   progress.record(:compiled(Results { passed, failed: Set() }), at)
   reasons(progress, later).is_empty()
 }

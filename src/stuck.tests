@@ -40,4 +40,7 @@ test cannot_compile {
   "- ! !"   => false
   "- ! ! !" => true
   "! ! ! -" => false
+  "! ! ! ." => false
+  ". ! !"   => false
+  ". ! ! !" => true
 }
