@@ -11,7 +11,7 @@ SPEC.md is a short brief, so these were decided without the owner.
 - **May a student learn that a limit was reached?** They can. An attempt that's refused because classmates have filled the lab or the exercise is missing from their progress.
 - **Can a student choose the names that the checker sends?** It's assumed that they can't. A name is kept until its lab is removed, so 30 made-up exercises, or 250 made-up checks, shut out every new one. The alternative is for the instructor to list them, or be able to remove one.
 - **Who can remove an instructor?** Nobody. One who loses their password can be given a second account in the server's settings, but the first keeps its access, even if it was stolen. The alternative is for the settings to name the only instructor.
-- **Do people share the lab's machines, or one network address?** It's assumed that they log out, and have addresses of their own. A session lasts 30 days, and repeated wrong passwords for a name can get its real owner 429 at the same address. The alternatives are sessions of a few hours, and keeping staff on another network.
+- **Do people share one network address?** It's assumed that they have addresses of their own. Repeated wrong passwords for a name can get its real owner 429 at the same address. The alternative is keeping staff on another network.
 
 ## Rules that must always hold
 1. I'm in exactly one group for each exercise that I've attempted, however often I submit.
@@ -34,5 +34,6 @@ SPEC.md is a short brief, so these were decided without the owner.
 - A student whose latest attempt didn't compile stays in the group that their results put them in.
 - A student who leaves an exercise unfinished for another stays stuck on it, and counts toward its obstacles. The list of stuck students marks that as `has_moved_on` and puts it last. Otherwise the longest without progress come first.
 - Students aren't shown which check they're stuck at, since that's inferred from their classmates' attempts.
+- A checker's key doesn't expire, or end with the session that issued it.
 - A key can be issued without the password for ten minutes after logging in. If two are asked for at once, one may get 409.
 - A retry with the same `Idempotency-Key` counts once for a day, even if the lab has a new key by then. So a checker that's given a new key mustn't reuse them for other attempts.

@@ -32,9 +32,9 @@ Bodies and replies are JSON. A token or a key goes in `Authorization: Bearer …
 
 | Route | Who | What |
 |-|-|-|
-| `POST /login` | anyone | `name`, `password`. Returns a `token` |
+| `POST /login` | anyone | `name`, `password`. Returns a `token`, which lasts 12 hours however much it's used |
 | `POST /logout` | signed in | Ends the session |
-| `POST /password` | signed in | `password`, `new_password`. Returns a new `token` |
+| `POST /password` | signed in | `password`, `new_password`. Returns a new `token`, which lasts 12 hours too |
 | `GET /people` | staff | Everyone's name and role |
 | `POST /people` | instructor | `name`, `password`, and a `role` of `student` (the default) or `assistant` |
 | `PUT /people/:name/password` | instructor | `password` |
@@ -87,7 +87,7 @@ The proofs about reports stop short of the handlers. Passing in the caller, the 
 
 **Checked on every write:** only the instructor changes a lab or removes results, progress is only removed along with its lab or its student, an exercise has one row for each name, and the limits on exercises and students.
 
-**Also only tested:** who may call each route, and that an acknowledged attempt survives a crash and counts once. The tests:
+**Also only tested:** who may call each route, when a session ends, and that an acknowledged attempt survives a crash and counts once. The tests:
 - compare every report with a slow model, in labs of up to twenty students and three exercises that are closed, restarted and lose a student;
 - run a scene twice, with classmates who form an order and obstacles in only one run, and compare all that a stalled student is sent;
 - race attempts against each other and against disk faults;

@@ -1,5 +1,5 @@
-import server/scenarios { anonymous }
-import ./scene { with_server }
+import server/scenarios { anonymous, as_user, kill, start }
+import ./scene { with_class, with_server }
 
 with scenarios
 
@@ -81,5 +81,47 @@ test "logging out ends the session" {
     prof = scene.log_in("prof")
     expect prof.post("/logout", "").status() == 204
     expect prof.get("/people").status() == 401
+  })
+}
+
+test "a session ends twelve hours after it began, however much it's used, but a key doesn't" {
+  with_class(["ann"], (lab, _, _) => {
+    (ann, path) = (scene.log_in("ann"), "{lab.path}/progress")
+    for _ in 0..11 {
+      scenarios.move_clock(1h)
+      expect ann.get(path).status() == 200
+    }
+
+    scenarios.move_clock(59m)
+    expect ann.get(path).status() == 200
+    scenarios.move_clock(2m)
+    expect ann.get(path).status() == 401
+    expect scene.log_in("ann").get(path).status() == 200
+    lab.submit("ann", "+-")
+
+    scenarios.move_clock(24h * 365)
+    lab.submit("ann", "+-")
+  })
+}
+
+test "anyone's session lasts twelve hours, whether a login or a new password began it" {
+  (name, is_new_password, is_restarted) =
+    (each("ann", "tess", "prof"), each(false, true), each(false, true))
+  with_class(["ann"], (_, _, _) => {
+    var person = scene.log_in(name)
+    if is_new_password {
+      change = json.object().put("password", "{name} password").put("new_password", "a new secret")
+      person = as_user(name).with_login(person.post("/password", change.finish()))
+    }
+
+    scenarios.move_clock(12h - 1m)
+    if is_restarted {
+      kill()
+      start([])
+    }
+
+    expect person.get("/labs").status() == 200
+    scenarios.move_clock(2m)
+    expect person.get("/labs").status() == 401
   })
 }

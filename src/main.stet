@@ -45,6 +45,10 @@ fn sign_in(request: http.SignInRequest) -> auth.SignIn<Text> {
   members.identify_caller(request, database.members())
 }
 
+// The lab's machines are shared, and people forget to log out. This doesn't apply to a checker's
+// key.
+const session_lifetime = 12h
+
 pub fn main() {
   system.private_file_modes()  // so that this machine's other users can't read what it saves
   host = settings.host("HOST") else "127.0.0.1"
@@ -57,7 +61,8 @@ pub fn main() {
 
   // Check the settings first, since opening the data may upgrade it, and that can't be undone.
   http_config.validate(host)
-  with saved_state.Store = database.open() {
+  options = saved_state.Options { members: members.Options { lifetime: session_lifetime } }
+  with saved_state.Store = database.open(options) {
     members.add_admin_from_env(
       "INSTRUCTOR_NAME",
       "INSTRUCTOR_PASSWORD",
