@@ -1,17 +1,7 @@
 # Notes
 
 ## Open questions
-SPEC.md is a short brief, so these were decided without the owner.
-
-- **How long is "stopped making progress"?** Ten minutes, unless the instructor sets another time for the lab.
-- **What's "worth explaining to everyone"?** Something that at least three students, and at least a fifth of the lab, are stuck at.
-- **Is a student stuck if they break an exercise that they had finished?** Yes, and at once if their last first pass was long ago, since passing a check again doesn't reset the timer.
-- **Should students who have moved on count toward an obstacle?** They do, so an exercise that the class has left unfinished can stay at the top of the instructor's list. The alternative is to count only those who are still at it.
-- **Should staff see students who have submitted nothing?** They don't. A lab has no roster, so its students are those who have made an attempt in it.
-- **May a student learn that a limit was reached?** They can. An attempt that's refused because classmates have filled the lab or the exercise is missing from their progress.
-- **Can a student choose the names that the checker sends?** It's assumed that they can't. A name is kept until its lab is removed, so 30 made-up exercises, or 250 made-up checks, shut out every new one. The alternative is for the instructor to list them, or be able to remove one.
-- **Who can remove an instructor?** Nobody. One who loses their password can be given a second account in the server's settings, but the first keeps its access, even if it was stolen. The alternative is for the settings to name the only instructor.
-- **Do people share one network address?** It's assumed that they have addresses of their own. Repeated wrong passwords for a name can get its real owner 429 at the same address. The alternative is keeping staff on another network.
+There are none.
 
 ## Rules that must always hold
 1. I'm in exactly one group for each exercise that I've attempted, however often I submit.
@@ -28,11 +18,14 @@ SPEC.md is a short brief, so these were decided without the owner.
 - Accounts and staff are shared by all labs, and anyone who is signed in sees every lab's title.
 - People's names ignore case. Exercises' and checks' names are compared exactly, and come into being when an attempt first names them.
 - An attempt for a name that isn't a student's gets 422. One that compiled gets 400 if it names a check as both passed and failed, or has a list of over 250 checks or a name that's empty or too long. One in a closed lab, or over a limit on the lab's exercises or an exercise's students or checks, gets 409. One of over 400,000 bytes gets 413, whether or not it compiled.
+- A student may learn that a limit was reached, since an attempt that's refused for it is missing from their progress.
+- A lab has no roster. Its students are those who have made an attempt in it, so staff don't see anyone who has submitted nothing.
 - Attempts are ordered and timed by when the server saves them. So a checker should send one student's attempts one after another.
 - Each exercise keeps a summary of a student's attempts, and not the attempts themselves.
 - Checks' tendencies can form a circle. If that leaves no failing check that comes first, a student is stuck at all that they're failing.
 - A student whose latest attempt didn't compile stays in the group that their results put them in.
-- A student who leaves an exercise unfinished for another stays stuck on it, and counts toward its obstacles. The list of stuck students marks that as `has_moved_on` and puts it last. Otherwise the longest without progress come first.
+- A student who breaks an exercise that they had finished is stuck at once if their last first pass was long ago.
+- A student who leaves an exercise unfinished for another stays stuck on it, and counts toward its obstacles, since they still haven't solved it. The list of stuck students marks that as `has_moved_on` and puts it last. Otherwise the longest without progress come first.
 - Students aren't shown which check they're stuck at, since that's inferred from their classmates' attempts.
 - A checker's key doesn't expire, or end with the session that issued it.
 - A key can be issued without the password for ten minutes after logging in. If two are asked for at once, one may get 409.

@@ -57,7 +57,10 @@ Bodies and replies are JSON. A token or a key goes in `Authorization: Bearer …
 ## Limits
 - A lab holds up to 30 exercises, each with up to 200 students and 250 checks. An exercise's or a check's name has up to 200 bytes.
 - A student whose reports have named only passes looks finished. So the checker should list the checks that it didn't reach as failed.
-- To withdraw a check, the checker reports it as passed. That counts like any other pass, so a first one restarts the student's timer.
+- To withdraw a check, the checker reports it as passed. That counts like any other pass, so a first one restarts the student's timer, and a student whose reports have named nothing else looks finished.
+- The checker is trusted with the names of exercises and checks, and mustn't let students choose them. A name is kept until its lab is removed, so made-up ones could fill the lab and shut out every new one.
+- An instructor can't be removed. One who loses their password can be given a second account in the server's settings, but the first keeps its access, even if it was stolen.
+- Staff should use another network address than students. Repeated wrong passwords for a name can get its real owner 429 at the same address.
 
 ## How it decides
 - **Results.** An attempt that compiled changes only the checks that it names. Every other check keeps that student's last result for it, or has none if their own attempts have never named it. That whole picture is their result in all that follows.
