@@ -1,7 +1,7 @@
 # Notes
 
 ## Open questions
-There are none.
+- The ticket on visits says that ties in the stuck list "fall as they do now". That's taken to mean by the exercise's name, and then by who got their account first. It shows when a helped student is stuck on two exercises that they've left, since both waits begin as the visit ends. Should the older timer come first there instead?
 
 ## Rules that must always hold
 1. I'm in exactly one group for each exercise that I've attempted, however often I submit.
@@ -12,6 +12,10 @@ There are none.
 6. Only the lab's checker can report an attempt, and one that it was told is saved is never lost.
 7. Once I'm failing a check, I'm failing it until an attempt of mine passes it.
 8. If my program compiles but no check has ever given a result, I'm in exactly one group, I haven't finished, and the assistants are told when my time runs out.
+9. In a lab, no student has two helpers at once, and no helper has two students, even when requests arrive together.
+10. A visit never restarts my timer or takes me off the stuck list.
+11. A visit that has ended never changes.
+12. Students see nothing of visits or notes, even their own.
 
 ## Other rules
 - Nobody signs up by themselves. The instructor adds each person, and can't add another instructor or remove themselves.
@@ -25,8 +29,14 @@ There are none.
 - Checks' tendencies can form a circle. If that leaves no failing check that comes first, a student is stuck at all that they're failing.
 - A student whose latest attempt didn't compile stays in the group that their results put them in.
 - A student who breaks an exercise that they had finished is stuck at once if their last first pass was long ago.
-- A student who leaves an exercise unfinished for another stays stuck on it, and counts toward its obstacles, since they still haven't solved it. The list of stuck students marks that as `has_moved_on` and puts it last. Otherwise the longest without progress come first.
+- A student who leaves an exercise unfinished for another stays stuck on it, and counts toward its obstacles, since they still haven't solved it. The list of stuck students marks that as `has_moved_on` and puts it last among those with the same status. Asking for the next student can still pick it.
 - Students aren't shown which check they're stuck at, since that's inferred from their classmates' attempts.
 - A checker's key doesn't expire, or end with the session that issued it.
 - A key can be issued without the password for ten minutes after logging in. If two are asked for at once, one may get 409.
 - A retry with the same `Idempotency-Key` counts once for a day, even if the lab has a new key by then. So a checker that's given a new key mustn't reuse them for other attempts.
+- Beginning a visit gets 201, and ending one 200. An unknown lab or visit gets 404. Someone who may not end a visit gets 403 even if it has ended.
+- Listing the visits of a name that isn't a student's gives an empty list. `total` counts the visits that match, and a page has 200 unless `?limit=` says otherwise. A visit that begins between two pages makes the second repeat an entry.
+- Whether an attempt or a visit came after a student was found `away` goes by the order in which they were saved, and not by the clock. An attempt that's refused, or made in another lab, doesn't count.
+- A cancelled or lapsed visit leaves an `away` student away, and a later visit with no note leaves `last_note` as it was.
+- A new person who is given a removed helper's name isn't the helper of their visits.
+- Removing a student makes room for as many visits as they had.
