@@ -7,7 +7,8 @@ import server/saved_state { Tx }
 import server/verbs
 import ./progress { Attempt, Progress, Work }
 import ./roles { Role, instructor_rank }
-import ./state { ProgressKey, State }
+import ./state { ProgressKey, State, VisitKey }
+import ./visit { Visit }
 
 pub type Instructor = verbs.HasRole<Text, instructor_rank>
 
@@ -20,7 +21,12 @@ pub fn over_accounts(staff: Staff) -> members.Permission {
   members.as_staff(staff)
 }
 
-// Someone who is asking to see progress.
+// The caller's account, which may have been removed since their request was let in.
+pub fn caller_in(tx: Tx) -> members.Member {
+  tx.members.get(tx.user_id) else fail error.forbidden()
+}
+
+// Someone who is asking to see progress or visits.
 pub check Viewer { pub readonly id: Text, pub readonly is_staff: Bool }
 
 pub fn viewer_for(caller: http.SignedIn<Text>) -> Viewer {
@@ -50,6 +56,17 @@ pub fn read_work(viewer: Viewer, stored: Private<Work>) -> Work? {
   claim if result is not none { identical(result, contents(stored)) }
 
   stored.read(private_rows.read_as(if viewer.is_staff { stored.owner } else { viewer.id }))
+}
+
+// Visits belong to the staff as a whole, and not to the students whom they're about.
+const staff_owner = "staff"
+
+pub fn for_staff(take visit: Visit) -> Private<Visit> { Private(staff_owner, visit) }
+
+pub fn visit(state: State, viewer: Viewer, key: VisitKey) -> Visit {
+  if not viewer.is_staff { fail error.forbidden() }
+  stored = error.found(state.visits.get(key))
+  stored.read(private_rows.read_as(stored.owner)) else panic("a row has the wrong owner")
 }
 
 // A lab's checker, which may record attempts in that lab, and read nothing.

@@ -6,6 +6,7 @@ import server/api_keys
 import server/auth
 import server/http { Request, Response, SignedIn }
 import server/members
+import server/saved_state { Tx }
 import server/verbs { Verbs }
 import ./access { Checker, Instructor }
 import ./exercise { CheckName, Exercise, ExerciseName }
@@ -237,16 +238,19 @@ fn NewAttempt.save(
 fn report(caller: SignedIn<Text>, request: Request, lab: Str, new: NewAttempt) -> Response {
   database.write(request, caller, (state, tx) => {
     checker = access.checker_for(state, tx, lab)
-    if state.labs.get(lab)?.closed_at is not none {
-      fail error.conflict("The lab is closed.", code: "lab_closed")
-    }
+    if state.labs.get(lab)?.closed_at is not none { fail lab_closed() }
 
-    student = tx.members.by_name(new.student) else fail unknown_student()
-    if student.role != Role.student.rank { fail unknown_student() }
-
-    new.save(edit state, checker, student, tx.now)
+    new.save(edit state, checker, student_named(tx, new.student), tx.now)
     http.empty(204)
   })
+}
+
+pub fn lab_closed() -> error.Error { error.conflict("The lab is closed.", code: "lab_closed") }
+
+pub fn student_named(tx: Tx, name: Str) -> members.Member {
+  student = tx.members.by_name(name) else fail unknown_student()
+  if student.role != Role.student.rank { fail unknown_student() }
+  student
 }
 
 fn unknown_student() -> error.Error {

@@ -74,7 +74,7 @@ test "a checker's key reads nothing" {
     lab.submit("ann", "+-")
     reports = [
       "progress", "students/ann", "exercises", "stuck", "obstacles", "groups?exercise=sort",
-      "order?exercise=sort",
+      "order?exercise=sort", "visits",
     ]
     for path in reports.map(report => "{lab.path}/{report}") + ["/labs", "/people"] {
       expect prof.get(path).status() == 200 and lab.checker.get(path).status() == 401

@@ -20,15 +20,21 @@ import ./reports
 import ./roles { Role }
 import ./state { database }
 import ./students
+import ./visits
 
-// No route can look inside a student's progress except through these, whose claims say for whom.
-claim never uses private_rows.read_as except [access.read_work, access.Checker.record]
-claim never uses private_rows.Private.read_for_index except [state.ProgressIndexes.add_keys]
+// No route can look inside a student's progress or a visit except through these, whose claims say
+// for whom.
+claim never uses private_rows.read_as except [access.read_work, access.Checker.record, access.visit]
+
+claim never uses private_rows.Private.read_for_index except [
+  state.ProgressIndexes.add_keys,
+  state.VisitIndexes.add_keys,
+]
 
 // Nor can one make or change progress except by saving an attempt, so the claims on these cover
-// every route.
+// every route. `for_staff` can only make a visit.
 claim never uses progress.Progress.record except [access.Checker.record]
-claim never uses private_rows.Private.new except [access.Checker.record]
+claim never uses private_rows.Private.new except [access.Checker.record, access.for_staff]
 claim never uses access.Checker.record except [checker.NewAttempt.save]
 
 fn add_routes(edit router: http.Router<Text>) {
@@ -38,6 +44,7 @@ fn add_routes(edit router: http.Router<Text>) {
   students.add_routes(edit router)
   reports.add_routes(edit router)
   alerts.add_routes(edit router)
+  visits.add_routes(edit router)
   router.health("/healthz", () => true)
 }
 

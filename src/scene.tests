@@ -68,3 +68,29 @@ pub fn with_class(students: [Str], play: fn(TestLab, TestClient, TestClient)) {
     play(open_lab(prof), prof, add_person(prof, "tess", "assistant"))
   })
 }
+
+// Begins a visit as this member of staff.
+pub fn TestLab.visit(self, helper: TestClient, student: Str, exercise: Str = "x") -> Reply {
+  body = json.object().put("student", student).put("exercise", exercise)
+  helper.post("{@path}/visits", body.finish())
+}
+
+pub data Team { prof: TestClient, tess: TestClient, uma: TestClient }
+
+// On exercise x, Ann passes a and fails b at minute 0, Bo at minute 1 and Cy at minute 2, which is
+// when the scene begins.
+pub fn with_three_failing(play: fn(TestLab, Team)) {
+  with_class(["ann", "bo", "cy"], (lab, prof, tess) => {
+    uma = add_person(prof, "uma", "assistant")
+    lab.submit("ann", "+-", "x")
+    for student in ["bo", "cy"] {
+      scenarios.move_clock(1m)
+      lab.submit(student, "+-", "x")
+    }
+
+    play(lab, Team { prof, tess, uma })
+  })
+}
+
+// Writes a refusal as in "409 lab_closed".
+pub fn refusal(reply: Reply) -> Text { "{reply.status()} {reply.text_at("error")}" }

@@ -6,9 +6,11 @@ import ./exercise { Exercise }
 import ./progress { Work }
 import ./roles { Role }
 import ./stuck { Timing }
+import ./visit { Visit }
 
 pub const max_exercises_per_lab = 30
 pub const max_students_per_exercise = 200
+pub const max_visits_per_lab = 2000
 
 pub type Title = Text where 1 <= it.size <= 200
 
@@ -46,11 +48,33 @@ pub ProgressIndexes is store.Indexes<ProgressKey, Private<Work>> {
   }
 }
 
+// A lab's id and a visit's. Later visits have later ids, even if the clock goes back.
+pub type VisitKey = (Text, Text)
+
+// The last two have just the open visits, by a person's id and then the lab's.
+pub data VisitIndexes {
+  student: store.Index<Text>,
+  being_helped: store.Index<(Text, Text)>,
+  helping: store.Index<(Text, Text)>,
+}
+
+pub VisitIndexes is store.Indexes<VisitKey, Private<Visit>> {
+  fn add_keys(edit self, key: VisitKey, stored: Private<Visit>) {
+    visit = stored.read_for_index(@student)
+    @student.add(visit.student.id)
+
+    // So no write can give a student two helpers in a lab, or a helper two students.
+    @being_helped.add_unique((visit.student.id, key.0))
+    @helping.add_unique((visit.helper.id, key.0))
+  }
+}
+
 pub type State {
   pub labs: store.Table<Text, Lab> = store.Table(),
   pub exercises: store.Table<(Text, Text), Exercise> = store.Table(),  // by lab and name
   pub progress: store.Table<ProgressKey, Private<Work>, store.InMemory, ProgressIndexes> =
     store.Table(),
+  pub visits: store.Table<VisitKey, Private<Visit>, store.InMemory, VisitIndexes> = store.Table(),
 }
 
 pub State is store.Tables
@@ -59,13 +83,24 @@ pub const database = saved_state.Database<State>.new()
 
 pub fn State.remove_student(edit self, student: Str) {
   for key in @progress.all_with_key(it => it.student, student).keys() { @progress.remove(key) }
+  for key in @visits.all_with_key(it => it.student, student).keys() { @visits.remove(key) }
 }
 
 pub fn State.remove_lab(edit self, lab: Str) {
-  State { labs: _, exercises: _, progress: _ } = self  // A new table has to be listed here.
+  // A new table has to be listed here.
+  State { labs: _, exercises: _, progress: _, visits: _ } = self
   @labs.remove(lab)
   _ = @exercises.remove_range(:under(lab))
   _ = @progress.remove_range(:under(lab))
+  _ = @visits.remove_range(:under(lab))
+}
+
+pub fn State.is_helping(self, lab: Str, helper: Str) -> Bool {
+  @visits.count_by(it => it.helping, (helper, lab)) > 0
+}
+
+pub fn State.is_being_helped(self, lab: Str, student: Str) -> Bool {
+  @visits.count_by(it => it.being_helped, (student, lab)) > 0
 }
 
 pub fn State.is_checker(self, lab: Str, user_id: Str) -> Bool { @labs.get(lab)?.checker == user_id }
@@ -79,7 +114,7 @@ pub State is saved_state.Stored {
 
   fn rules(before: State, after: State, edit tx: Tx) {
     // A new table won't compile until it's listed here.
-    State { labs, exercises, progress } = after
+    State { labs, exercises, progress, visits } = after
 
     is_instructor = tx.role >= Role.instructor.rank
     tx.guard_rule(
@@ -134,6 +169,20 @@ pub State is saved_state.Stored {
 
     kept_true_owner = tx.keeps_rule("progress belongs to the student whom it's about", true_owner)
     proved require kept_true_owner
+
+    is_staff = tx.role >= Role.assistant.rank
+    tx.guard_rule(
+      "only staff change visits",
+      visits.all_changes(before.visits, (_, _, _) => is_staff),
+    )
+
+    tx.guard_rule(
+      "a lab's visits are limited",
+      visits.all_changes(
+        before.visits,
+        ((lab, _), _, _) => visits.count_under(lab) <= max_visits_per_lab,
+      ),
+    )
 
     // These have messages, so a request that breaks one gets 409.
     tx.guard_rule(

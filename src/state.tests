@@ -3,8 +3,10 @@
 import system { FakeDisk, FakeEnv }
 import server/members
 import server/rules
+import ./access
 import ./exercise { CheckName }
 import ./progress { Progress }
+import ./visit { Person }
 
 // Returns whether the rules let this caller make the edit, starting from a State in which Ann has
 // made an attempt in a lab whose checker is "key:1".
@@ -129,4 +131,38 @@ test "progress is only removed along with its lab or its student"
     saved_state.run_rules(before, after, edit tx)
     expect (tx.broken_rule is none) == is_with_lab
   }
+}
+
+fn visit_by(helper: Str, student: Str) -> Visit {
+  Visit {
+    student: Person { id: student, name: student },
+    exercise: "sort",
+    helper: Person { id: helper, name: helper },
+    began_at: Moment.epoch(),
+  }
+}
+
+fn put_visit(edit state: State, id: Str, visit: Visit) {
+  state.visits.put(("week1", id), access.for_staff(visit))
+}
+
+test "only staff change visits" {
+  role = each(Role.all)
+  expect is_allowed("pat", role, state => put_visit(edit state, "new", visit_by("pat", "cy")))
+    == (role is not :student)
+}
+
+test "a lab has at most 2,000 visits" {
+  count = each(2000, 2001)
+  expect is_allowed("pat", :assistant, state => {
+    for n in state.visits.size()..count { put_visit(edit state, "{n}", visit_by("h{n}", "s{n}")) }
+  }) == (count == 2000)
+}
+
+test "a lab can't have two open visits with one helper or one student" {
+  var state = State {}
+  put_visit(edit state, "1", visit_by("tess", "ann"))
+  (lab, helper, student) = (each("week1", "week2"), each("tess", "uma"), each("ann", "bo"))
+  expect state.visits.has_conflict((lab, "2"), access.for_staff(visit_by(helper, student)))
+    == (lab == "week1" and (helper == "tess" or student == "ann"))
 }

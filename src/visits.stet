@@ -1,0 +1,98 @@
+// The routes by which staff say whom they're helping.
+import error
+import json { Json }
+import server/http { Created, Reply, Request, Response }
+import server/members
+import server/verbs { Verbs }
+import ./access { Staff, Viewer }
+import ./checker
+import ./state { database, State, VisitKey, max_visits_per_lab }
+import ./visit { Person, Visit }
+
+pub fn add_routes(edit router: http.Router<Text>) {
+  router.write("POST /labs/:lab/visits", begin)
+  router.read("GET /labs/:lab/visits", list)
+}
+
+// A lab's visits, oldest first.
+fn in_lab(state: State, viewer: Viewer, lab: Str) -> List<(VisitKey, Visit)> {
+  state.visits.keys_in(:under(lab)).map(key => (key, access.visit(state, viewer, key)))
+}
+
+data VisitView is Json { id: Text, student: Text, exercise: Text, helper: Text, began_at: Moment }
+
+fn view(id: Str, visit: Visit) -> VisitView {
+  VisitView {
+    id,
+    student: visit.student.name,
+    exercise: visit.exercise,
+    helper: visit.helper.name,
+    began_at: visit.began_at,
+  }
+}
+
+fn person(member: members.Member) -> Person { Person { id: member.id, name: member.name } }
+
+// Saves a new visit, unless its helper or its student is busy, or the lab is full.
+fn add(edit state: State, key: VisitKey, visit: Visit) {
+  lab = key.0
+  if state.is_helping(lab, visit.helper.id) {
+    fail error.conflict("You're already helping someone.", code: "already_helping")
+  }
+
+  if state.is_being_helped(lab, visit.student.id) {
+    fail error.conflict("Someone is already helping them.", code: "already_being_helped")
+  }
+
+  if state.visits.count_under(lab) >= max_visits_per_lab {
+    fail error.conflict("The lab has too many visits.", code: "too_many_visits")
+  }
+
+  state.visits.insert(key, access.for_staff(visit))
+}
+
+data NewVisit is Json { student: Text, exercise: Text }
+
+fn begin(staff: Staff, request: Request, lab: Str, new: NewVisit) -> Response {
+  database.write(request, staff, (state, tx) => {
+    if error.found(state.labs.get(lab)).closed_at is not none { fail checker.lab_closed() }
+
+    student = person(checker.student_named(tx, new.student))
+    if not state.progress.has((lab, new.exercise, student.id)) {
+      fail error.new(422, "They haven't attempted that exercise.", code: "no_attempt")
+    }
+
+    helper = person(access.caller_in(tx))
+    (id, visit) = (tx.new_id(), Visit { student, exercise: new.exercise, helper, began_at: tx.now })
+    add(edit state, (lab, id), visit)
+    Created(view(id, visit)).respond()
+  })
+}
+
+type PageSize = Int where 1 <= it <= 200
+data Wanted is http.Query { student: Text? = none, skip: Size = 0, limit: PageSize = 200 }
+
+// `next` is the `skip` for the next page, if there is one.
+data VisitsView is Json { total: Int, visits: List<VisitView>, next: Int? }
+
+// The newest come first.
+fn list(staff: Staff, request: Request, lab: Str, wanted: Wanted) -> VisitsView {
+  student = if wanted.student is some(name) { database.members().by_name(name) } else { none }
+  database.read(request, state => {
+    _ = error.found(state.labs.get(lab))
+    var found = in_lab(state, access.staff_viewer(staff), lab)
+    if wanted.student is not none {
+      found.retain(((_, visit)) => student?.id == visit.student.id)
+    }
+
+    found.reverse()
+
+    page = found[min(wanted.skip, found.size)..].first_items(wanted.limit)
+    end = wanted.skip + page.size
+    VisitsView {
+      total: found.size,
+      visits: page.map(((key, visit)) => view(key.1, visit)),
+      next: if end < found.size { end } else { none },
+    }
+  })
+}
