@@ -69,6 +69,10 @@ pub fn visit(state: State, viewer: Viewer, key: VisitKey) -> Visit {
   stored.read(private_rows.read_as(stored.owner)) else panic("a row has the wrong owner")
 }
 
+pub fn may_end(tx: Tx, visit: Visit) -> Bool {
+  tx.user_id == visit.helper.id or tx.role >= instructor_rank
+}
+
 // A lab's checker, which may record attempts in that lab, and read nothing.
 pub check Checker { pub readonly lab: Text }
 

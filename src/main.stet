@@ -23,8 +23,13 @@ import ./students
 import ./visits
 
 // No route can look inside a student's progress or a visit except through these, whose claims say
-// for whom.
-claim never uses private_rows.read_as except [access.read_work, access.Checker.record, access.visit]
+// for whom. The rules show nothing to anyone.
+claim never uses private_rows.read_as except [
+  access.read_work,
+  access.Checker.record,
+  access.visit,
+  state.State.rules,
+]
 
 claim never uses private_rows.Private.read_for_index except [
   state.ProgressIndexes.add_keys,

@@ -12,12 +12,18 @@ fn add_student(prof: TestClient, name: Str) -> TestClient {
   as_user(name).with_login(add_person(prof, name).post("/password", change.finish()))
 }
 
-// A customer here is one student, who has made attempts in a lab. Returns its checker too.
+// A customer here is one student, who has made attempts in a lab and been visited. Returns its
+// checker too.
 fn set_up(name: Str) -> (Customer, TestClient) {
   prof = log_in("prof")
   student = add_student(prof, name)
   lab = open_lab(prof)
   lab.submit(name, "! -- +-")
+  for outcome in ["cancelled", "away", "helped"] {
+    expect lab.end(prof, lab.visit(prof, name, "sort"), outcome, "a note on {name}").status() == 200
+  }
+
+  expect lab.visit(prof, name, "sort").status() == 201
   for report in ["groups", "order"] { _ = prof.get("{lab.path}/{report}?exercise=sort") }
   customer = Customer {
     people: [student],

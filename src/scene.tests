@@ -94,3 +94,16 @@ pub fn with_three_failing(play: fn(TestLab, Team)) {
 
 // Writes a refusal as in "409 lab_closed".
 pub fn refusal(reply: Reply) -> Text { "{reply.status()} {reply.text_at("error")}" }
+
+// Ends the visit that `begun` returned.
+pub fn TestLab.end(
+  self,
+  staff: TestClient,
+  begun: Reply,
+  outcome: Str,
+  note: Text? = none,
+) -> Reply {
+  var body = json.object().put("outcome", outcome)
+  if note is some(text) { body = body.put("note", text) }
+  staff.post("{@path}/visits/{begun.text_at("id")}/end", body.finish())
+}

@@ -64,8 +64,10 @@ pub VisitIndexes is store.Indexes<VisitKey, Private<Visit>> {
     @student.add(visit.student.id)
 
     // So no write can give a student two helpers in a lab, or a helper two students.
-    @being_helped.add_unique((visit.student.id, key.0))
-    @helping.add_unique((visit.helper.id, key.0))
+    if visit.ending is none {
+      @being_helped.add_unique((visit.student.id, key.0))
+      @helping.add_unique((visit.helper.id, key.0))
+    }
   }
 }
 
@@ -175,6 +177,23 @@ pub State is saved_state.Stored {
       "only staff change visits",
       visits.all_changes(before.visits, (_, _, _) => is_staff),
     )
+
+    stays_ended = visits.all_changes(before.visits, (_, was, row) => match (was, row) {
+      (some(earlier), some(later)) =>
+        earlier.read(private_rows.read_as(earlier.owner))?.ending is none or later == earlier
+      _ => true
+    })
+
+    tx.guard_rule("a visit that has ended never changes", stays_ended)
+
+    keeps_visits = visits.all_changes(before.visits, ((lab, _), was, row) => match (was, row) {
+      (some(stored), none) => not labs.has(lab)
+        or (stored.read(private_rows.read_as(stored.owner)) is some(visit)
+          and tx.members.get(visit.student.id) is none)
+      _ => true
+    })
+
+    tx.guard_rule("a visit is only removed along with its lab or its student", keeps_visits)
 
     tx.guard_rule(
       "a lab's visits are limited",

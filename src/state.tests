@@ -6,15 +6,17 @@ import server/rules
 import ./access
 import ./exercise { CheckName }
 import ./progress { Progress }
-import ./visit { Person }
+import ./visit { Ending, Outcome, Person }
 
 // Returns whether the rules let this caller make the edit, starting from a State in which Ann has
-// made an attempt in a lab whose checker is "key:1".
+// made an attempt in a lab whose checker is "key:1". Tess has helped Bo there, and is with Di.
 fn is_allowed(user_id: Str, role: Role, make_edit: fn(edit State)) -> Bool {
   var before = State {}
   add_lab(edit before, "week1")
   add_progress(edit before, "ann")
   before.exercises.put(("week1", "lists"), exercise_with(["a", "b"]))
+  put_visit(edit before, "ended", ended(visit_by("tess", "bo"), :helped))
+  put_visit(edit before, "open", visit_by("tess", "di"))
   add_lab(edit before, "past", closed_at: Moment.epoch())
   var after = copy before, tx = saved_state.fake_tx(user_id, Moment.epoch(), role.rank)
   make_edit(edit after)
@@ -142,6 +144,10 @@ fn visit_by(helper: Str, student: Str) -> Visit {
   }
 }
 
+fn ended(visit: Visit, outcome: Outcome) -> Visit {
+  Visit { ..visit, ending: Ending { at: Moment.epoch(), outcome } }
+}
+
 fn put_visit(edit state: State, id: Str, visit: Visit) {
   state.visits.put(("week1", id), access.for_staff(visit))
 }
@@ -161,8 +167,41 @@ test "a lab has at most 2,000 visits" {
 
 test "a lab can't have two open visits with one helper or one student" {
   var state = State {}
+  put_visit(edit state, "0", ended(visit_by("uma", "bo"), :helped))
   put_visit(edit state, "1", visit_by("tess", "ann"))
   (lab, helper, student) = (each("week1", "week2"), each("tess", "uma"), each("ann", "bo"))
   expect state.visits.has_conflict((lab, "2"), access.for_staff(visit_by(helper, student)))
     == (lab == "week1" and (helper == "tess" or student == "ann"))
+}
+
+test "a visit that has ended never changes" {
+  (to_bo, to_di) = (visit_by("tess", "bo"), visit_by("tess", "di"))
+  expect is_allowed(
+    "tess",
+    :assistant,
+    state => put_visit(edit state, "open", ended(to_di, :cancelled)),
+  )
+  for changed in [copy to_bo, ended(to_bo, :cancelled), ended(to_di, :helped)] {
+    expect not is_allowed("prof", :instructor, state => put_visit(edit state, "ended", changed))
+  }
+}
+
+test "a visit is only removed along with its lab or its student"
+    with Fs, Disk, FileInfo, FileControl = FakeDisk.new(), Env = FakeEnv {} {
+  with saved_state.Store = database.open() {
+    ann = database.change(rules.no_caller(), (_, tx) => {
+      members.add_account(edit tx, "ann", members.no_password(), database).id
+    })
+
+    var before = State {}, tx = saved_state.fake_tx("prof", Moment.epoch(), Role.instructor.rank)
+    student = each(ann[..], "removed")
+    add_lab(edit before, "week1")
+    put_visit(edit before, "1", visit_by("tess", student))
+    var after = copy before
+    is_with_lab = each(false, true)
+    if is_with_lab { after.remove_lab("week1") } else { after.remove_student(student) }
+    tx.members = copy database.members().value
+    saved_state.run_rules(before, after, edit tx)
+    expect (tx.broken_rule is none) == (is_with_lab or student == "removed")
+  }
 }

@@ -7,10 +7,11 @@ import server/verbs { Verbs }
 import ./access { Staff, Viewer }
 import ./checker
 import ./state { database, State, VisitKey, max_visits_per_lab }
-import ./visit { Person, Visit }
+import ./visit { Ending, Note, Outcome, Person, Visit }
 
 pub fn add_routes(edit router: http.Router<Text>) {
   router.write("POST /labs/:lab/visits", begin)
+  router.write("POST /labs/:lab/visits/:id/end", end)
   router.read("GET /labs/:lab/visits", list)
 }
 
@@ -19,7 +20,16 @@ fn in_lab(state: State, viewer: Viewer, lab: Str) -> List<(VisitKey, Visit)> {
   state.visits.keys_in(:under(lab)).map(key => (key, access.visit(state, viewer, key)))
 }
 
-data VisitView is Json { id: Text, student: Text, exercise: Text, helper: Text, began_at: Moment }
+data VisitView is Json {
+  id: Text,
+  student: Text,
+  exercise: Text,
+  helper: Text,
+  began_at: Moment,
+  ended_at: Moment?,
+  outcome: Outcome?,
+  note: Text?,
+}
 
 fn view(id: Str, visit: Visit) -> VisitView {
   VisitView {
@@ -28,6 +38,9 @@ fn view(id: Str, visit: Visit) -> VisitView {
     exercise: visit.exercise,
     helper: visit.helper.name,
     began_at: visit.began_at,
+    ended_at: visit.ending?.at,
+    outcome: visit.ending?.outcome,
+    note: visit.ending?.note,
   }
 }
 
@@ -69,6 +82,22 @@ fn begin(staff: Staff, request: Request, lab: Str, new: NewVisit) -> Response {
   })
 }
 
+data Report is Json { outcome: Outcome, note: Note? = none }
+
+fn end(staff: Staff, request: Request, lab: Str, id: Str, report: Report) -> Response {
+  database.write(request, staff, (state, tx) => {
+    var visit = access.visit(state, access.staff_viewer(staff), (lab, id))
+    if not access.may_end(tx, visit) { fail error.forbidden() }
+    if visit.ending is not none {
+      fail error.conflict("The visit has already ended.", code: "visit_ended")
+    }
+
+    visit.ending = Ending { at: tx.now, outcome: report.outcome, note: report.note }
+    state.visits.put((lab, id), access.for_staff(visit))
+    http.json_of(200, view(id, visit))
+  })
+}
+
 type PageSize = Int where 1 <= it <= 200
 data Wanted is http.Query { student: Text? = none, skip: Size = 0, limit: PageSize = 200 }
 
@@ -88,11 +117,11 @@ fn list(staff: Staff, request: Request, lab: Str, wanted: Wanted) -> VisitsView 
     found.reverse()
 
     page = found[min(wanted.skip, found.size)..].first_items(wanted.limit)
-    end = wanted.skip + page.size
+    next = wanted.skip + page.size
     VisitsView {
       total: found.size,
       visits: page.map(((key, visit)) => view(key.1, visit)),
-      next: if end < found.size { end } else { none },
+      next: if next < found.size { next } else { none },
     }
   })
 }

@@ -109,3 +109,89 @@ test "a helper who names two students at once gets one" {
     expect refused == ["409 already_helping"] and listed(lab, team.prof).total == 1
   })
 }
+
+test "ending a visit frees its helper and its student, and is final" {
+  with_three_failing((lab, team) => {
+    begun = lab.visit(team.tess, "ann")
+    move_clock(2m)
+    (outcome, note) = (each("helped", "away", "cancelled"), each(none, some("é".repeat(250))))
+    ended = lab.end(team.tess, begun, outcome, note)
+    visit = json.decode<VisitView>(ended.body)
+    expect ended.text_at("outcome") == outcome and visit.note == note
+    expect ((visit.ended_at else panic("it's open")) - visit.began_at).seconds() == 120
+
+    for staff in [team.tess, team.prof] {
+      expect refusal(lab.end(staff, begun, "helped", "again")) == "409 visit_ended"
+    }
+
+    expect lab.end(team.uma, begun, "helped").status() == 403
+    expect listed(lab, team.uma).visits == [visit]
+    expect lab.visit(team.tess, "bo").status() == 201 and lab.visit(team.uma, "ann").status() == 201
+  })
+}
+
+test "a student can't see or affect their visit, and only its helper or an instructor ends it" {
+  with_three_failing((lab, team) => {
+    move_clock(3m)
+    ann = log_in("ann")
+    before = ann.get("{lab.path}/progress").body
+    begun = lab.visit(team.tess, "ann")
+    expect begun.status() == 201 and ann.get("{lab.path}/progress").body == before
+    expect lab.visit(ann, "ann").status() == 403 and lab.end(ann, begun, "helped").status() == 403
+    expect ann.get("{lab.path}/visits").status() == 403
+    expect lab.visit(lab.checker, "bo").status() == 401
+    expect lab.end(lab.checker, begun, "helped").status() == 401
+    expect refusal(lab.visit(team.uma, "bo", "y")) == "422 no_attempt"
+
+    lab.submit("ann", "++", "x")
+    expect team.tess.get("{lab.path}/visits").json_at("visits.0") == begun.body
+    expect lab.end(team.uma, begun, "helped").status() == 403
+    expect lab.end(team.tess, begun, "lapsed").status() == 400
+    for note in ["", "n".repeat(501), "é".repeat(251)] {
+      expect lab.end(team.tess, begun, "helped", note).status() == 400
+    }
+
+    expect open_lab(team.prof).end(team.tess, begun, "helped").status() == 404
+    for id in ["nothing", "n".repeat(4000)] {
+      expect team.tess.post("{lab.path}/visits/{id}/end", `{"outcome":"helped"}`).status() == 404
+    }
+
+    ended = lab.end(team.prof, begun, "helped")
+    expect ended.text_at("outcome") == "helped" and ended.text_at("helper") == "tess"
+  })
+}
+
+test "of two who end a visit at once, one decides its outcome" {
+  with_three_failing((lab, team) => {
+    (begun, staff, outcomes) =
+      (lab.visit(team.tess, "ann"), [team.tess, team.prof], ["helped", "away"])
+    replies =
+      simulate(only: [], () => tasks.map_index(2, at => lab.end(staff[at], begun, outcomes[at])))
+    refused = replies.filter(reply => reply.status() != 200).map(reply => refusal(reply))
+    saved = team.uma.get("{lab.path}/visits").json_at("visits.0")
+    expect refused == ["409 visit_ended"] and replies.any(reply => reply.body == saved)
+  })
+}
+
+fn with_key(client: TestClient, key: Str) -> TestClient {
+  client.with_header("idempotency-key", key)
+}
+
+// This runs many times, with a crash, a power loss, a full disk or a failed sync at each step.
+test "whatever fails, an acknowledged visit or ending is kept, and a retry doesn't count twice" {
+  with_three_failing((lab, team) => {
+    to_ann = lab.visit(team.tess, "ann")
+    (tess, uma) = (with_key(team.tess, "end"), with_key(team.uma, "begin"))
+    (ended, begun) = simulate(() => {
+      tasks.all(() => lab.end(tess, to_ann, "helped", "off by one"), () => lab.visit(uma, "bo"))
+    })
+
+    saved = team.prof.get("{lab.path}/visits")
+    if ended.end is :status(200) { expect saved.body.contains(ended.body) }
+    if begun.end is :status(201) { expect saved.body.contains(begun.body) }
+
+    expect lab.end(tess, to_ann, "helped", "off by one").status() == 200
+    expect lab.visit(uma, "bo").status() == 201
+    expect who(listed(lab, team.prof)) == "uma to bo, tess to ann"
+  })
+}
