@@ -22,9 +22,7 @@ pub fn over_accounts(staff: Staff) -> members.Permission {
 }
 
 // The caller's account, which may have been removed since their request was let in.
-pub fn caller_in(tx: Tx) -> members.Member {
-  tx.members.get(tx.user_id) else fail error.forbidden()
-}
+pub fn caller_in(tx: Tx) -> members.Member { tx.members.get(tx.user_id) else fail error.new(401) }
 
 // Someone who is asking to see progress or visits.
 pub check Viewer { pub readonly id: Text, pub readonly is_staff: Bool }

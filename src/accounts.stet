@@ -9,6 +9,7 @@ import server/verbs { Verbs }
 import ./access { Staff }
 import ./roles { Role }
 import ./state { database }
+import ./visits
 
 pub fn add_routes(edit router: http.Router<Text>) {
   router.write("POST /logout", log_out)
@@ -100,6 +101,7 @@ fn remove_person(staff: Staff, request: Request, name: Str) -> Response {
     member = error.found(tx.members.by_name(name))
     members.remove_account(edit tx, member.id, permission, database)
     state.remove_student(member.id)
+    visits.dismiss_helper(edit state, access.staff_viewer(staff), member.id, tx.now)
     http.empty(204)
   })
 }

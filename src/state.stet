@@ -51,11 +51,11 @@ pub ProgressIndexes is store.Indexes<ProgressKey, Private<Work>> {
 // A lab's id and a visit's. Later visits have later ids, even if the clock goes back.
 pub type VisitKey = (Text, Text)
 
-// The last two have just the open visits, by a person's id and then the lab's.
+// The last two have just the visits that are stored as open.
 pub data VisitIndexes {
   student: store.Index<Text>,
-  being_helped: store.Index<(Text, Text)>,
-  helping: store.Index<(Text, Text)>,
+  being_helped: store.Index<(Text, Text)>,  // by lab and student
+  helping: store.Index<(Text, Text)>,       // by helper and lab
 }
 
 pub VisitIndexes is store.Indexes<VisitKey, Private<Visit>> {
@@ -65,7 +65,7 @@ pub VisitIndexes is store.Indexes<VisitKey, Private<Visit>> {
 
     // So no write can give a student two helpers in a lab, or a helper two students.
     if visit.ending is none {
-      @being_helped.add_unique((visit.student.id, key.0))
+      @being_helped.add_unique((key.0, visit.student.id))
       @helping.add_unique((visit.helper.id, key.0))
     }
   }
@@ -102,7 +102,7 @@ pub fn State.is_helping(self, lab: Str, helper: Str) -> Bool {
 }
 
 pub fn State.is_being_helped(self, lab: Str, student: Str) -> Bool {
-  @visits.count_by(it => it.being_helped, (student, lab)) > 0
+  @visits.count_by(it => it.being_helped, (lab, student)) > 0
 }
 
 pub fn State.is_checker(self, lab: Str, user_id: Str) -> Bool { @labs.get(lab)?.checker == user_id }

@@ -1,11 +1,12 @@
 // One member of staff going to one student about one exercise.
 import json { Json }
+import ./state { Lab }
 
 // The name is kept with the id, since a visit outlasts its helper's account.
 pub data Person { id: Text, name: Text }
 
 pub type Note = Text where 1 <= it.size <= 500
-pub type Outcome = helped | away | cancelled
+pub type Outcome = helped | away | cancelled | lapsed
 pub Outcome is Json
 
 pub data Ending { at: Moment, outcome: Outcome, note: Note? = none }
@@ -16,4 +17,17 @@ pub data Visit {
   helper: Person,
   began_at: Moment,
   ending: Ending? = none,
+}
+
+// Ends it as lapsed, unless it has already ended.
+pub fn Visit.lapsed_at(self, at: Moment) -> Visit {
+  Visit { ..self, ending: @ending else Ending { at, outcome: :lapsed } }
+}
+
+// Nothing is written at the moment when a visit's time runs out or its lab closes. So a stored one
+// may look open when it isn't, and has to be read through this.
+pub fn Visit.as_of(self, lab: Lab, now: Moment) -> Visit {
+  deadline = @began_at + 2m * lab.stuck_after_minutes
+  if lab.closed_at is some(closing) { return @lapsed_at(min(deadline, closing)) }
+  if now >= deadline { @lapsed_at(deadline) } else { self }
 }

@@ -15,9 +15,28 @@ pub fn add_routes(edit router: http.Router<Text>) {
   router.read("GET /labs/:lab/visits", list)
 }
 
+fn visit_at(state: State, viewer: Viewer, key: VisitKey, now: Moment) -> Visit {
+  access.visit(state, viewer, key).as_of(error.found(state.labs.get(key.0)), now)
+}
+
 // A lab's visits, oldest first.
-fn in_lab(state: State, viewer: Viewer, lab: Str) -> List<(VisitKey, Visit)> {
-  state.visits.keys_in(:under(lab)).map(key => (key, access.visit(state, viewer, key)))
+fn in_lab(state: State, viewer: Viewer, lab: Str, now: Moment) -> List<(VisitKey, Visit)> {
+  state.visits.keys_in(:under(lab)).map(key => (key, visit_at(state, viewer, key, now)))
+}
+
+// Frees the helpers and students of a lab's lapsed visits for good, even if the clock goes back.
+fn save_lapses(edit state: State, viewer: Viewer, lab: Str, now: Moment) {
+  for key in state.visits.keys_in_by(it => it.being_helped, :under(lab)) {
+    visit = visit_at(state, viewer, key, now)
+    if visit.ending is not none { state.visits.put(key, access.for_staff(visit)) }
+  }
+}
+
+// Ends the open visits of a helper who is being removed, in every lab.
+pub fn dismiss_helper(edit state: State, viewer: Viewer, helper: Str, now: Moment) {
+  for key in state.visits.keys_in_by(it => it.helping, :under(helper)) {
+    state.visits.put(key, access.for_staff(visit_at(state, viewer, key, now).lapsed_at(now)))
+  }
 }
 
 data VisitView is Json {
@@ -77,22 +96,31 @@ fn begin(staff: Staff, request: Request, lab: Str, new: NewVisit) -> Response {
 
     helper = person(access.caller_in(tx))
     (id, visit) = (tx.new_id(), Visit { student, exercise: new.exercise, helper, began_at: tx.now })
+    save_lapses(edit state, access.staff_viewer(staff), lab, tx.now)
     add(edit state, (lab, id), visit)
     Created(view(id, visit)).respond()
   })
 }
 
-data Report is Json { outcome: Outcome, note: Note? = none }
+// A visit only lapses by itself.
+type ChosenOutcome = helped | away | cancelled
+data Report is Json { outcome: ChosenOutcome, note: Note? = none }
 
 fn end(staff: Staff, request: Request, lab: Str, id: Str, report: Report) -> Response {
   database.write(request, staff, (state, tx) => {
-    var visit = access.visit(state, access.staff_viewer(staff), (lab, id))
+    var visit = visit_at(state, access.staff_viewer(staff), (lab, id), tx.now)
     if not access.may_end(tx, visit) { fail error.forbidden() }
     if visit.ending is not none {
       fail error.conflict("The visit has already ended.", code: "visit_ended")
     }
 
-    visit.ending = Ending { at: tx.now, outcome: report.outcome, note: report.note }
+    outcome: Outcome = match report.outcome {
+      :helped => :helped
+      :away => :away
+      :cancelled => :cancelled
+    }
+
+    visit.ending = Ending { at: tx.now, outcome, note: report.note }
     state.visits.put((lab, id), access.for_staff(visit))
     http.json_of(200, view(id, visit))
   })
@@ -107,9 +135,10 @@ data VisitsView is Json { total: Int, visits: List<VisitView>, next: Int? }
 // The newest come first.
 fn list(staff: Staff, request: Request, lab: Str, wanted: Wanted) -> VisitsView {
   student = if wanted.student is some(name) { database.members().by_name(name) } else { none }
+  now = Clock.now()
   database.read(request, state => {
     _ = error.found(state.labs.get(lab))
-    var found = in_lab(state, access.staff_viewer(staff), lab)
+    var found = in_lab(state, access.staff_viewer(staff), lab, now)
     if wanted.student is not none {
       found.retain(((_, visit)) => student?.id == visit.student.id)
     }
