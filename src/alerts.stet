@@ -7,8 +7,10 @@ import ./access { Instructor, Staff }
 import ./classes { Class }
 import ./obstacles { Obstacle }
 import ./progress { Work }
+import ./standing { Standing, Status }
 import ./state { database }
 import ./stuck { Reason, Stuck, Timing, needs_help }
+import ./visits
 
 pub fn add_routes(edit router: http.Router<Text>) {
   router.read("GET /labs/:lab/stuck", list_stuck)
@@ -22,15 +24,23 @@ data Ranks is http.Query { skip: Size = 0, limit: PageSize = 200 }
 fn Ranks.of<T>(self, ranked: [T]) -> [T] { ranked[min(@skip, ranked.size)..].first_items(@limit) }
 
 // `has_moved_on` means that the student has attempted another exercise since this one.
-data Call { class: read Class, stuck: Stuck, has_moved_on: Bool }
+data Call {
+  class: read Class,
+  stuck: Stuck,
+  has_moved_on: Bool,
+  standing: read Standing,
+  status: Status,
+  waiting_since: Moment,
+}
 
 spec fn Call.is_for(self, class: Class, work: Work) -> Bool {
   @class.name == class.name and identical(@stuck.work, work)
 }
 
-// Those who are still at the exercise come first, and then those who have waited longest.
-fn calls_for_help(in_lab: [Class], timing: Timing) -> List<Call> {
-  // Everyone who needs help is listed, and nobody else.
+// Within each status, those who are still at the exercise come first, and then those who have
+// waited longest.
+fn calls_for_help(in_lab: [Class], standings: Map<Text, Standing>, timing: Timing) -> List<Call> {
+  // Everyone who needs help is listed, and nobody else, whatever visits they've had.
   claim every class in in_lab {
     every work in class.works {
       if needs_help(work.progress, timing) {
@@ -50,11 +60,14 @@ fn calls_for_help(in_lab: [Class], timing: Timing) -> List<Call> {
   for class in in_lab {
     for stuck in class.stuck(timing) {
       has_moved_on = stuck.work.progress.last_attempt_at < last_attempts[stuck.work.student]
-      calls.push(Call { class, stuck, has_moved_on })
+      standing = standings[stuck.work.student]
+      waiting_since = standing.waiting_since(stuck.work.progress.progressed_at)
+      status = standing.status(timing)
+      calls.push(Call { class, stuck, has_moved_on, standing, status, waiting_since })
     }
   }
 
-  calls.sort_by(call => (call.has_moved_on, call.stuck.work.progress.progressed_at))
+  calls.sort_by(call => (Int(call.status), call.has_moved_on, call.waiting_since))
   calls
 }
 
@@ -69,6 +82,10 @@ data StuckView is Json {
   no_results: Bool,
   alternating_between: List<List<Text>>,
   has_moved_on: Bool,
+  status: Status,
+  helper: Text?,
+  times_helped: Int,
+  last_note: Text?,
 }
 
 // `next` is the `skip` for the next page, if there is one.
@@ -89,6 +106,10 @@ fn Call.view(self, now: Moment) -> StuckView {
     no_results: progress.has_no_results(),
     alternating_between: progress.alternating_between().map(state => exercise.names_of(state)),
     has_moved_on: @has_moved_on,
+    status: @status,
+    helper: @standing.helper()?.name,
+    times_helped: @standing.times_helped(@class.name),
+    last_note: @standing.last_note(@class.name),
   }
 }
 
@@ -113,8 +134,10 @@ fn list_stuck(staff: Staff, request: Request, lab: Str, ranks: Ranks) -> StuckLi
   now = Clock.now()
   database.read(request, state => {
     timing = error.found(state.labs.get(lab)).timing(now)
-    in_lab = classes.in_lab(state, access.staff_viewer(staff), lab)
-    page_of(calls_for_help(in_lab, timing), ranks, timing.now)
+    viewer = access.staff_viewer(staff)
+    in_lab = classes.in_lab(state, viewer, lab)
+    standings = visits.standings(state, viewer, lab, in_lab, now)
+    page_of(calls_for_help(in_lab, standings, timing), ranks, timing.now)
   })
 }
 

@@ -109,3 +109,15 @@ pub fn last_attempts(classes: [Class]) -> Map<Text, Moment> {
 
   times
 }
+
+// How many attempts each student in the lab has made, at all of its exercises.
+pub fn attempt_counts(classes: [Class]) -> Map<Text, Int> {
+  var counts = Map<Text, Int>()
+  for class in classes {
+    for work in class.works {
+      counts.get_or_insert(work.student, 0) += work.progress.attempts
+    }
+  }
+
+  counts
+}

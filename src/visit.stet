@@ -9,7 +9,9 @@ pub type Note = Text where 1 <= it.size <= 500
 pub type Outcome = helped | away | cancelled | lapsed
 pub Outcome is Json
 
-pub data Ending { at: Moment, outcome: Outcome, note: Note? = none }
+// If the student was away, `attempts` is how many they had made in the lab. That shows whether
+// they've made another since, which times can't if they tie or the clock goes back.
+pub data Ending { at: Moment, outcome: Outcome, note: Note? = none, attempts: Int? = none }
 
 pub data Visit {
   student: Person,
@@ -18,6 +20,8 @@ pub data Visit {
   began_at: Moment,
   ending: Ending? = none,
 }
+
+pub fn Visit.has_helped(self) -> Bool { @ending?.outcome == :helped }
 
 // Ends it as lapsed, unless it has already ended.
 pub fn Visit.lapsed_at(self, at: Moment) -> Visit {

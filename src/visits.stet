@@ -6,6 +6,8 @@ import server/members
 import server/verbs { Verbs }
 import ./access { Staff, Viewer }
 import ./checker
+import ./classes { Class }
+import ./standing { Standing }
 import ./state { database, State, VisitKey, max_visits_per_lab }
 import ./visit { Ending, Note, Outcome, Person, Visit }
 
@@ -22,6 +24,23 @@ fn visit_at(state: State, viewer: Viewer, key: VisitKey, now: Moment) -> Visit {
 // A lab's visits, oldest first.
 fn in_lab(state: State, viewer: Viewer, lab: Str, now: Moment) -> List<(VisitKey, Visit)> {
   state.visits.keys_in(:under(lab)).map(key => (key, visit_at(state, viewer, key, now)))
+}
+
+// The standing of each student in a lab, by name.
+pub fn standings(
+  state: State,
+  viewer: Viewer,
+  lab: Str,
+  classes_in_lab: [Class],
+  now: Moment,
+) -> Map<Text, Standing> {
+  var found = Map<Text, Standing>()
+  for student, attempts in classes.attempt_counts(classes_in_lab) {
+    found[student] = Standing { attempts }
+  }
+
+  for (_, visit) in in_lab(state, viewer, lab, now) { found[visit.student.name].visits.push(visit) }
+  found
 }
 
 // Frees the helpers and students of a lab's lapsed visits for good, even if the clock goes back.
@@ -108,7 +127,8 @@ data Report is Json { outcome: ChosenOutcome, note: Note? = none }
 
 fn end(staff: Staff, request: Request, lab: Str, id: Str, report: Report) -> Response {
   database.write(request, staff, (state, tx) => {
-    var visit = visit_at(state, access.staff_viewer(staff), (lab, id), tx.now)
+    viewer = access.staff_viewer(staff)
+    var visit = visit_at(state, viewer, (lab, id), tx.now)
     if not access.may_end(tx, visit) { fail error.forbidden() }
     if visit.ending is not none {
       fail error.conflict("The visit has already ended.", code: "visit_ended")
@@ -120,7 +140,13 @@ fn end(staff: Staff, request: Request, lab: Str, id: Str, report: Report) -> Res
       :cancelled => :cancelled
     }
 
-    visit.ending = Ending { at: tx.now, outcome, note: report.note }
+    var ending = Ending { at: tx.now, outcome, note: report.note }
+    if outcome is :away {
+      ending.attempts =
+        classes.attempt_counts(classes.in_lab(state, viewer, lab))[visit.student.name]
+    }
+
+    visit.ending = ending
     state.visits.put((lab, id), access.for_staff(visit))
     http.json_of(200, view(id, visit))
   })

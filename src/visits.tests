@@ -1,6 +1,6 @@
 import tasks
 import server/scenarios { TestClient, kill, move_clock, start, stored_rows }
-import ./scene { TestLab, add_person, log_in, open_lab, refusal, with_three_failing }
+import ./scene { TestLab, add_person, log_in, open_lab, outcomes, refusal, with_three_failing }
 
 with scenarios
 
@@ -194,17 +194,6 @@ test "whatever fails, an acknowledged visit or ending is kept, and a retry doesn
     expect lab.visit(uma, "bo").status() == 201
     expect who(listed(lab, team.prof)) == "uma to bo, tess to ann"
   })
-}
-
-// Writes each visit as in "tess open" or "tess lapsed after 20", in whole minutes.
-fn outcomes(lab: TestLab, staff: TestClient) -> Text {
-  visits = listed(lab, staff).visits.map(visit => match (visit.outcome, visit.ended_at) {
-    (some(outcome), some(at)) =>
-      "{visit.helper} {outcome.name} after {(at - visit.began_at).seconds() / 60}"
-    _ => "{visit.helper} open"
-  })
-
-  visits.join(", ")
 }
 
 test "a forgotten visit lapses after twice the lab's time, and stays so" {
