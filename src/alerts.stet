@@ -6,10 +6,11 @@ import server/verbs { Verbs }
 import ./access { Instructor, Staff }
 import ./classes { Class }
 import ./obstacles { Obstacle }
+import ./order { Order }
 import ./progress { Work }
 import ./standing { Standing, Status }
 import ./state { database }
-import ./stuck { Reason, Stuck, Timing, needs_help }
+import ./stuck { Reason, Timing, needs_help }
 import ./visits
 
 pub fn add_routes(edit router: http.Router<Text>) {
@@ -26,7 +27,7 @@ fn Ranks.of<T>(self, ranked: [T]) -> [T] { ranked[min(@skip, ranked.size)..].fir
 // `has_moved_on` means that the student has attempted another exercise since this one.
 data Call {
   class: read Class,
-  stuck: Stuck,
+  work: read Work,
   has_moved_on: Bool,
   standing: read Standing,
   status: Status,
@@ -34,7 +35,7 @@ data Call {
 }
 
 spec fn Call.is_for(self, class: Class, work: Work) -> Bool {
-  @class.name == class.name and identical(@stuck.work, work)
+  @class.name == class.name and identical(@work, work)
 }
 
 // Within each status, those who are still at the exercise come first, and then those who have
@@ -50,7 +51,7 @@ fn calls_for_help(in_lab: [Class], standings: Map<Text, Standing>, timing: Timin
   }
 
   claim every call in result {
-    needs_help(call.stuck.work.progress, timing) and any class in in_lab {
+    needs_help(call.work.progress, timing) and any class in in_lab {
       any work in class.works { call.is_for(class, work) }
     }
   }
@@ -58,12 +59,13 @@ fn calls_for_help(in_lab: [Class], standings: Map<Text, Standing>, timing: Timin
   last_attempts = classes.last_attempts(in_lab)
   var calls = List<Call>()
   for class in in_lab {
-    for stuck in class.stuck(timing) {
-      has_moved_on = stuck.work.progress.last_attempt_at < last_attempts[stuck.work.student]
-      standing = standings[stuck.work.student]
-      waiting_since = standing.waiting_since(stuck.work.progress.progressed_at)
+    for work in class.works {
+      if stuck.reasons(work.progress, timing).is_empty() { continue }
+      has_moved_on = work.progress.last_attempt_at < last_attempts[work.student]
+      standing = standings[work.student]
+      waiting_since = standing.waiting_since(work.progress.progressed_at)
       status = standing.status(timing)
-      calls.push(Call { class, stuck, has_moved_on, standing, status, waiting_since })
+      calls.push(Call { class, work, has_moved_on, standing, status, waiting_since })
     }
   }
 
@@ -91,18 +93,19 @@ data StuckView is Json {
 // `next` is the `skip` for the next page, if there is one.
 data StuckListView is Json { total: Int, stuck: List<StuckView>, next: Int? }
 
-fn Call.view(self, now: Moment) -> StuckView {
+fn Call.view(self, order: Order, timing: Timing) -> StuckView {
+  found = stuck.diagnose(@work, order, timing) else panic("a listed student isn't stuck")
   exercise = @class.exercise
-  progress = @stuck.work.progress
+  progress = @work.progress
   StuckView {
-    student: @stuck.work.student,
+    student: @work.student,
     exercise: @class.name,
-    reasons: @stuck.reasons,
+    reasons: found.reasons,
     // A clock can go back.
-    seconds_without_progress: max(now - progress.progressed_at, 0s).seconds(),
-    stuck_at: exercise.names_of(@stuck.blockers),
+    seconds_without_progress: max(timing.now - progress.progressed_at, 0s).seconds(),
+    stuck_at: exercise.names_of(found.blockers),
     failing: exercise.names_of(progress.failing()),
-    cannot_compile: @stuck.cannot_compile(),
+    cannot_compile: found.cannot_compile(),
     no_results: progress.has_no_results(),
     alternating_between: progress.alternating_between().map(state => exercise.names_of(state)),
     has_moved_on: @has_moved_on,
@@ -117,11 +120,11 @@ fn Call.view(self, now: Moment) -> StuckView {
 const full_page_bytes = 8_000_000
 
 // Ends early once it's full, but never before its first entry.
-fn page_of(calls: [Call], ranks: Ranks, now: Moment) -> StuckListView {
-  var stuck = List<StuckView>(), bytes = 0
+fn page_of(calls: [Call], ranks: Ranks, timing: Timing) -> StuckListView {
+  var stuck = List<StuckView>(), bytes = 0, orders = Map<Text, Order>()
   for call in ranks.of(calls) {
     if bytes >= full_page_bytes { break }
-    view = call.view(now)
+    view = call.view(orders.get_or_insert_by(call.class.name, () => call.class.order()), timing)
     bytes += json.encode(view).size
     stuck.push(view)
   }
@@ -137,7 +140,7 @@ fn list_stuck(staff: Staff, request: Request, lab: Str, ranks: Ranks) -> StuckLi
     viewer = access.staff_viewer(staff)
     in_lab = classes.in_lab(state, viewer, lab)
     standings = visits.standings(state, viewer, lab, in_lab, now)
-    page_of(calls_for_help(in_lab, standings, timing), ranks, timing.now)
+    page_of(calls_for_help(in_lab, standings, timing), ranks, timing)
   })
 }
 
