@@ -3,13 +3,13 @@ import error
 import json { Json }
 import server/http { Request }
 import server/verbs { Verbs }
-import ./access { Instructor, Staff }
+import ./access { Instructor, Staff, Viewer }
 import ./classes { Class }
 import ./obstacles { Obstacle }
 import ./order { Order }
 import ./progress { Work }
 import ./standing { Standing, Status }
-import ./state { database }
+import ./state { database, State }
 import ./stuck { Reason, Timing, needs_help }
 import ./visits
 
@@ -71,6 +71,16 @@ fn calls_for_help(in_lab: [Class], standings: Map<Text, Standing>, timing: Timin
 
   calls.sort_by(call => (Int(call.status), call.has_moved_on, call.waiting_since))
   calls
+}
+
+// The student's name and the exercise of the stuck list's first waiting entry.
+pub fn next_waiting(state: State, viewer: Viewer, lab: Str, now: Moment) -> (Text, Text)? {
+  timing = error.found(state.labs.get(lab)).timing(now)
+  in_lab = classes.in_lab(state, viewer, lab)
+  standings = visits.standings(state, viewer, lab, in_lab, now)
+  calls = calls_for_help(in_lab, standings, timing)
+  call = try calls.first_where(call => call.status is :waiting)
+  (copy call.work.student, copy call.class.name)
 }
 
 data StuckView is Json {

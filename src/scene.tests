@@ -75,6 +75,8 @@ pub fn TestLab.visit(self, helper: TestClient, student: Str, exercise: Str = "x"
   helper.post("{@path}/visits", body.finish())
 }
 
+pub fn TestLab.visit_next(self, helper: TestClient) -> Reply { helper.post("{@path}/visits", `{}`) }
+
 pub data Team { prof: TestClient, tess: TestClient, uma: TestClient }
 
 // On exercise x, Ann passes a and fails b at minute 0, Bo at minute 1 and Cy at minute 2, which is

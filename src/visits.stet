@@ -3,8 +3,10 @@ import error
 import json { Json }
 import server/http { Created, Reply, Request, Response }
 import server/members
+import server/saved_state { Tx }
 import server/verbs { Verbs }
 import ./access { Staff, Viewer }
+import ./alerts
 import ./checker
 import ./classes { Class }
 import ./standing { Standing }
@@ -84,14 +86,20 @@ fn view(id: Str, visit: Visit) -> VisitView {
 
 fn person(member: members.Member) -> Person { Person { id: member.id, name: member.name } }
 
-// Saves a new visit, unless its helper or its student is busy, or the lab is full.
-fn add(edit state: State, key: VisitKey, visit: Visit) {
+// Where a helper is to go.
+data Desk { student: Person, exercise: Text }
+
+// Saves a new visit. `desk` is none if the helper asked for the next student, and nobody is
+// waiting.
+fn add(edit state: State, key: VisitKey, helper: Person, desk: Desk?, now: Moment) -> Visit {
   lab = key.0
-  if state.is_helping(lab, visit.helper.id) {
+  if state.is_helping(lab, helper.id) {
     fail error.conflict("You're already helping someone.", code: "already_helping")
   }
 
-  if state.is_being_helped(lab, visit.student.id) {
+  Desk { student, exercise } =
+    desk else fail error.conflict("Nobody is waiting.", code: "nobody_waiting")
+  if state.is_being_helped(lab, student.id) {
     fail error.conflict("Someone is already helping them.", code: "already_being_helped")
   }
 
@@ -99,24 +107,45 @@ fn add(edit state: State, key: VisitKey, visit: Visit) {
     fail error.conflict("The lab has too many visits.", code: "too_many_visits")
   }
 
+  visit = Visit { student, exercise, helper, began_at: now }
   state.visits.insert(key, access.for_staff(visit))
+  visit
 }
 
-data NewVisit is Json { student: Text, exercise: Text }
+fn desk_of(state: State, tx: Tx, lab: Str, name: Str, exercise: Str) -> Desk {
+  student = person(checker.student_named(tx, name))
+  if not state.progress.has((lab, exercise, student.id)) {
+    fail error.new(422, "They haven't attempted that exercise.", code: "no_attempt")
+  }
 
-fn begin(staff: Staff, request: Request, lab: Str, new: NewVisit) -> Response {
+  Desk { student, exercise }
+}
+
+data NewVisit is Json { student: Text? = none, exercise: Text? = none }
+  where (student is none) == (exercise is none), "give both student and exercise, or neither"
+
+// The next student is chosen in the same change that takes them, so two helpers never get the same.
+fn begin(
+  staff: Staff,
+  request: Request,
+  lab: Str,
+  sent: http.Later<http.Body>,
+  body: http.Later<NewVisit>,
+) -> Response {
+  new = if sent.read().bytes.is_empty() { NewVisit {} } else { body.read() }
   database.write(request, staff, (state, tx) => {
     if error.found(state.labs.get(lab)).closed_at is not none { fail checker.lab_closed() }
 
-    student = person(checker.student_named(tx, new.student))
-    if not state.progress.has((lab, new.exercise, student.id)) {
-      fail error.new(422, "They haven't attempted that exercise.", code: "no_attempt")
+    viewer = access.staff_viewer(staff)
+    wanted: (Text, Text)? = match (new.student, new.exercise) {
+      (some(student), some(exercise)) => (copy student, copy exercise)
+      _ => alerts.next_waiting(state, viewer, lab, tx.now)
     }
 
-    helper = person(access.caller_in(tx))
-    (id, visit) = (tx.new_id(), Visit { student, exercise: new.exercise, helper, began_at: tx.now })
-    save_lapses(edit state, access.staff_viewer(staff), lab, tx.now)
-    add(edit state, (lab, id), visit)
+    desk = wanted.map(((student, exercise)) => desk_of(state, tx, lab, student, exercise))
+    save_lapses(edit state, viewer, lab, tx.now)
+    id = tx.new_id()
+    visit = add(edit state, (lab, id), person(access.caller_in(tx)), desk, tx.now)
     Created(view(id, visit)).respond()
   })
 }

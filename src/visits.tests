@@ -273,3 +273,14 @@ test "a visit that races a removal or the lab's closing isn't left open" {
     expect outcomes(lab, team.uma) == if begun.status() == 201 { if_begun } else { "" }
   })
 }
+
+test "helpers who ask for the next all at once get a student each" {
+  with_three_failing((lab, team) => {
+    move_clock(11m)
+    helpers = [team.tess, team.uma, team.prof]
+    replies = simulate(only: [], () => tasks.map_index(3, at => lab.visit_next(helpers[at])))
+    expect replies.map(reply => reply.text_at("student")).sorted() == ["ann", "bo", "cy"]
+    expect refusal(lab.visit_next(add_person(team.prof, "val", "assistant")))
+      == "409 nobody_waiting"
+  })
+}
