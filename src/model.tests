@@ -3,22 +3,41 @@
 import json { Json }
 import random
 import server/scenarios { TestClient, kill, start }
-import ./scene { TestLab, add_person, attempt_json, new_checker, with_class }
+import ./scene { TestLab, add_person, attempt_json, new_checker, refusal, with_class }
 
 const checks: List<Text> = ["a", "b", "c", "d"]
 
-// `marks` is as in samples.attempt. `turn` counts the lab's attempts, so it orders those that were
-// made in the same minute.
+// `marks` is as in samples.attempt. `turn` counts the lab's attempts and endings of visits, so it
+// orders those in the same minute.
 data Entry { marks: Text, minute: Int, turn: Int }
 
 // One student's attempts at one exercise.
 data History { student: Text, exercise: Text, log: List<Entry> = [] }
+
+// A visit, as it's listed.
+data VisitEntry is Json {
+  id: Text,
+  student: Text,
+  exercise: Text,
+  helper: Text,
+  outcome: Text? = none,
+  note: Text? = none,
+}
+
+data Visit {
+  entry: VisitEntry,
+  began_minute: Int,
+  ended_minute: Int? = none,
+  ended_turn: Int = 0,
+  is_helper_gone: Bool = false,
+}
 
 // One lab. Its `minute` stops when it's closed.
 data Model {
   lab: TestLab,
   patience: Int,
   histories: List<History> = [],
+  visits: List<Visit> = [],
   minute: Int = 0,
   turns: Int = 0,
   is_closed: Bool = false,
@@ -107,6 +126,67 @@ fn Model.submit(edit self, student: Str, exercise: Str, marks: Str) {
 fn Model.close(edit self, prof: TestClient) {
   expect prof.post("{@lab.path}/close", "").status() == 200
   @is_closed = true
+  for edit visit in @visits { visit.lapse(@minute) }
+}
+
+fn Visit.is_open(self) -> Bool { @entry.outcome is none }
+
+fn Visit.lapse(edit self, minute: Int) {
+  if not @is_open() { return }
+  @entry.outcome = "lapsed"
+  @ended_minute = minute
+}
+
+fn Model.pass_minute(edit self) {
+  if @is_closed { return }
+  @minute += 1
+  for edit visit in @visits {
+    if @minute - visit.began_minute == 2 * @patience { visit.lapse(@minute) }
+  }
+}
+
+fn Model.remove_helper(edit self, name: Str) {
+  for edit visit in @visits {
+    if visit.entry.helper == name {
+      visit.lapse(@minute)
+      visit.is_helper_gone = true
+    }
+  }
+}
+
+fn Model.helper_of(self, student: Str) -> Text? {
+  @visits.first_where(visit => visit.entry.student == student and visit.is_open())?.entry.helper
+}
+
+fn Model.ended_as(self, student: Str, outcome: Str) -> List<Visit> {
+  @visits.filter(visit => visit.entry.student == student and visit.entry.outcome == outcome)
+}
+
+fn Model.status(self, student: Str) -> Text {
+  if @helper_of(student) is not none { return "being_helped" }
+
+  helped = @ended_as(student, "helped")
+  attempts = @histories.filter(one => one.student == student).flat_map(one => one.log)
+  turns = helped.map(visit => visit.ended_turn) + attempts.map(entry => entry.turn)
+  if @ended_as(student, "away").any(visit => turns.all(turn => turn < visit.ended_turn)) {
+    return "away"
+  }
+
+  is_seen = helped.any(visit => visit.ended_minute is some(end) and @minute - end < @patience)
+  if is_seen { "seen" } else { "waiting" }
+}
+
+// The turn at which an entry's wait began.
+fn Model.wait_began(self, one: History) -> Int {
+  helped = @ended_as(one.student, "helped").map(visit => visit.ended_turn)
+  max(one.last_progress().turn, helped.max() else 0)
+}
+
+fn Model.last_note(self, one: History) -> Text? {
+  here = @visits.filter(
+    visit => visit.entry.student == one.student and visit.entry.exercise == one.exercise
+  )
+  here.filter(visit => visit.entry.note is not none).max_by(visit => visit.ended_turn)?.entry.note
 }
 
 fn Model.size(self) -> Int { Set.of(@histories.map(one => one.student)).size }
@@ -160,6 +240,10 @@ data StuckEntry is Json {
   no_results: Bool,
   alternating_between: List<List<Text>>,
   has_moved_on: Bool,
+  status: Text,
+  helper: Text?,
+  times_helped: Int,
+  last_note: Text?,
 }
 
 data StuckList is Json { total: Int, stuck: List<StuckEntry> }
@@ -167,7 +251,7 @@ data StuckList is Json { total: Int, stuck: List<StuckEntry> }
 fn Model.stuck(self) -> List<StuckEntry> {
   longest_first = @histories
     .filter(one => not @reasons(one).is_empty())
-    .sorted_by(one => one.last_progress().turn)
+    .sorted_by(one => (@wait_began(one), one.exercise[..]))
     .map(one => StuckEntry {
       student: one.student,
       exercise: one.exercise,
@@ -179,10 +263,85 @@ fn Model.stuck(self) -> List<StuckEntry> {
       no_results: one.stage() == "no_results",
       alternating_between: one.alternating_between(),
       has_moved_on: @has_moved_on(one),
+      status: @status(one.student),
+      helper: @helper_of(one.student),
+      times_helped: @ended_as(one.student, "helped")
+        .count(visit => visit.entry.exercise == one.exercise),
+      last_note: @last_note(one),
     })
 
-  longest_first.filter(entry => not entry.has_moved_on)
+  moved_on_last = longest_first.filter(entry => not entry.has_moved_on)
     + longest_first.filter(entry => entry.has_moved_on)
+  ["waiting", "seen", "being_helped", "away"].flat_map(
+    status => moved_on_last.filter(entry => entry.status == status)
+  )
+}
+
+data Helper { name: Text, client: TestClient }
+
+// `named` is a student and an exercise, or none to ask for the next.
+fn Model.begin_visit(edit self, helper: Helper, named: (Text, Text)?) {
+  reply = if named is some((student, exercise)) {
+    @lab.visit(helper.client, student, exercise)
+  } else {
+    @lab.visit_next(helper.client)
+  }
+
+  wanted = named else @stuck()
+    .first_where(entry => entry.status == "waiting")
+    .map(entry => (copy entry.student, copy entry.exercise))
+  if @refusal_of(helper.name, wanted) is some(expected) {
+    expect refusal(reply) == expected
+  } else if wanted is some((student, exercise)) {
+    entry = VisitEntry { id: reply.text_at("id"), student, exercise, helper: helper.name }
+    expect json.decode<VisitEntry>(reply.body) == entry
+    @visits.push(Visit { entry, began_minute: @minute })
+  }
+}
+
+fn Model.refusal_of(self, helper: Str, wanted: (Text, Text)?) -> Text? {
+  if @is_closed { return "409 lab_closed" }
+  if wanted is some((student, exercise))
+      and not @class(exercise).any(one => one.student == student) {
+    return "422 no_attempt"
+  }
+
+  if @visits.any(visit => visit.entry.helper == helper and visit.is_open()) {
+    return "409 already_helping"
+  }
+
+  (student, _) = wanted else return "409 nobody_waiting"
+  if @helper_of(student) is not none { "409 already_being_helped" } else { none }
+}
+
+fn Model.end_visit(edit self, staff: Helper, at: Int, outcome: Str, note: Text?) {
+  edit visit = @visits[at]
+  var body = json.object().put("outcome", outcome)
+  if note is some(text) { body = body.put("note", text) }
+  reply = staff.client.post("{@lab.path}/visits/{visit.entry.id}/end", body.finish())
+  if staff.name != "prof" and (staff.name != visit.entry.helper or visit.is_helper_gone) {
+    expect reply.status() == 403
+  } else if not visit.is_open() {
+    expect refusal(reply) == "409 visit_ended"
+  } else {
+    @turns += 1
+    visit.entry = VisitEntry { ..visit.entry, outcome, note }
+    visit.ended_minute = @minute
+    visit.ended_turn = @turns
+    expect json.decode<VisitEntry>(reply.body) == visit.entry
+  }
+}
+
+data VisitTimes is Json { began_at: Moment, ended_at: Moment? }
+
+fn Model.expect_visits(self, prof: TestClient) {
+  reply = prof.get("{@lab.path}/visits")
+  (listed, expected) = (reply.json_at("visits"), @visits.reversed())
+  expect reply.int_at("total") == expected.size
+  expect json.decode<List<VisitEntry>>(listed) == expected.map(visit => visit.entry)
+  expect json.decode<List<VisitTimes>>(listed)
+      .map(times => times.ended_at.map(end => (end - times.began_at).seconds() / 60))
+    == expected.map(visit => visit.ended_minute.map(end => end - visit.began_minute))
 }
 
 fn Model.expect_stuck(self, prof: TestClient, expected: [StuckEntry]) {
@@ -348,6 +507,13 @@ type Situation =
   | alternating_by_partial_reports
   | stalled_with_no_results
   | stuck_after_an_empty_report
+  | being_helped
+  | seen
+  | away
+  | back_from_away
+  | waiting_after_help
+  | lapsed_in_time
+  | note_from_an_earlier_visit
 
 fn Model.meets(self, situation: Situation, stuck: [StuckEntry]) -> Bool {
   (troubles, obstacles) = (@shared_troubles(stuck), @obstacles(stuck))
@@ -360,8 +526,10 @@ fn Model.meets(self, situation: Situation, stuck: [StuckEntry]) -> Bool {
     :under_a_fifth_only_across_exercises => troubles.any(entry => {
       @class(entry.exercise).size <= 5 * entry.students.size < @size()
     })
-    :moved_on_but_stuck_longer =>
-      not stuck.map(entry => -entry.seconds_without_progress).is_sorted()
+    :moved_on_but_stuck_longer => not stuck
+      .filter(entry => entry.status == "waiting" and @ended_as(entry.student, "helped").is_empty())
+      .map(entry => -entry.seconds_without_progress)
+      .is_sorted()
     :stopped_compiling => stuck.any(entry => entry.cannot_compile and not entry.failing.is_empty())
     :alternating => stuck.any(entry => entry.reasons == ["alternating"])
     :behind_an_earlier_check => stuck.any(entry => entry.stuck_at != entry.failing)
@@ -378,6 +546,16 @@ fn Model.meets(self, situation: Situation, stuck: [StuckEntry]) -> Bool {
     :stuck_after_an_empty_report => @histories.any(one => {
       not @reasons(one).is_empty() and one.stage() == "failing" and one.compiled().last() == "...."
     })
+    :being_helped | :seen | :away => stuck.any(entry => entry.status == situation.name)
+    :back_from_away => stuck.any(entry => {
+      entry.status == "waiting" and not @ended_as(entry.student, "away").is_empty()
+    })
+    :waiting_after_help => stuck.any(entry => entry.status == "waiting" and entry.times_helped > 0)
+    :lapsed_in_time => @visits.any(visit => {
+      visit.entry.outcome == "lapsed" and visit.ended_minute == visit.began_minute + 2 * @patience
+    })
+    :note_from_an_earlier_visit =>
+      stuck.any(entry => entry.last_note is not none and entry.status == "being_helped")
   }
 }
 
@@ -387,6 +565,7 @@ fn Model.compare(self, prof: TestClient) -> List<Situation> {
   @expect_stuck(prof, stuck)
   @expect_obstacles(prof, @obstacles(stuck))
   @expect_exercises(prof)
+  @expect_visits(prof)
   for exercise in @exercises {
     @expect_groups(prof, exercise)
     @expect_order(prof, exercise)
@@ -442,12 +621,45 @@ fn open_quiz(prof: TestClient) -> Model {
   Model { lab: TestLab { path, checker: new_checker(prof, path) }, patience: 4 }
 }
 
+// Has someone begin a visit, or end one of the latest.
+fn Model.take_staff_step(
+  edit self,
+  edit rng: random.Rng,
+  staff: [Helper],
+  students: [Text],
+  plan: Plan,
+) {
+  helper = staff[rng.below(staff.size)]
+  match rng.below(6) {
+    0 | 1 => @begin_visit(helper, none)
+    2 => {
+      student = students[rng.below(students.size)]
+      @begin_visit(helper, (copy student, copy plan.exercises[rng.below(plan.exercises.size)]))
+    }
+    else => if not @visits.is_empty() {
+      own = @visits.find_last_where(visit => visit.entry.helper == helper.name and visit.is_open())
+      at = own else @visits.size - 1 - rng.below(min(@visits.size, 3))
+      outcome = ["helped", "helped", "away", "away", "cancelled"][rng.below(5)]
+      @end_visit(helper, at, outcome, if rng.below(2) == 0 { "note {@turns}" } else { none })
+    }
+  }
+}
+
 // Plays ten rounds. A quiz runs beside the lab, with the same students and exercises.
 fn play(plan: Plan, seed: u16) -> Set<Situation> {
   students: List<Text> = List.filled_by(plan.students, n => "s{n}")
   var met = Set<Situation>()
-  with_class(students.map(student => student[..]), (lab, prof, _) => {
+  with_class(students.map(student => student[..]), (lab, prof, tess) => {
     var rng = random.new(seed), models = [Model { lab, patience: 10 }, open_quiz(prof)]
+
+    // The staff draw their own numbers, so a seed's attempts don't depend on their steps.
+    var staff_rng = random.new(Int(seed) + 65_536)
+    var staff = [
+      Helper { name: "tess", client: tess },
+      Helper { name: "uma", client: add_person(prof, "uma", "assistant") },
+      Helper { name: "prof", client: prof },
+    ]
+
     for round in 1..=10 {
       for at, step_count in [plan.steps_per_round, 2] {
         for _ in 0..step_count {
@@ -457,6 +669,7 @@ fn play(plan: Plan, seed: u16) -> Set<Situation> {
             models[at].submit(student, exercise, marks)
           }
 
+          models[at].take_staff_step(edit staff_rng, staff, students, plan)
           models[at].expect_progress(prof, student)
         }
       }
@@ -470,7 +683,17 @@ fn play(plan: Plan, seed: u16) -> Set<Situation> {
         student = students[rng.below(students.size)]
         expect prof.delete("/people/{student}").status() == 204
         _ = add_person(prof, student)
-        for edit model in models { model.histories.retain(one => one.student != student) }
+        for edit model in models {
+          model.histories.retain(one => one.student != student)
+          model.visits.retain(visit => visit.entry.student != student)
+        }
+      }
+
+      // So does an assistant.
+      if round == 7 {
+        expect prof.delete("/people/tess").status() == 204
+        staff[0].client = add_person(prof, "tess", "assistant")
+        for edit model in models { model.remove_helper("tess") }
       }
 
       minutes = rng.below(7)
@@ -481,7 +704,7 @@ fn play(plan: Plan, seed: u16) -> Set<Situation> {
       }
 
       for edit model in models {
-        if not model.is_closed { model.minute += minutes }
+        for _ in 0..minutes { model.pass_minute() }
         met.extend(model.compare(prof))
         model.expect_progress(prof, students[rng.below(students.size)])
       }
