@@ -17,6 +17,7 @@ const password = "a long password"
 const students = 200
 const exercises = 30
 const checks = 250
+const visits = 2000
 
 // Every student ends up alternating. To keep this script quick, only the first exercise has the
 // longest loop and the longest names.
@@ -95,6 +96,53 @@ fn check_reports(prof: web.Client, lab: Str) {
     student.at("exercises").item(exercises - 1).at("attempts").int(),
     short_loop.size,
   )
+}
+
+data Visit is Json { id: Text, student: Text }
+data Ending is Json { outcome: Text, note: Text }
+
+fn end_visit(prof: web.Client, lab: Str, visit: Visit, outcome: Str) {
+  ending = Ending { outcome, note: "".pad_end(500, '\u{1}') }
+  _ = prof.post("/labs/{lab}/visits/{visit.id}/end", :json(json.encode(ending)))
+}
+
+// Leaves room for two more. Everyone but s0 and s1 is helped.
+fn make_visits(prof: web.Client, lab: Str) {
+  for n in 2..visits {
+    body =
+      json.object().put("student", "s{2 + n % (students - 2)}").put("exercise", "e{n % exercises}")
+    end_visit(prof, lab, prof.post_json<Visit>("/labs/{lab}/visits", body.finish()), "helped")
+  }
+}
+
+// Asking for the next student ranks the whole lab inside a write, whose time is limited.
+fn check_visits(prof: web.Client, lab: Str) {
+  var taken = List<Text>()
+  for _ in 0..2 {
+    visit = prof.post_json<Visit>("/labs/{lab}/visits", `{}`)
+    end_visit(prof, lab, visit, "away")
+    taken.push(visit.student)
+  }
+
+  if taken.sorted() != ["s0", "s1"] { panic("the next students were {taken}") }
+
+  one_more = web.Request { method: "POST", body: :json(`{"student":"s0","exercise":"e0"}`) }
+  :response(refusal) = prof.send("/labs/{lab}/visits", one_more) else panic("there was no reply")
+  expect_count("status", refusal.status, 409)
+  if not refusal.body.contains("too_many_visits") { panic("the lab took too many visits") }
+
+  var ids = Set<Text>()
+  for skip in 0..visits by 200 {
+    page = prof.get_json<json.Tree>("/labs/{lab}/visits?skip={skip}")
+    expect_count("visits", page.at("total").int(), visits)
+    for visit in page.at("visits").items() { ids.add(visit.at("id").text()) }
+  }
+
+  expect_count("different visits", ids.size, visits)
+
+  last = prof.get_json<json.Tree>("/labs/{lab}/stuck?skip={students * exercises - 200}")
+  away = last.at("stuck").items().filter(entry => entry.at("status").text() == "away")
+  expect_count("entries of students who are away", away.size, 2 * exercises)
 }
 
 // Each report below gets a lab that makes its reply about as long as the limits allow. Each byte of
@@ -210,11 +258,13 @@ fn main() {
   }
 
   report_attempts(checker, lab)
+  make_visits(prof, lab)
 
   // The reports come from what's really on the disk.
   _ = exec.stop(server, :kill, 0s)
   server = start()
   check_reports(prof, lab)
+  check_visits(prof, lab)
 
   check_longest_stuck_list(prof, url)
   check_longest_groups(prof, url)
