@@ -61,7 +61,17 @@ const staff_owner = "staff"
 
 pub fn for_staff(take visit: Visit) -> Private<Visit> { Private(staff_owner, visit) }
 
+// What a visit's row holds. Only claims can call this.
+pub spec fn stored_visit(state: State, key: VisitKey) -> Visit? {
+  stored = try state.visits.row(key)
+  stored.read(private_rows.read_as(stored.owner))
+}
+
+// A student can't read any visit, even their own.
 pub fn visit(state: State, viewer: Viewer, key: VisitKey) -> Visit {
+  claim succeeds == (viewer.is_staff and state.visits.row(key) is not none)
+  claim if succeeds { stored_visit(state, key) == result }
+
   if not viewer.is_staff { fail error.forbidden() }
   stored = error.found(state.visits.get(key))
   stored.read(private_rows.read_as(stored.owner)) else panic("a row has the wrong owner")

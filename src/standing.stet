@@ -1,7 +1,7 @@
 // What a student's visits say about how soon someone should go to them.
 import json { Json }
 import ./stuck { Timing }
-import ./visit { Person, Visit }
+import ./visit { Outcome, Person, Visit }
 
 // The stuck list is in this order.
 pub type Status = waiting | seen | being_helped | away
@@ -24,7 +24,35 @@ fn Standing.is_away(self) -> Bool {
   last?.ending is some(ending) and ending.outcome is :away and ending.attempts == @attempts
 }
 
+spec fn Standing.ended_as(self, at: Int, outcome: Outcome) -> Bool {
+  @visits.get(at) is some(visit) and visit.ending is some(ending) and ending.outcome == outcome
+}
+
+// Whether this visit found them away, and nothing since has shown that they're back.
+spec fn Standing.is_away_since(self, at: Int) -> Bool {
+  @ended_as(at, :away)
+    and @visits[at].ending?.attempts == @attempts
+    and every later in at + 1..@visits.size { not @ended_as(later, :helped) }
+}
+
+spec fn Standing.was_just_helped(self, at: Int, timing: Timing) -> Bool {
+  @ended_as(at, :helped)
+    and @visits[at].ending is some(ending)
+    and timing.now - ending.at < timing.patience
+}
+
 pub fn Standing.status(self, timing: Timing) -> Status {
+  claim (result is :being_helped) == any visit in @visits { visit.ending is none }
+
+  // Nobody else is passed over, unless they're still away or have just been helped.
+  claim if result is :away {
+    any at in 0..@visits.size { @is_away_since(at) }
+  }
+
+  claim if result is :seen {
+    any at in 0..@visits.size { @was_just_helped(at, timing) }
+  }
+
   if @helper() is not none { return :being_helped }
   if @is_away() { return :away }
   if @last_helped_at() is some(at) and timing.now - at < timing.patience { :seen } else { :waiting }

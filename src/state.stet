@@ -98,11 +98,11 @@ pub fn State.remove_lab(edit self, lab: Str) {
 }
 
 pub fn State.is_helping(self, lab: Str, helper: Str) -> Bool {
-  @visits.count_by(it => it.helping, (helper, lab)) > 0
+  @visits.find(it => it.helping, (helper, lab)) is not none
 }
 
 pub fn State.is_being_helped(self, lab: Str, student: Str) -> Bool {
-  @visits.count_by(it => it.being_helped, (lab, student)) > 0
+  @visits.find(it => it.being_helped, (lab, student)) is not none
 }
 
 pub fn State.is_checker(self, lab: Str, user_id: Str) -> Bool { @labs.get(lab)?.checker == user_id }
@@ -179,12 +179,15 @@ pub State is saved_state.Stored {
     )
 
     stays_ended = visits.all_changes(before.visits, (_, was, row) => match (was, row) {
-      (some(earlier), some(later)) =>
-        earlier.read(private_rows.read_as(earlier.owner))?.ending is none or later == earlier
+      (some(earlier), some(later)) => {
+        visit = earlier.read(private_rows.read_as(earlier.owner))
+        visit?.ending is none or later.read(private_rows.read_as(later.owner)) == visit
+      }
       _ => true
     })
 
-    tx.guard_rule("a visit that has ended never changes", stays_ended)
+    kept_ended = tx.keeps_rule("a visit that has ended never changes", stays_ended)
+    proved require kept_ended
 
     keeps_visits = visits.all_changes(before.visits, ((lab, _), was, row) => match (was, row) {
       (some(stored), none) => not labs.has(lab)

@@ -7,8 +7,9 @@ import server/verbs { Verbs }
 import ./access { Staff, Viewer }
 import ./exercise { Exercise }
 import ./progress { Progress, Work }
-import ./state { database, ProgressKey, State }
+import ./state { database, ProgressKey, State, VisitKey }
 import ./stuck { Reason, Timing }
+import ./visit { Visit }
 
 pub fn add_routes(edit router: http.Router<Text>) {
   router.read("GET /labs/:lab/progress", show_own)
@@ -118,6 +119,23 @@ pub fn classmates_are_hidden(
   if key.2 == viewer.id { return proof_only(true) }
   before = outcome_of(state, viewer, lab_id, now)
   if row is some(stored) { state.progress.put(key, stored) } else { state.progress.remove(key) }
+  after = outcome_of(state, viewer, lab_id, now)
+  proof_only(identical(before, after))
+}
+
+// Nor does any visit, even one to them. So none restarts their timer, or shows them a note.
+pub fn visits_are_hidden(
+  edit state: State,
+  viewer: Viewer,
+  lab_id: Str,
+  now: Moment,
+  key: VisitKey,
+  row: Private<Visit>?,
+) -> ProofOnly<Bool> fails nothing {
+  claim result
+
+  before = outcome_of(state, viewer, lab_id, now)
+  if row is some(stored) { state.visits.put(key, stored) } else { state.visits.remove(key) }
   after = outcome_of(state, viewer, lab_id, now)
   proof_only(identical(before, after))
 }

@@ -31,7 +31,24 @@ pub fn Visit.lapsed_at(self, at: Moment) -> Visit {
 // Nothing is written at the moment when a visit's time runs out or its lab closes. So a stored one
 // may look open when it isn't, and has to be read through this.
 pub fn Visit.as_of(self, lab: Lab, now: Moment) -> Visit {
-  deadline = @began_at + 2m * lab.stuck_after_minutes
-  if lab.closed_at is some(closing) { return @lapsed_at(min(deadline, closing)) }
-  if now >= deadline { @lapsed_at(deadline) } else { self }
+  claim result == Visit { ..self, ending: result.ending }
+  claim if @ending is not none { result == self }
+
+  // A forgotten visit holds nobody for longer than twice the lab's time, or once the lab is closed.
+  spec limit = 1m * (2 * lab.stuck_after_minutes)
+  claim (result.ending is none)
+    == (@ending is none and lab.closed_at is none and now - @began_at < limit)
+  claim if @ending is none and result.ending is some(ending) {
+    ending.outcome is :lapsed
+      and ending.note is none
+      and if lab.closed_at is some(closing) and closing - @began_at < limit {
+        ending.at == closing
+      } else {
+        ending.at == @began_at + limit
+      }
+  }
+
+  longest = 2m * lab.stuck_after_minutes
+  if (lab.closed_at else now) - @began_at >= longest { return @lapsed_at(@began_at + longest) }
+  if lab.closed_at is some(closing) { @lapsed_at(closing) } else { self }
 }

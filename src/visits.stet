@@ -45,9 +45,26 @@ pub fn standings(
   found
 }
 
+// No visit has been added or removed, and those that had ended are as they were.
+spec fn keeps_ended(before: State, after: State) -> Bool {
+  every key: VisitKey {
+    if before.visits.row(key) is none {
+      after.visits.row(key) is none
+    } else {
+      after.visits.row(key) is not none
+        and (access.stored_visit(before, key)?.ending is none
+          or access.stored_visit(after, key) == access.stored_visit(before, key))
+    }
+  }
+}
+
 // Frees the helpers and students of a lab's lapsed visits for good, even if the clock goes back.
 fn save_lapses(edit state: State, viewer: Viewer, lab: Str, now: Moment) {
+  claim keeps_ended(old state, state)
+
   for key in state.visits.keys_in_by(it => it.being_helped, :under(lab)) {
+    invariant keeps_ended(old state, state)
+
     visit = visit_at(state, viewer, key, now)
     if visit.ending is not none { state.visits.put(key, access.for_staff(visit)) }
   }
@@ -55,7 +72,11 @@ fn save_lapses(edit state: State, viewer: Viewer, lab: Str, now: Moment) {
 
 // Ends the open visits of a helper who is being removed, in every lab.
 pub fn dismiss_helper(edit state: State, viewer: Viewer, helper: Str, now: Moment) {
+  claim keeps_ended(old state, state)
+
   for key in state.visits.keys_in_by(it => it.helping, :under(helper)) {
+    invariant keeps_ended(old state, state)
+
     state.visits.put(key, access.for_staff(visit_at(state, viewer, key, now).lapsed_at(now)))
   }
 }
@@ -89,9 +110,35 @@ fn person(member: members.Member) -> Person { Person { id: member.id, name: memb
 // Where a helper is to go.
 data Desk { student: Person, exercise: Text }
 
+// Whether a visit in the lab that's stored as open has this helper, or this student.
+spec fn is_busy(state: State, lab: Str, helper: Person, student: Person) -> Bool {
+  any id: Text {
+    access.stored_visit(state, (lab, id)) is some(visit)
+      and visit.ending is none
+      and (visit.helper.id == helper.id or visit.student.id == student.id)
+  }
+}
+
 // Saves a new visit. `desk` is none if the helper asked for the next student, and nobody is
 // waiting.
 fn add(edit state: State, key: VisitKey, helper: Person, desk: Desk?, now: Moment) -> Visit {
+  // No student gets a second helper, and no helper a second student.
+  claim if succeeds { not is_busy(old state, key.0, helper, result.student) }
+
+  // Anyone else may begin one, while there's room.
+  claim if fails and desk is some(wanted) and (old state).visits.count_in(:under(key.0)) < 2000 {
+    is_busy(old state, key.0, helper, wanted.student)
+  }
+
+  claim if succeeds { (old state).visits.row(key) is none }
+  claim if succeeds {
+    desk is some(wanted)
+      and result
+        == Visit { student: wanted.student, exercise: wanted.exercise, helper, began_at: now }
+      and access.stored_visit(state, key) == result
+      and state.visits.differs_only_at(old state.visits, key)
+  }
+
   lab = key.0
   if state.is_helping(lab, helper.id) {
     fail error.conflict("You're already helping someone.", code: "already_helping")
