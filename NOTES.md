@@ -14,7 +14,7 @@
 8. If my program compiles but no check has ever given a result, I'm in exactly one group, I haven't finished, and the assistants are told when my time runs out.
 9. In a lab, no student has two helpers at once, and no helper has two students, even when requests arrive together.
 10. A visit never restarts my timer or takes me off the stuck list.
-11. A visit that has ended never changes.
+11. A visit that has ended never changes. README.md's limits have one exception, for a clock that's set back.
 12. Students see nothing of visits or notes, even their own.
 
 ## Other rules
@@ -34,7 +34,7 @@
 - A checker's key doesn't expire, or end with the session that issued it.
 - A key can be issued without the password for ten minutes after logging in. If two are asked for at once, one may get 409.
 - A retry with the same `Idempotency-Key` counts once for a day, even if the lab has a new key by then. So a checker that's given a new key mustn't reuse them for other attempts.
-- Beginning a visit gets 201, and ending one 200. An unknown lab or visit gets 404. Someone who may not end a visit gets 403 even if it has ended.
+- Beginning a visit gets 201, and ending one 200. An empty body asks for the next student, as `{}` does. An unknown lab or visit gets 404. Someone who may not end a visit gets 403 even if it has ended.
 - Listing the visits of a name that isn't a student's gives an empty list. `total` counts the visits that match, and a page has 200 unless `?limit=` says otherwise. A visit that begins between two pages makes the second repeat an entry.
 - Whether an attempt or a visit came after a student was found `away` goes by the order in which they were saved, and not by the clock. An attempt that's refused, or made in another lab, doesn't count.
 - A cancelled or lapsed visit leaves an `away` student away, and a later visit with no note leaves `last_note` as it was.

@@ -1,6 +1,6 @@
 # Lab Session Sticking Points
 
-An HTTP service for a programming lab. The checker posts each attempt, and the service groups similar failures, infers which checks tend to be passed first, and notices students who have stalled or are going in circles. Assistants see who is stuck and at what, the instructor gets obstacles worth explaining to everyone, and students see only their own progress.
+An HTTP service for a programming lab. The checker posts each attempt, and the service groups similar failures, infers which checks tend to be passed first, and notices students who have stalled or are going in circles. Assistants see who is stuck and at what, and say whom they're helping. The instructor gets obstacles worth explaining to everyone, and students see only their own progress.
 
 ## Running it
 
@@ -25,6 +25,19 @@ It listens on `HOST` and `PORT` (127.0.0.1:8080), and keeps its data in the fold
 
 The last call shows that Ann is alternating between failing `ties` and failing `empty`.
 
+Here is an assistant's round. Tess takes the next student who is waiting, which is Ann, so that nobody else walks to her desk. Then she says how it went:
+
+    api $PROF /people '{"name":"tess","password":"her own password","role":"assistant"}'
+    TESS=$(curl -s 127.0.0.1:8080/login --json '{"name":"tess","password":"her own password"}' | field token)
+
+    VISIT=$(api $TESS $LAB/visits '{}' | field id)
+    api $TESS $LAB/stuck     # Ann is being_helped, and her helper is tess
+    api $TESS $LAB/visits/$VISIT/end '{"outcome":"helped","note":"her comparison drops ties"}'
+    api $TESS $LAB/stuck     # Ann is seen, with times_helped 1 and that last_note
+    api $TESS "$LAB/visits?student=ann"
+
+To go to someone who has put a hand up, stuck or not, Tess sends `{"student":"ann","exercise":"sort"}` in place of `{}`.
+
 Behind a proxy, set `STET_BEHIND_PROXY` (see `stet doc http.Config.proxies`). Otherwise everyone has one address, and a student's wrong guesses at an assistant's password can keep that assistant from logging in.
 
 ## Routes
@@ -38,24 +51,36 @@ Bodies and replies are JSON. A token or a key goes in `Authorization: Bearer …
 | `GET /people` | staff | Everyone's name and role |
 | `POST /people` | instructor | `name`, `password`, and a `role` of `student` (the default) or `assistant` |
 | `PUT /people/:name/password` | instructor | `password` |
-| `DELETE /people/:name` | instructor | Removes them and all their progress |
+| `DELETE /people/:name` | instructor | Removes them, all their progress and the visits to them. The visits that they made stay |
 | `GET /labs` | signed in | Newest first. Takes `?limit=`, and the last page's `next` as `?from=` |
 | `POST /labs` | instructor | `title`, and `stuck_after_minutes` (10 by default, up to 1440) |
 | `POST /labs/:lab/key` | instructor | `password`. Returns the checker's `key`, once, and ends the last one |
-| `POST /labs/:lab/close` | instructor | Stops attempts and timers, for good |
-| `DELETE /labs/:lab` | instructor | Removes the lab, its results and its key |
+| `POST /labs/:lab/close` | instructor | Stops attempts, visits and timers, for good |
+| `DELETE /labs/:lab` | instructor | Removes the lab, its results, its visits and its key |
 | `POST /labs/:lab/attempts` | the lab's checker | `student`, `exercise`, `passed`, `failed`, and `"compiled":false` if it didn't. Both lists may be empty. Send an `Idempotency-Key` header so that a retry counts once |
 | `GET /labs/:lab/progress` | signed in | The caller's own progress |
 | `GET /labs/:lab/students/:name` | staff | One student's progress |
 | `GET /labs/:lab/exercises` | staff | How many have attempted and finished each |
 | `GET /labs/:lab/groups?exercise=` | staff | The current groups |
 | `GET /labs/:lab/order?exercise=` | staff | Which checks tend to be passed before others |
-| `GET /labs/:lab/stuck` | staff | Who is stuck, why and at what. Takes `?limit=` (up to 200), and the last page's `next` as `?skip=`. A page ends early once it has 8 MB |
+| `GET /labs/:lab/stuck` | staff | Who is stuck, why and at what, with their `status`, any `helper`, `times_helped` and any `last_note`. Takes `?limit=` (up to 200), and the last page's `next` as `?skip=`. A page ends early once it has 8 MB |
+| `POST /labs/:lab/visits` | staff | Begins a visit by the caller. `student` and `exercise`, or neither for the stuck list's first `waiting` entry |
+| `POST /labs/:lab/visits/:id/end` | its helper or an instructor | An `outcome` of `helped`, `away` or `cancelled`, and an optional `note`. A visit that has ended gets 409 `visit_ended` |
+| `GET /labs/:lab/visits` | staff | The `visits`, newest first, and their `total`. Takes `?student=`, `?limit=` (up to 200), and the last page's `next` as `?skip=` |
 | `GET /labs/:lab/obstacles` | instructor | What's worth explaining, most students first. Takes `?skip=` and `?limit=` (up to 200) |
 | `GET /healthz` | anyone | Whether the server is up |
 
+A visit has `id`, `student`, `exercise`, `helper` and `began_at`, and once it has ended, `ended_at`, `outcome` and any `note`. A new one gets 400 if it gives just one of its two fields, and is otherwise refused by the first of these that applies:
+1. 409 `lab_closed`
+2. 422 `unknown_student`, or 422 `no_attempt` if they haven't attempted that exercise
+3. 409 `already_helping`, if the caller has an open visit in the lab
+4. 409 `already_being_helped`, if the student has one on any of its exercises, or 409 `nobody_waiting`
+5. 409 `too_many_visits`
+
 ## Limits
 - A lab holds up to 30 exercises, each with up to 200 students and 250 checks. An exercise's or a check's name has up to 200 bytes.
+- A lab holds up to 2,000 visits, and a note has 1 to 500 bytes.
+- A visit's running out of time is worked out from the server's clock, and saved when the lab's next visit begins. If the clock is set back before then, the visit can be open again.
 - A student whose reports have named only passes looks finished. So the checker should list the checks that it didn't reach as failed.
 - To withdraw a check, the checker reports it as passed. That counts like any other pass, so a first one restarts the student's timer, and a student whose reports have named nothing else looks finished.
 - The checker is trusted with the names of exercises and checks, and mustn't let students choose them. A name is kept until its lab is removed, so made-up ones could fill the lab and shut out every new one.
@@ -70,6 +95,9 @@ Bodies and replies are JSON. A token or a key goes in `Authorization: Bearer …
 - **Alternating.** Their last two changes of result each went back to a wrong one that they'd had before, as in A B A B. Their last eight results are remembered, leaving out repeats in a row and compile errors. A student who has stalled or is alternating is *stuck*.
 - **Order.** One check usually comes before another if at least three students passed it first, and they're at least four in five of those who passed either one first. Passing both in one attempt counts for neither.
 - **Stuck at.** The failing checks that don't usually come after another that the student is failing. They also `cannot_compile` if they never have, or after three compile errors in a row.
+- **Visits.** An open visit ends as `lapsed` when it has lasted twice `stuck_after_minutes`, its lab closes or its helper is removed. Help isn't progress, so visits change no timer, result, group or obstacle. A student who finishes during one leaves the stuck list, and the visit stays open.
+- **Status.** All of a student's entries in the stuck list have the first of these that applies. They're `being_helped` if they have an open visit. They're `away` if a visit ended that way, and they've neither been helped nor made any attempt since. They're `seen` if they were helped less than `stuck_after_minutes` ago, and otherwise `waiting`. A closed lab keeps the statuses that it had just after closing. `times_helped` and `last_note` are about the entry's own exercise, and the note may be from a visit with any outcome.
+- **Who is next.** The stuck list goes `waiting`, `seen`, `being_helped`, `away`. Within each, those who have moved on to another exercise come last, and otherwise the longest wait comes first. A wait begins when the entry's timer started or the student's last `helped` visit ended, whichever is later.
 - **Groups.** The checks that a whole group is failing are over half of what each member is failing. Groups form around the commonest patterns. After those `failing` groups come one each for `no_results`, `never_compiled` and `finished`.
 - **Obstacles.** A check, or compiling, that at least three students and a fifth of the lab are stuck at. Checks that stop the very same students are one obstacle. Having no results is never one, though those students count toward the lab's size.
 
@@ -80,19 +108,20 @@ These hold for every input and any stored rows. They take the store's word for r
 - **An attempt that didn't compile** changes nothing in the student's progress but the counts of attempts and compile errors, and the time of the last attempt. If it's the student's first, it also starts their timer. Any checks that were sent with it are ignored. *That reading the request doesn't refuse them first is only tested.*
 - **An attempt that compiled but names no check** is saved like any other, and changes no result and nothing about alternating. A student who has compiled but has no result hasn't finished, is in a `no_results` group, and has stalled once their time runs out. *That they all share one group is only tested, and so is the order of the groups.*
 - **Groups.** Each student who has a stored row for an exercise is in exactly one of its groups, and nobody else is in any. That rests on no two rows having one name, which is checked on every write. By their stored row, each member is at their group's stage and is failing all of its shared checks, and those are over half of their failures. *That similar students do end up together is only tested, and so is `also_failing`.*
-- **Who is stuck.** The list is made from all of a lab's stored rows, and has just the unfinished students who have stalled or are alternating, as defined above. Whatever came before, having the wrong results A B A B makes a student stuck, an attempt that only passes checks, including all that they're failing, ends it, and sending the same attempt again changes nothing about it. A closed lab's timers stop. *The list's order and pages, `has_moved_on`, `no_results` and `alternating_between` are only tested.*
+- **Who is stuck.** The list is made from all of a lab's stored rows, and has just the unfinished students who have stalled or are alternating, as defined above, whatever visits they've had. Whatever came before, having the wrong results A B A B makes a student stuck, an attempt that only passes checks, including all that they're failing, ends it, and sending the same attempt again changes nothing about it. A closed lab's timers stop. *The list's order and pages, `has_moved_on`, `no_results` and `alternating_between` are only tested.*
 - **At what.** The order of checks follows the rule above. Given that order, a stuck student is stuck at the failing checks that come after no other that they're failing, or at all of them if there's no such check. So there's always one, unless they've never compiled or have no results. *That each exercise's own order is used is only tested, and so are the counts in its report.*
 - **Obstacles.** Given an exercise's stuck students and the lab's size, everything that stops three of them and a fifth of the lab is found, and nothing else is. Each obstacle lists just the students whom it stops. *Counting the lab, merging checks and ranking obstacles are only tested.*
-- **Privacy.** A student's stored progress can be read only by staff, by that student, or to record an attempt. A student's view of their own progress, and any refusal of it, is the same whatever a classmate's row holds. An exercise's entry is the same whatever checks classmates add to it afterward. *This trusts sign-in, and says nothing of how long a reply takes. Any code can see who has a row. That no other route tells a student about their classmates is only tested. So is that the student can't tell which checks they named beforehand, or see an exercise that only they have attempted.*
-- **For every route,** only an open lab's own checker writes results, progress belongs to the student whom it's about, and a check keeps its name for as long as its lab exists.
+- **Visits.** Adding a visit is refused if the lab has one that's stored as open with the same helper or the same student, and isn't refused otherwise while there's room. A visit that nobody ends is read as open until it has lasted twice the lab's time or the lab closes, and then as lapsed at that moment. A student is `being_helped` just if one of their visits is open. They're only `away` if a visit found them so with no help or attempt since, and only `seen` if one has just helped them. *That those two statuses are given whenever they're due is only tested. So are that each route reads visits that way, gathering a student's visits and counting their attempts, `helper`, `times_helped` and `last_note`, choosing the next student, the refusals and their order, who may end a visit, and that a lapse frees its helper and its student or follows a helper's removal.*
+- **Privacy.** A student's stored progress can be read only by staff, by that student, or to record an attempt. A student's view of their own progress, and any refusal of it, is the same whatever a classmate's row holds, and whatever any visit holds. Only staff can read a stored visit. An exercise's entry is the same whatever checks classmates add to it afterward. *This trusts sign-in, and says nothing of how long a reply takes. Any code can see who has a row, whom a visit is to, and who is on an open one. That no other route tells a student about their classmates or visits is only tested. So is that the student can't tell which checks they named beforehand, or see an exercise that only they have attempted.*
+- **For every route,** only an open lab's own checker writes results, progress belongs to the student whom it's about, a check keeps its name for as long as its lab exists, and a visit that's stored as ended never changes. So no visit restarts a timer.
 
 The proofs about reports stop short of the handlers. Passing in the caller, the lab and the time is only tested, and so is making the JSON. For stuck students, obstacles and a student's progress, that includes filling in each entry's fields.
 
-**Checked on every write:** only the instructor changes a lab or removes results, progress is only removed along with its lab or its student, an exercise has one row for each name, and the limits on exercises and students.
+**Checked on every write:** only the instructor changes a lab or removes results, progress is only removed along with its lab or its student, an exercise has one row for each name, no two open visits in a lab have the same helper or the same student, only staff change visits, a visit is only removed along with its lab or its student, and the limits on exercises, students and visits.
 
-**Also only tested:** who may call each route, when a session ends, and that an acknowledged attempt survives a crash and counts once. The tests:
-- compare every report with a slow model, in labs of up to twenty students and three exercises that are closed, restarted and lose a student;
+**Also only tested:** who may call each route, when a session ends, and that an acknowledged attempt or visit survives a crash and counts once. The tests:
+- compare every report with a slow model, in labs of up to twenty students and three exercises that have visits, are closed and restarted, and lose a student and an assistant;
 - run a scene twice, with classmates who form an order and obstacles in only one run, and compare all that a stalled student is sent;
-- race attempts against each other and against disk faults;
+- race attempts and visits against each other, against removals and against disk faults;
 - retry attempts after new keys, restarts and closing;
-- run the largest lab, and each report at its longest, through the built program.
+- run the largest lab, full of visits, and each report at its longest, through the built program.
