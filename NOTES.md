@@ -1,7 +1,7 @@
 # Notes
 
 ## Open questions
-- The ticket on visits says that ties in the stuck list "fall as they do now". That's taken to mean by the exercise's name, and then by who got their account first. It shows when a helped student is stuck on two exercises that they've left, since both waits begin as the visit ends. Should the older timer come first there instead?
+None.
 
 ## Rules that must always hold
 1. I'm in exactly one group for each exercise that I've attempted, however often I submit.
@@ -16,6 +16,8 @@
 10. A visit never restarts my timer or takes me off the stuck list.
 11. A visit that has ended never changes. README.md's limits have one exception, for a clock that's set back.
 12. Students see nothing of visits or notes, even their own.
+13. Changing the lab's `stuck_after_minutes` never restarts my timer or changes my results.
+14. Only an instructor can change it, and only while the lab is open.
 
 ## Other rules
 - Nobody signs up by themselves. The instructor adds each person, and can't add another instructor or remove themselves.
@@ -30,6 +32,7 @@
 - A student whose latest attempt didn't compile stays in the group that their results put them in.
 - A student who breaks an exercise that they had finished is stuck at once if their last first pass was long ago.
 - A student who leaves an exercise unfinished for another stays stuck on it, and counts toward its obstacles, since they still haven't solved it. The list of stuck students marks that as `has_moved_on` and puts it last among those with the same status. Asking for the next student can still pick it.
+- Ties in the stuck list fall by the exercise's name, and then by who got their account first.
 - Students aren't shown which check they're stuck at, since that's inferred from their classmates' attempts.
 - A checker's key doesn't expire, or end with the session that issued it.
 - A key can be issued without the password for ten minutes after logging in. If two are asked for at once, one may get 409.
@@ -40,3 +43,5 @@
 - A cancelled or lapsed visit leaves an `away` student away, and a later visit with no note leaves `last_note` as it was.
 - A new person who is given a removed helper's name isn't the helper of their visits.
 - Removing a student makes room for as many visits as they had.
+- A visit that had already lapsed when `stuck_after_minutes` changes keeps its `ended_at`. A longer time doesn't open it again, and a shorter one doesn't move its end.
+- A change to `stuck_after_minutes` gets the first of 403, 400, 404 and 409 that applies.
