@@ -54,6 +54,7 @@ Bodies and replies are JSON. A token or a key goes in `Authorization: Bearer …
 | `DELETE /people/:name` | instructor | Removes them, all their progress and the visits to them. The visits that they made stay |
 | `GET /labs` | signed in | Newest first. Takes `?limit=`, and the last page's `next` as `?from=` |
 | `POST /labs` | instructor | `title`, and `stuck_after_minutes` (10 by default, up to 1440) |
+| `PUT /labs/:lab/stuck_after` | instructor | `stuck_after_minutes`, a whole number from 1 to 1440. Returns the changed lab. A closed lab gets 409 `lab_closed` |
 | `POST /labs/:lab/key` | instructor | `password`. Returns the checker's `key`, once, and ends the last one |
 | `POST /labs/:lab/close` | instructor | Stops attempts, visits and timers, for good |
 | `DELETE /labs/:lab` | instructor | Removes the lab, its results, its visits and its key |

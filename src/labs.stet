@@ -4,12 +4,15 @@ import json { Json }
 import server/api_keys
 import server/http { Created, Reply, Request, Response, SignedIn }
 import server/verbs { Verbs }
-import ./access { Instructor }
-import ./state { database, Lab, StuckMinutes, Title }
+import ./access { Instructor, Viewer }
+import ./checker
+import ./state { database, Lab, State, StuckMinutes, Title }
+import ./visits
 
 pub fn add_routes(edit router: http.Router<Text>) {
   router.read("GET /labs", list)
   router.write("POST /labs", open)
+  router.write("PUT /labs/:lab/stuck_after", set_stuck_after)
   router.write("POST /labs/:lab/close", close)
   router.write("DELETE /labs/:lab", remove)
 }
@@ -52,6 +55,27 @@ fn open(instructor: Instructor, request: Request, new: NewLab) -> Response {
     lab = Lab { title: new.title, stuck_after_minutes: new.stuck_after_minutes, opened_at: tx.now }
     state.labs.insert(id, lab)
     Created(view(id, lab)).respond()
+  })
+}
+
+// Returns the lab with its new time. Reports are worked out from that whenever they're asked for.
+fn retime(edit state: State, viewer: Viewer, lab: Str, minutes: StuckMinutes, now: Moment) -> Lab {
+  var row = error.found(state.labs.get(lab))
+  if row.closed_at is not none { fail checker.lab_closed() }
+  if row.stuck_after_minutes == minutes { return row }
+
+  row.stuck_after_minutes = minutes
+  visits.lapse_before_retiming(edit state, viewer, lab, row, now)
+  state.labs.put(lab, row)
+  row
+}
+
+data NewTime is Json { stuck_after_minutes: StuckMinutes }
+
+fn set_stuck_after(instructor: Instructor, request: Request, lab: Str, new: NewTime) -> Response {
+  database.write(request, instructor.caller, (state, tx) => {
+    viewer = access.viewer_for(instructor.caller)
+    http.json_of(200, view(lab, retime(edit state, viewer, lab, new.stuck_after_minutes, tx.now)))
   })
 }
 

@@ -60,6 +60,10 @@ pub fn TestLab.submit(self, student: Str, attempts: Str, exercise: Str = "sort")
   }
 }
 
+pub fn TestLab.set_stuck_after(self, caller: TestClient, minutes: Int) -> Reply {
+  caller.put("{@path}/stuck_after", json.object().put("stuck_after_minutes", minutes).finish())
+}
+
 // Starts a lab with these students, and gives the scene the instructor and an assistant.
 pub fn with_class(students: [Str], play: fn(TestLab, TestClient, TestClient)) {
   with_server(() => {

@@ -10,7 +10,7 @@ import ./alerts
 import ./checker
 import ./classes { Class }
 import ./standing { Standing }
-import ./state { database, State, VisitKey, max_visits_per_lab }
+import ./state { Lab, database, State, VisitKey, max_visits_per_lab }
 import ./visit { Ending, Note, Outcome, Person, Visit }
 
 pub fn add_routes(edit router: http.Router<Text>) {
@@ -67,6 +67,28 @@ fn save_lapses(edit state: State, viewer: Viewer, lab: Str, now: Moment) {
 
     visit = visit_at(state, viewer, key, now)
     if visit.ending is not none { state.visits.put(key, access.for_staff(visit)) }
+  }
+}
+
+// Call this while the stored lab still has its old time. Visits that have lapsed by that time are
+// saved as they are, or the new one would reopen them or move their ends. Those that have only
+// outlasted the new time lapse now.
+pub fn lapse_before_retiming(
+  edit state: State,
+  viewer: Viewer,
+  lab: Str,
+  retimed: Lab,
+  now: Moment,
+) {
+  claim keeps_ended(old state, state)
+
+  for key in state.visits.keys_in_by(it => it.being_helped, :under(lab)) {
+    invariant keeps_ended(old state, state)
+
+    visit = visit_at(state, viewer, key, now)
+    if visit.as_of(retimed, now).ending is not none {
+      state.visits.put(key, access.for_staff(visit.lapsed_at(now)))
+    }
   }
 }
 

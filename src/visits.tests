@@ -284,3 +284,38 @@ test "helpers who ask for the next all at once get a student each" {
       == "409 nobody_waiting"
   })
 }
+
+test "a new time neither reopens a visit that has lapsed nor moves its end" {
+  with_three_failing((lab, team) => {
+    begun = lab.visit(team.tess, "ann")
+    move_clock(15m)
+    if each(false, true) {
+      expect lab.set_stuck_after(team.prof, 7).status() == 200
+    } else {
+      move_clock(10m)
+    }
+
+    lapsed = listed(lab, team.uma)
+    expect lapsed.visits[0].outcome == :lapsed
+    expect lab.set_stuck_after(team.prof, each(1, 12, 1440)).status() == 200
+    expect listed(lab, team.uma) == lapsed
+    expect refusal(lab.end(team.tess, begun, "helped")) == "409 visit_ended"
+
+    kill()
+    start([])
+    move_clock(-14m)
+    expect listed(lab, team.uma) == lapsed
+  })
+}
+
+test "a new time leaves another lab's visits alone" {
+  with_three_failing((lab, team) => {
+    other_lab = open_lab(team.prof)
+    other_lab.submit("ann", "-", "x")
+    for each_lab in [lab, other_lab] { expect each_lab.visit(team.tess, "ann").status() == 201 }
+    move_clock(5m)
+    expect lab.set_stuck_after(team.prof, 1).status() == 200
+    expect outcomes(lab, team.uma) == "tess lapsed after 5"
+    expect outcomes(other_lab, team.uma) == "tess open"
+  })
+}
