@@ -124,6 +124,16 @@ pub State is saved_state.Stored {
       labs.all_changes(before.labs, (_, _, _) => is_instructor),
     )
 
+    // A closed lab's reports and lapses are still worked out from its time.
+    same_time = labs.all_changes(before.labs, (_, was, row) => match (was, row) {
+      (some(earlier), some(lab)) =>
+        earlier.closed_at is none or lab.stuck_after_minutes == earlier.stuck_after_minutes
+      _ => true
+    })
+
+    kept_time = tx.keeps_rule("a closed lab keeps its time", same_time)
+    proved require kept_time
+
     by_checker = exercises.all_changes(before.exercises, ((lab, _), _, row) => {
       row is none or before.is_checker(lab, tx.user_id)
     })

@@ -54,6 +54,13 @@ test "only the instructor changes a lab" {
   expect is_allowed("pat", role, state => state.labs.remove("week1")) == (role is :instructor)
 }
 
+test "only the instructor changes a lab's time, and only while it's open" {
+  (role, lab) = (each(Role.all), each("week1", "past"))
+  expect is_allowed("pat", role, state => {
+    _ = state.labs.update(lab, row => { row.stuck_after_minutes = 5 })
+  }) == (role is :instructor and lab == "week1")
+}
+
 test "only a lab's checker writes results" {
   (user, role) = (each("key:1", "key:2", "bo", ""), each(Role.all))
   expect is_allowed(user, role, state => add_progress(edit state, "bo")) == (user == "key:1")
