@@ -1,7 +1,7 @@
 # Notes
 
 ## Open questions
-None.
+There are none.
 
 ## Rules that must always hold
 1. I'm in exactly one group for each exercise that I've attempted, however often I submit.
@@ -14,7 +14,7 @@ None.
 8. If my program compiles but no check has ever given a result, I'm in exactly one group, I haven't finished, and the assistants are told when my time runs out.
 9. In a lab, no student has two helpers at once, and no helper has two students, even when requests arrive together.
 10. A visit never restarts my timer or takes me off the stuck list.
-11. A visit that has ended never changes. README.md's limits have one exception, for a clock that's set back.
+11. A visit that has ended never changes. README.md's limits have two exceptions, for a clock that's set back and for a read while a write is being saved.
 12. Students see nothing of visits or notes, even their own.
 13. Changing the lab's `stuck_after_minutes` never restarts my timer or changes my results.
 14. Only an instructor can change it, and only while the lab is open.

@@ -81,7 +81,8 @@ A visit has `id`, `student`, `exercise`, `helper` and `began_at`, and once it ha
 ## Limits
 - A lab holds up to 30 exercises, each with up to 200 students and 250 checks. An exercise's or a check's name has up to 200 bytes.
 - A lab holds up to 2,000 visits, and a note has 1 to 500 bytes.
-- A visit's running out of time is worked out from the server's clock, and saved when the lab's next visit begins. If the clock is set back before then, the visit can be open again.
+- A visit's running out of time is worked out from the server's clock, and saved when the lab's next visit begins or its `stuck_after_minutes` changes. If the clock is set back before then, the visit can be open again.
+- A read doesn't see a write that's still being saved. So if a visit is ended or given longer just before its time runs out, it can show as lapsed until that write is on disk. Nobody can take its student meanwhile.
 - A student whose reports have named only passes looks finished. So the checker should list the checks that it didn't reach as failed.
 - To withdraw a check, the checker reports it as passed. That counts like any other pass, so a first one restarts the student's timer, and a student whose reports have named nothing else looks finished.
 - The checker is trusted with the names of exercises and checks, and mustn't let students choose them. A name is kept until its lab is removed, so made-up ones could fill the lab and shut out every new one.

@@ -1,3 +1,4 @@
+import tasks
 import server/scenarios { anonymous, move_clock, stored_rows, wait }
 import ./scene {
   TestLab, add_person, attempt_json, log_in, open_lab, refusal, with_class, with_server,
@@ -108,5 +109,28 @@ test "setting the time that a lab already has saves nothing" {
     before = (stored_rows("labs"), stored_rows("visits"))
     expect lab.set_stuck_after(team.prof, 10).status() == 200
     expect (stored_rows("labs"), stored_rows("visits")) == before
+  })
+}
+
+test "a new time that races the lab's closing is either refused or what it closes with" {
+  with_class([], (lab, prof, _) => {
+    (changed, closed) = simulate(only: [], () => {
+      tasks.all(() => lab.set_stuck_after(prof, 5), () => prof.post("{lab.path}/close", ""))
+    })
+
+    if changed.status() != 200 { expect refusal(changed) == "409 lab_closed" }
+    expect closed.int_at("stuck_after_minutes") == if changed.status() == 200 { 5 } else { 10 }
+    expect prof.get("/labs").json_at("labs.0") == closed.body
+  })
+}
+
+test "a new time and a new key that race are both kept" {
+  with_class(["ann"], (lab, prof, _) => {
+    (changed, new_checker) = simulate(only: [], () => {
+      tasks.all(() => lab.set_stuck_after(prof, 5), () => scene.new_checker(prof, lab.path))
+    })
+
+    expect changed.status() == 200 and prof.get("/labs").int_at("labs.0.stuck_after_minutes") == 5
+    TestLab { ..lab, checker: new_checker }.submit("ann", "+-")
   })
 }

@@ -319,3 +319,52 @@ test "a new time leaves another lab's visits alone" {
     expect outcomes(other_lab, team.uma) == "tess open"
   })
 }
+
+test "a visit that's ended as the time is shortened gets one outcome" {
+  with_three_failing((lab, team) => {
+    begun = lab.visit(team.tess, "ann")
+    move_clock(7m)
+    (ended, changed) = simulate(only: [], () => {
+      tasks.all(() => lab.end(team.tess, begun, "helped"), () => lab.set_stuck_after(team.prof, 3))
+    })
+
+    expect changed.status() == 200
+    if ended.status() == 200 {
+      expect outcomes(lab, team.uma) == "tess helped after 7"
+    } else {
+      expect refusal(ended) == "409 visit_ended"
+        and outcomes(lab, team.uma) == "tess lapsed after 7"
+    }
+  })
+}
+
+test "a visit whose time runs out while a longer one is being saved gets no second helper" {
+  with_three_failing((lab, team) => {
+    expect lab.visit(team.tess, "ann").status() == 201
+    move_clock(20m - 1s)
+    scenarios.set_disk_fault(:slow(3s))
+    (changed, second) = tasks.all(
+      () => lab.set_stuck_after(team.prof, 15),
+      () => {
+        scenarios.wait(2s)
+        lab.visit(team.uma, "ann")
+      },
+    )
+
+    expect changed.status() == 200 and refusal(second) == "409 already_being_helped"
+    expect outcomes(lab, team.uma) == "tess open"
+  })
+}
+
+test "whatever fails, a new time and its lapses are saved together, and kept once acknowledged" {
+  with_three_failing((lab, team) => {
+    expect lab.visit(team.tess, "ann").status() == 201
+    move_clock(7m)
+    changed = simulate(() => lab.set_stuck_after(team.prof, 3))
+
+    minutes = team.prof.get("/labs").int_at("labs.0.stuck_after_minutes")
+    outcome = listed(lab, team.uma).visits[0].outcome
+    expect (minutes == 3 and outcome == :lapsed) or (minutes == 10 and outcome is none)
+    if changed.end is :status(200) { expect minutes == 3 }
+  })
+}
