@@ -335,6 +335,19 @@ test "equal waits are listed by exercise" {
   })
 }
 
+test "equal waits at one exercise are listed by who got their account first" {
+  with_class(["cy", "ann", "bo"], (lab, _, tess) => {
+    began = scenarios.checkpoint().at
+    for (student, exercise) in [("cy", "y"), ("bo", "x"), ("ann", "x"), ("cy", "x")] {
+      move_clock(Duration.from_ms(began - scenarios.checkpoint().at))
+      lab.submit(student, "-", exercise)
+    }
+
+    move_clock(11m)
+    expect who(tess.get("{lab.path}/stuck")) == "cy on x, ann on x, bo on x, cy on y"
+  })
+}
+
 test "removals and closing end visits, and a closed lab keeps its statuses" {
   with_three_failing((lab, team) => {
     move_clock(11m)
