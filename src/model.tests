@@ -30,6 +30,8 @@ data Visit {
   ended_minute: Int? = none,
   ended_turn: Int = 0,
   is_helper_gone: Bool = false,
+  has_run_out: Bool = false,
+  was_cut_short: Bool = false,
 }
 
 // One lab. Its `minute` stops when it's closed.
@@ -141,7 +143,27 @@ fn Model.pass_minute(edit self) {
   if @is_closed { return }
   @minute += 1
   for edit visit in @visits {
-    if @minute - visit.began_minute == 2 * @patience { visit.lapse(@minute) }
+    if visit.is_open() and @minute - visit.began_minute == 2 * @patience {
+      visit.lapse(@minute)
+      visit.has_run_out = true
+    }
+  }
+}
+
+fn Model.set_patience(edit self, prof: TestClient, minutes: Int) {
+  reply = @lab.set_stuck_after(prof, minutes)
+  if @is_closed {
+    expect refusal(reply) == "409 lab_closed"
+    return
+  }
+
+  expect reply.status() == 200 and reply.int_at("stuck_after_minutes") == minutes
+  @patience = minutes
+  for edit visit in @visits {
+    if visit.is_open() and @minute - visit.began_minute >= 2 * minutes {
+      visit.lapse(@minute)
+      visit.was_cut_short = true
+    }
   }
 }
 
@@ -513,6 +535,8 @@ type Situation =
   | back_from_away
   | waiting_after_help
   | lapsed_in_time
+  | lapsed_by_a_shorter_time
+  | still_lapsed_after_a_longer_time
   | note_from_an_earlier_visit
 
 fn Model.meets(self, situation: Situation, stuck: [StuckEntry]) -> Bool {
@@ -551,9 +575,10 @@ fn Model.meets(self, situation: Situation, stuck: [StuckEntry]) -> Bool {
       entry.status == "waiting" and not @ended_as(entry.student, "away").is_empty()
     })
     :waiting_after_help => stuck.any(entry => entry.status == "waiting" and entry.times_helped > 0)
-    :lapsed_in_time => @visits.any(visit => {
-      visit.entry.outcome == "lapsed" and visit.ended_minute == visit.began_minute + 2 * @patience
-    })
+    :lapsed_in_time => @visits.any(visit => visit.has_run_out)
+    :lapsed_by_a_shorter_time => @visits.any(visit => visit.was_cut_short)
+    :still_lapsed_after_a_longer_time =>
+      @visits.any(visit => visit.has_run_out and @minute - visit.began_minute < 2 * @patience)
     :note_from_an_earlier_visit =>
       stuck.any(entry => entry.last_note is not none and entry.status == "being_helped")
   }
@@ -646,7 +671,7 @@ fn Model.take_staff_step(
 }
 
 // Plays ten rounds. A quiz runs beside the lab, with the same students and exercises.
-fn play(plan: Plan, seed: u16) -> Set<Situation> {
+fn play(plan: Plan, seed: u16, changes_times: Bool) -> Set<Situation> {
   students: List<Text> = List.filled_by(plan.students, n => "s{n}")
   var met = Set<Situation>()
   with_class(students.map(student => student[..]), (lab, prof, tess) => {
@@ -705,6 +730,10 @@ fn play(plan: Plan, seed: u16) -> Set<Situation> {
 
       for edit model in models {
         for _ in 0..minutes { model.pass_minute() }
+        if changes_times and staff_rng.below(2) == 0 {
+          model.set_patience(prof, [1, 2, 4, 10, 15][staff_rng.below(5)])
+        }
+
         met.extend(model.compare(prof))
         model.expect_progress(prof, students[rng.below(students.size)])
       }
@@ -716,18 +745,20 @@ fn play(plan: Plan, seed: u16) -> Set<Situation> {
 
 with scenarios
 
-test "the server agrees with a model that keeps every attempt" (seed: u16) {
+test "the server agrees with a model that keeps every attempt" (seed: u16, changes_times: Bool) {
   set_time_limit(120s)
-  _ = play(small_lab(), seed)
+  _ = play(small_lab(), seed, changes_times)
 }
 
-test "the server agrees with the model in a large lab" (seed: u16) {
+test "the server agrees with the model in a large lab" (seed: u16, changes_times: Bool) {
   set_time_limit(120s)
-  _ = play(large_lab(), seed)
+  _ = play(large_lab(), seed, changes_times)
 }
 
 // If an edit to `play` loses a situation, look for another seed that has them all.
 test "a large lab meets every situation" {
   set_time_limit(120s)
-  expect Set.of(Situation.all).difference(play(large_lab(), 117)).keys() == []
+  left = Set.of(Situation.all).difference(play(large_lab(), 117, changes_times: false))
+  expect left.keys() == [:lapsed_by_a_shorter_time, :still_lapsed_after_a_longer_time]
+  expect left.difference(play(large_lab(), 7, changes_times: true)).keys() == []
 }
