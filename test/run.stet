@@ -145,6 +145,17 @@ fn check_visits(prof: web.Client, lab: Str) {
   expect_count("entries of students who are away", away.size, 2 * exercises)
 }
 
+// The lab was given a day before the server was killed, so nobody has stalled.
+fn check_new_time(prof: web.Client, lab: Str) {
+  labs = prof.get_json<json.Tree>("/labs")
+  expect_count("minutes", labs.at("labs").item(0).at("stuck_after_minutes").int(), 1440)
+
+  page = prof.get_json<json.Tree>("/labs/{lab}/stuck")
+  for entry in page.at("stuck").items() {
+    expect_count("reasons", entry.at("reasons").items().count(), 1)
+  }
+}
+
 // Each report below gets a lab that makes its reply about as long as the limits allow. Each byte of
 // this padding takes six in JSON.
 const widest_names: List<Text> = List.filled_by(checks, n => "{n}".pad_end(200, '\u{1}'))
@@ -259,10 +270,13 @@ fn main() {
 
   report_attempts(checker, lab)
   make_visits(prof, lab)
+  new_time = web.Request { method: "PUT", body: :json(`{"stuck_after_minutes":1440}`) }
+  _ = prof.request("/labs/{lab}/stuck_after", new_time)
 
   // The reports come from what's really on the disk.
   _ = exec.stop(server, :kill, 0s)
   server = start()
+  check_new_time(prof, lab)
   check_reports(prof, lab)
   check_visits(prof, lab)
 
