@@ -60,6 +60,30 @@ fn open(instructor: Instructor, request: Request, new: NewLab) -> Response {
 
 // Returns the lab with its new time. Reports are worked out from that whenever they're asked for.
 fn retime(edit state: State, viewer: Viewer, lab: Str, minutes: StuckMinutes, now: Moment) -> Lab {
+  spec was = (old state).labs.row(lab)
+  claim if viewer.is_staff { succeeds == (was is some(found) and found.closed_at is none) }
+  claim if succeeds {
+    was is some(found)
+      and result == Lab { ..found, stuck_after_minutes: minutes }
+      and state.labs.row(lab) == result
+      and state.labs.differs_only_at(old state.labs, lab)
+  }
+
+  // Nobody's timer starts again, and no result changes.
+  claim identical(state.progress, old state.progress)
+    and identical(state.exercises, old state.exercises)
+  claim if was?.stuck_after_minutes == minutes { identical(state, old state) }
+
+  // A visit that had ended reads as it did, even if its lapse hadn't been saved.
+  claim if succeeds and was is some(found) {
+    every id: Text {
+      if access.stored_visit(old state, (lab, id))?.as_of(found, now) is some(visit)
+          and visit.ending is not none {
+        access.stored_visit(state, (lab, id))?.as_of(result, now) == visit
+      }
+    }
+  }
+
   var row = error.found(state.labs.get(lab))
   if row.closed_at is not none { fail checker.lab_closed() }
   if row.stuck_after_minutes == minutes { return row }

@@ -70,6 +70,19 @@ fn save_lapses(edit state: State, viewer: Viewer, lab: Str, now: Moment) {
   }
 }
 
+// A visit that had ended or lapsed is saved as it was read. An open one lapses now if it has lasted
+// twice the new time, and otherwise stays open.
+spec fn is_retimed(before: State, after: State, key: VisitKey, retimed: Lab, now: Moment) -> Bool {
+  lab = before.labs.row(key.0) else return true
+  visit = access.stored_visit(before, key)?.as_of(lab, now) else return true
+  if visit.ending is none and now - visit.began_at >= 1m * (2 * retimed.stuck_after_minutes) {
+    access.stored_visit(after, key)
+      == Visit { ..visit, ending: Ending { at: now, outcome: :lapsed } }
+  } else {
+    access.stored_visit(after, key) == visit
+  }
+}
+
 // Call this while the stored lab still has its old time. Visits that have lapsed by that time are
 // saved as they are, or the new one would reopen them or move their ends. Those that have only
 // outlasted the new time lapse now.
@@ -80,11 +93,31 @@ pub fn lapse_before_retiming(
   retimed: Lab,
   now: Moment,
 ) {
+  require retimed.closed_at is none
+  claim if viewer.is_staff and (old state).labs.row(lab) is not none { succeeds }
   claim keeps_ended(old state, state)
+  claim if succeeds {
+    every key: VisitKey {
+      if key.0 == lab {
+        is_retimed(old state, state, key, retimed, now)
+      } else {
+        access.stored_visit(state, key) == access.stored_visit(old state, key)
+      }
+    }
+  }
 
-  for key in state.visits.keys_in_by(it => it.being_helped, :under(lab)) {
+  keys = state.visits.keys_in(:under(lab))
+  for done, key in keys {
     invariant keeps_ended(old state, state)
+    invariant every other: VisitKey {
+      if keys[..done].has(other) {
+        is_retimed(old state, state, other, retimed, now)
+      } else {
+        access.stored_visit(state, other) == access.stored_visit(old state, other)
+      }
+    }
 
+    if access.visit(state, viewer, key).ending is not none { continue }
     visit = visit_at(state, viewer, key, now)
     if visit.as_of(retimed, now).ending is not none {
       state.visits.put(key, access.for_staff(visit.lapsed_at(now)))
