@@ -43,5 +43,4 @@ There are none.
 - A cancelled or lapsed visit leaves an `away` student away, and a later visit with no note leaves `last_note` as it was.
 - A new person who is given a removed helper's name isn't the helper of their visits.
 - Removing a student makes room for as many visits as they had.
-- A visit that had already lapsed when `stuck_after_minutes` changes keeps its `ended_at`. A longer time doesn't open it again, and a shorter one doesn't move its end.
 - A change to `stuck_after_minutes` gets the first of 403, 400, 404 and 409 that applies.

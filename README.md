@@ -38,6 +38,10 @@ Here is an assistant's round. Tess takes the next student who is waiting, which 
 
 To go to someone who has put a hand up, stuck or not, Tess sends `{"student":"ann","exercise":"sort"}` in place of `{}`.
 
+If the lab turns out harder than expected and most of the room is on the list, the instructor can give everyone longer:
+
+    curl -s -X PUT 127.0.0.1:8080$LAB/stuck_after -H "Authorization: Bearer $PROF" --json '{"stuck_after_minutes":20}'
+
 Behind a proxy, set `STET_BEHIND_PROXY` (see `stet doc http.Config.proxies`). Otherwise everyone has one address, and a student's wrong guesses at an assistant's password can keep that assistant from logging in.
 
 ## Routes
@@ -100,6 +104,7 @@ A visit has `id`, `student`, `exercise`, `helper` and `began_at`, and once it ha
 - **Visits.** An open visit ends as `lapsed` when it has lasted twice `stuck_after_minutes`, its lab closes or its helper is removed. Help isn't progress, so visits change no timer, result, group or obstacle. A student who finishes during one leaves the stuck list, and the visit stays open.
 - **Status.** All of a student's entries in the stuck list have the first of these that applies. They're `being_helped` if they have an open visit. They're `away` if a visit ended that way, and they've neither been helped nor made any attempt since. They're `seen` if they were helped less than `stuck_after_minutes` ago, and otherwise `waiting`. A closed lab keeps the statuses that it had just after closing. `times_helped` and `last_note` are about the entry's own exercise, and the note may be from a visit with any outcome.
 - **Who is next.** The stuck list goes `waiting`, `seen`, `being_helped`, `away`. Within each, those who have moved on to another exercise come last, and otherwise the longest wait comes first. A wait begins when the entry's timer started or the student's last `helped` visit ended, whichever is later.
+- **Changing the time.** A new `stuck_after_minutes` applies at once to stalling, obstacles, being `seen` and open visits, each counted from where it was before. An open visit that has already lasted twice the new value lapses at the moment of the change. One that had already lapsed stays as it was.
 - **Groups.** The checks that a whole group is failing are over half of what each member is failing. Groups form around the commonest patterns. After those `failing` groups come one each for `no_results`, `never_compiled` and `finished`.
 - **Obstacles.** A check, or compiling, that at least three students and a fifth of the lab are stuck at. Checks that stop the very same students are one obstacle. Having no results is never one, though those students count toward the lab's size.
 
@@ -114,16 +119,18 @@ These hold for every input and any stored rows. They take the store's word for r
 - **At what.** The order of checks follows the rule above. Given that order, a stuck student is stuck at the failing checks that come after no other that they're failing, or at all of them if there's no such check. So there's always one, unless they've never compiled or have no results. *That each exercise's own order is used is only tested, and so are the counts in its report.*
 - **Obstacles.** Given an exercise's stuck students and the lab's size, everything that stops three of them and a fifth of the lab is found, and nothing else is. Each obstacle lists just the students whom it stops. *Counting the lab, merging checks and ranking obstacles are only tested.*
 - **Visits.** Adding a visit is refused if the lab has one that's stored as open with the same helper or the same student, and isn't refused otherwise while there's room. A visit that nobody ends is read as open until it has lasted twice the lab's time or the lab closes, and then as lapsed at that moment. A student is `being_helped` just if one of their visits is open. They're only `away` if a visit found them so with no help or attempt since, and only `seen` if one has just helped them. *That those two statuses are given whenever they're due is only tested. So are that each route reads visits that way, gathering a student's visits and counting their attempts, `helper`, `times_helped` and `last_note`, choosing the next student, the refusals and their order, who may end a visit, and that a lapse frees its helper and its student or follows a helper's removal.*
+- **Changing a lab's time** succeeds just if the lab is open. It changes nothing else about the lab, no other lab or its visits, and nobody's timer or results. The value that the lab already has changes nothing at all. A visit that had ended or lapsed by then reads as it did. An open one lapses at that moment if it has lasted twice the new time, and otherwise stays open. *The refusals' codes and their order are only tested.*
 - **Privacy.** A student's stored progress can be read only by staff, by that student, or to record an attempt. A student's view of their own progress, and any refusal of it, is the same whatever a classmate's row holds, and whatever any visit holds. Only staff can read a stored visit. An exercise's entry is the same whatever checks classmates add to it afterward. *This trusts sign-in, and says nothing of how long a reply takes. Any code can see who has a row, whom a visit is to, and who is on an open one. That no other route tells a student about their classmates or visits is only tested. So is that the student can't tell which checks they named beforehand, or see an exercise that only they have attempted.*
-- **For every route,** only an open lab's own checker writes results, progress belongs to the student whom it's about, a check keeps its name for as long as its lab exists, and a visit that's stored as ended never changes. So no visit restarts a timer.
+- **For every route,** only an open lab's own checker writes results, progress belongs to the student whom it's about, a check keeps its name for as long as its lab exists, a closed lab keeps its `stuck_after_minutes`, and a visit that's stored as ended never changes. So no visit restarts a timer.
 
 The proofs about reports stop short of the handlers. Passing in the caller, the lab and the time is only tested, and so is making the JSON. For stuck students, obstacles and a student's progress, that includes filling in each entry's fields.
 
 **Checked on every write:** only the instructor changes a lab or removes results, progress is only removed along with its lab or its student, an exercise has one row for each name, no two open visits in a lab have the same helper or the same student, only staff change visits, a visit is only removed along with its lab or its student, and the limits on exercises, students and visits.
 
-**Also only tested:** who may call each route, when a session ends, and that an acknowledged attempt or visit survives a crash and counts once. The tests:
-- compare every report with a slow model, in labs of up to twenty students and three exercises that have visits, are closed and restarted, and lose a student and an assistant;
+**Also only tested:** who may call each route, when a session ends, that an acknowledged attempt or visit survives a crash and counts once, and that a lab's new time survives one too. The tests:
+- compare every report with a slow model, in labs of up to twenty students and three exercises that have visits, change their times, are closed and restarted, and lose a student and an assistant;
 - run a scene twice, with classmates who form an order and obstacles in only one run, and compare all that a stalled student is sent;
 - race attempts and visits against each other, against removals and against disk faults;
+- race a lab's new time against visits, closing, a new key and disk faults;
 - retry attempts after new keys, restarts and closing;
 - run the largest lab, full of visits, and each report at its longest, through the built program.
