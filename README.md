@@ -109,23 +109,28 @@ A visit has `id`, `student`, `exercise`, `helper` and `began_at`, and once it ha
 - **Obstacles.** A check, or compiling, that at least three students and a fifth of the lab are stuck at. Checks that stop the very same students are one obstacle. Having no results is never one, though those students count toward the lab's size.
 
 ## What's proved
-These hold for every input and any stored rows. They take the store's word for reading and writing a row, and say nothing of a call that panics or runs out of time or memory.
+These rules are proved for every input and any stored data, and the parts in italics are only tested. Three gaps apply throughout:
+- The proofs cover the code that a route calls. That the route calls it with the right caller, lab, time and values is only tested, and so is filling in the reply. The rules under "For every route" don't have this gap.
+- They trust sign-in and the store.
+- They say nothing of a request that panics, or runs out of time or memory.
 
-- **Saving an attempt** carries on from the student's stored row, and changes nobody else's. If it compiled, each check that it named then has that result, and every other keeps the one it had. So a student who is failing a check goes on failing it, and hasn't finished, until an attempt of theirs passes it. Their timer starts again if a check is passed for the first time, and not otherwise. A first pass is never forgotten or made up, and it ends any alternating. No other code works out a student's progress. *Finding the student by name is only tested. So is that the route accepts a valid attempt and saves it just once, and that no code copies a row or puts an old one back.*
-- **An attempt that didn't compile** changes nothing in the student's progress but the counts of attempts and compile errors, and the time of the last attempt. If it's the student's first, it also starts their timer. Any checks that were sent with it are ignored. *That reading the request doesn't refuse them first is only tested.*
-- **An attempt that compiled but names no check** is saved like any other, and changes no result and nothing about alternating. A student who has compiled but has no result hasn't finished, is in a `no_results` group, and has stalled once their time runs out. *That they all share one group is only tested, and so is the order of the groups.*
-- **Groups.** Each student who has a stored row for an exercise is in exactly one of its groups, and nobody else is in any. That rests on no two rows having one name, which is checked on every write. By their stored row, each member is at their group's stage and is failing all of its shared checks, and those are over half of their failures. *That similar students do end up together is only tested, and so is `also_failing`.*
-- **Who is stuck.** The list is made from all of a lab's stored rows, and has just the unfinished students who have stalled or are alternating, as defined above, whatever visits they've had. Whatever came before, having the wrong results A B A B makes a student stuck, an attempt that only passes checks, including all that they're failing, ends it, and sending the same attempt again changes nothing about it. A closed lab's timers stop. *The list's order and pages, `has_moved_on`, `no_results` and `alternating_between` are only tested.*
-- **At what.** The order of checks follows the rule above. Given that order, a stuck student is stuck at the failing checks that come after no other that they're failing, or at all of them if there's no such check. So there's always one, unless they've never compiled or have no results. *That each exercise's own order is used is only tested, and so are the counts in its report.*
+The rules:
+- **Saving an attempt** changes nobody else's progress, and no other code works out a student's progress. If it compiled, each check that it names gets that result, and every other keeps the one it had. So a student who is failing a check goes on failing it, and hasn't finished, until they pass it. *Finding the student by name is only tested. So is that a valid attempt is accepted and saved just once, and that nothing copies a student's progress or puts an old one back.*
+- **The timer** starts again when a student passes a check for the first time, and not otherwise. A first pass is never forgotten or made up, and it ends any alternating.
+- **An attempt that didn't compile** changes only the student's counts of attempts and compile errors, and the time of their last attempt. If it's their first, it also starts their timer. Any checks that were sent with it are ignored. *That those checks can't get the request refused as it's read is only tested.*
+- **An attempt that compiled but names no check** is saved, and changes no result and nothing about alternating. A student who has compiled but has no result hasn't finished, is in a `no_results` group, and stalls when their time runs out.
+- **Groups.** Everyone who has attempted an exercise is in exactly one of its groups, and nobody else is in any. That relies on their names being different, which is checked on every write. A group's `stage` is true of each member. Each is failing all of the group's checks, and those are over half of their failures. *That similar students end up together is only tested, even for those with no results. So are `also_failing` and the order of the groups.*
+- **Who is stuck.** The list has every unfinished student who has stalled or is alternating, and nobody else, whatever visits they've had. The wrong results A B A B always make a student stuck. An attempt that fails nothing, and passes at least one check and all that they were failing, always ends it. Sending the same attempt again does neither. A closed lab's timers stop. *That no entry appears twice is only tested. So are the list's order and pages, `has_moved_on`, `no_results` and `alternating_between`.*
+- **At what.** The order of checks follows the rule above. A student is stuck at the failing checks that come after no other that they're failing, or at all of them if there's no such check. So there's always one, unless they've never compiled or have no results. *That each exercise's own order is used is only tested, and so are the counts in its report.*
 - **Obstacles.** Given an exercise's stuck students and the lab's size, everything that stops three of them and a fifth of the lab is found, and nothing else is. Each obstacle lists just the students whom it stops. *Counting the lab, merging checks and ranking obstacles are only tested.*
-- **Visits.** Adding a visit is refused if the lab has one that's stored as open with the same helper or the same student, and isn't refused otherwise while there's room. A visit that nobody ends is read as open until it has lasted twice the lab's time or the lab closes, and then as lapsed at that moment. A student is `being_helped` just if one of their visits is open. They're only `away` if a visit found them so with no help or attempt since, and only `seen` if one has just helped them. *That those two statuses are given whenever they're due is only tested. So are that each route reads visits that way, gathering a student's visits and counting their attempts, `helper`, `times_helped` and `last_note`, choosing the next student, the refusals and their order, who may end a visit, and that a lapse frees its helper and its student or follows a helper's removal.*
-- **Changing a lab's time** succeeds just if the lab is open. It changes nothing else about the lab, no other lab or its visits, and nobody's timer or results. The value that the lab already has changes nothing at all. A visit that had ended or lapsed by then reads as it did. An open one lapses at that moment if it has lasted twice the new time, and otherwise stays open. *The refusals' codes and their order are only tested.*
-- **Privacy.** A student's stored progress can be read only by staff, by that student, or to record an attempt. A student's view of their own progress, and any refusal of it, is the same whatever a classmate's row holds, and whatever any visit holds. Only staff can read a stored visit. An exercise's entry is the same whatever checks classmates add to it afterward. *This trusts sign-in, and says nothing of how long a reply takes. Any code can see who has a row, whom a visit is to, and who is on an open one. That no other route tells a student about their classmates or visits is only tested. So is that the student can't tell which checks they named beforehand, or see an exercise that only they have attempted.*
-- **For every route,** only an open lab's own checker writes results, progress belongs to the student whom it's about, a check keeps its name for as long as its lab exists, a closed lab keeps its `stuck_after_minutes`, and a visit that's stored as ended never changes. So no visit restarts a timer.
+- **Visits.** No visit is added while its helper or its student has another in the lab that's saved as open. Any other valid one is added, if there's room. A visit that nobody ends is open until it has lasted twice the lab's time or the lab closes, and lapses at that moment. *That every route sees the lapse, and that it frees the helper and the student, is only tested. So are lapsing when a helper is removed, choosing the next student, which visits are valid, the refusals' codes and their order, and who may end a visit.*
+- **Status.** A student is `being_helped` just if one of their visits is open. They're only `away` if a visit found them so, with no help or attempt since, and only `seen` if they've just been helped. *That they get those two statuses whenever they're due is only tested. So are finding their visits, counting their attempts, `helper`, `times_helped` and `last_note`.*
+- **Changing a lab's time** succeeds just if the lab is open. It leaves the lab's other details, every other lab's details, and everyone's timers and results as they were. A visit in the lab that had already ended or lapsed stays as it was. Sending the value that the lab already has changes nothing at all. *The refusals' codes and their order are only tested.*
+- **Open visits when the time changes.** One lapses at that moment if it has lasted twice the new time, and otherwise stays open. Other labs' visits don't change. That's proved of the step that updates visits. *That a change of time runs that step with the new value, and does nothing else to visits, is only tested.*
+- **Privacy.** A student's saved progress can be read only by staff, by that student, or to record an attempt. Only staff can read a saved visit. What a student sees of their own progress, including any refusal, doesn't depend on a classmate's progress, on any visit, or on checks that classmates' attempts name later. The proofs don't cover how long a reply takes. Nor do they stop code from seeing who has attempted an exercise, who has been visited, or who is on an open visit. *That no other route tells a student about classmates or visits is only tested. So is that they can't tell which checks classmates named earlier, or see an exercise that only classmates have attempted.*
+- **For every route,** only an open lab's own checker writes results, so no visit restarts a timer. Progress belongs to the student whom it's about, a check keeps its name for as long as its lab exists, a closed lab keeps its `stuck_after_minutes`, and a visit that's saved as ended never changes.
 
-The proofs about reports stop short of the handlers. Passing in the caller, the lab and the time is only tested, and so is making the JSON. For stuck students, obstacles and a student's progress, that includes filling in each entry's fields.
-
-**Checked on every write:** only the instructor changes a lab or removes results, progress is only removed along with its lab or its student, an exercise has one row for each name, no two open visits in a lab have the same helper or the same student, only staff change visits, a visit is only removed along with its lab or its student, and the limits on exercises, students and visits.
+**Checked on every write:** only the instructor changes a lab or removes results, progress is only removed along with its lab or its student, no two students on an exercise have the same name, no two open visits in a lab have the same helper or the same student, only staff change visits, a visit is only removed along with its lab or its student, and the limits on exercises, students and visits.
 
 **Also only tested:** who may call each route, when a session ends, that an acknowledged attempt or visit survives a crash and counts once, and that a lab's new time survives one too. The tests:
 - compare every report with a slow model, in labs of up to twenty students and three exercises that have visits, change their times, are closed and restarted, and lose a student and an assistant;
