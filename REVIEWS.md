@@ -26,3 +26,29 @@ I saw each of these happen. README.md or NOTES.md already names the first nine.
 
 ### What's called proved
 README.md said too much about changing a lab's time. Two of its rules, on open visits and on other labs' visits, are claimed only of `lapse_before_retiming`, and not of `retime`, which calls it. In a copy I swapped that call with the line before it. A visit that should have lapsed at the change then lapsed a minute earlier, and all 141 claims were still proved. A test caught it. README.md now says which part is proved.
+
+## 2027-01-08, at 84d8231
+**One small bug found.** I looked where the last review didn't, all on the built server:
+- Eighty random labs of up to sixty students, against a model that I wrote from README.md's rules. In 863 comparisons of the order, groups, stuck list and obstacles, only `has_moved_on` differed.
+- Data saved by two earlier builds (8a023b8 and 3391482), killed and then opened by this one. Results, sessions, keys and retries carried over. The earlier builds refuse data that has visits.
+- Two hundred logins at once from one address, and sixty with typos. Logins and changes of password that raced a reset or a removal. No old session survived.
+- A retry after 130 new keys, one `Idempotency-Key` sent by different people, and paging through 262 labs while removing some.
+- Names with path characters or combining accents, exercises whose names differ only by zero bytes, and fields that are null, misspelled, repeated or huge.
+- Five assistants taking the next student while students were removed and added again 949 times. Nothing panicked.
+- The largest lab with 1,950 visits to one student, and 406 requests at once. Then removing that student, and the lab. Nothing took a second.
+
+### Bugs
+1. **A student who has moved on isn't marked so if the two attempts arrive back to back, and a helper is sent to the exercise that they left.** It takes attempts less than a millisecond apart, as from a nearby checker that's sending a backlog. No result is lost.
+   - **Input.** In a new lab, the checker sends these on one kept-alive connection, each as soon as the last has its 204. On `x`, Ann passes `a` and fails `b`, then the reverse, and then both again. On `y`, she passes `a` and fails `b`. A little later Bo sends the same four on `x`. Staff read the stuck list, and ask for the next student.
+   - **The right answer.** The list is Bo, and then Ann with `has_moved_on` true, and the visit goes to Bo. NOTES.md says that attempts are ordered by when they're saved, and that a student who leaves an exercise for another is marked and put last. This checker sent them one after another, as NOTES.md asks.
+   - **What it did.** In 73 of 100 runs the list was Ann and then Bo, both with `has_moved_on` false, and the visit went to Ann on `x`. Those were just the runs in which her two exercises showed the same `last_attempt_at`. A restart didn't change it. With a pause of 2 ms before the attempt on `y`, all 100 runs were right.
+
+### More gaps for the owner to decide
+I saw each of these happen. The thirteen above are still open.
+
+14. **One slip and its undoing can count as alternating.** Ann failed all three checks, passed one, and then two. She broke everything once, and mended it. She was listed as stuck at once, with 0 `seconds_without_progress`, and `alternating_between` included the middle result, which she had never gone back to. That follows the rule, but most students begin by failing everything, and README.md tells the checker to report unreached checks as failed, so any crash can cause it.
+15. **Paging through the stuck list can miss a student.** With `?limit=2`, the first page was Ann and Bo. A helper then took Ann, and the second page was Di and Ann. Cy was on neither, and `total` stayed 4. NOTES.md only warns of repeats, in the list of visits.
+16. **Removing a student rewrites closed labs' reports.** A closed lab's one obstacle vanished when one of its three students was removed. So clearing out last term's accounts clears last term's results, and there's no other way to shut an account.
+17. **A visit ignores a student who is named in the query.** `POST /labs/:lab/visits?student=bo&exercise=x` with no body got 201 and took Ann, who was next. The reply does name her, but `GET` on the same path takes `?student=`, so it's an easy slip.
+18. **A wrong password still issues a key for ten minutes after logging in.** It got 201, and the running checker's key then got 401. NOTES.md says only that the password may be left out.
+19. **A compile error can still be refused for what's in its lists.** With `"compiled":false`, a message in `failed` that had invalid UTF-8 or half of a surrogate pair got 400, and so did a `null` there. The attempt isn't counted, so a checker that passes on a compiler's raw output could hide a student who can't compile.
