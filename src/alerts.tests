@@ -71,6 +71,28 @@ test "alternating goes by a student's whole results, and not by what each report
   })
 }
 
+test "a student who is progressing isn't alternating after one crash and its repair" {
+  with_class(["ann", "bo", "cy"], (lab, prof, tess) => {
+    for student in ["ann", "bo", "cy"] { lab.submit(student, "--- +-- ++- --- ++-", "x") }
+    expect who(tess.get("{lab.path}/stuck")) == "" and obstacles_in(lab, prof) == "[]"
+    own = scene.log_in("ann").get("{lab.path}/progress")
+    expect own.json_at("exercises.0.stuck_because") == "[]"
+
+    move_clock(10m)
+    stalled = tess.get("{lab.path}/stuck")
+    expect who(stalled) == "ann on x, bo on x, cy on x"
+    for at in 0..3 {
+      expect stalled.json_at("stuck.{at}.reasons") == `["stalled"]`
+      expect stalled.json_at("stuck.{at}.alternating_between") == "[]"
+    }
+
+    lab.submit("ann", "---", "x")
+    stuck = tess.get("{lab.path}/stuck")
+    expect stuck.json_at("stuck.0.reasons") == `["stalled","alternating"]`
+    expect stuck.json_at("stuck.0.alternating_between") == `[["c"],["a","b","c"]]`
+  })
+}
+
 test "a student who has left an exercise for another is listed last" {
   with_class(["ann"], (lab, _, tess) => {
     lab.submit("ann", "-", "first")
