@@ -85,18 +85,31 @@ fn History.last_progress(self) -> Entry {
   @log[checks.filter_map(check => @first_pass(check)).max() else 0]
 }
 
-// What fails in each wrong state, from the earlier of the two that the student has gone back to.
-fn History.alternating_between(self) -> List<List<Text>> {
+// The last eight results, leaving out repeats in a row.
+fn History.remembered(self) -> List<Text> {
   attempts = @compiled().filter(marks => marks != "....")
   var moves = List.filled_by(attempts.size, at => whole_picture(attempts[..at + 1]))
   moves.dedup()
-  recent = moves.last_items(8)
-  if recent.size < 2 { return [] }
+  copy moves.last_items(8)
+}
 
+fn History.is_alternating(self) -> Bool {
+  recent = @remembered()
+  var changes = List<(Text, Text)>()
+  for at in 1..recent.size { changes.push((copy recent[at - 1], copy recent[at])) }
+  latest = changes.pop() else return false
+  latest.0.has('-') and latest.1.has('-') and changes.has(latest)
+}
+
+// What fails in each wrong state, from the earlier of the two that the student has gone back to.
+fn History.alternating_between(self) -> List<List<Text>> {
+  if not @is_alternating() { return [] }
+
+  recent = @remembered()
   var from = recent.size
   for at in recent.size - 2..recent.size {
-    if not recent[at].has('-') { return [] }
-    from = min(from, recent[..at].find_last_where(marks => marks == recent[at]) else return [])
+    earlier = recent[..at].find_last_where(marks => marks == recent[at]) else panic("it's new")
+    from = min(from, earlier)
   }
 
   var states = List<List<Text>>()
@@ -221,7 +234,7 @@ fn Model.reasons(self, one: History) -> List<Text> {
   var reasons = List<Text>()
   if one.stage() == "finished" { return reasons }
   if @minute - one.last_progress().minute >= @patience { reasons.push("stalled") }
-  if not one.alternating_between().is_empty() { reasons.push("alternating") }
+  if one.is_alternating() { reasons.push("alternating") }
   reasons
 }
 

@@ -89,14 +89,16 @@ pub spec fn Progress.compiled_without_results(self) -> Bool {
   @has_compiled() and @pass_count() == 0 and @failure_count() == 0
 }
 
-spec fn is_wrong_again(trail: [Results], at: Int) -> Bool {
-  0 <= at < trail.size
-    and trail[at].failed.size > 0
-    and any earlier in 0..at { trail[earlier] == trail[at] }
-}
-
+// Their latest change of result went from one wrong result to another, and they had made that very
+// change before.
 pub spec fn Progress.goes_in_circles(self) -> Bool {
-  every at in @trail.size - 2..@trail.size { is_wrong_again(@trail, at) }
+  last = @trail.size - 1
+  last >= 1
+    and @trail[last - 1].failed.size > 0
+    and @trail[last].failed.size > 0
+    and any at in 1..last {
+      @trail[at - 1] == @trail[last - 1] and @trail[at] == @trail[last]
+    }
 }
 
 pub fn Progress.record(edit self, attempt: Attempt, now: Moment) {

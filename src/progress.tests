@@ -40,6 +40,27 @@ test "going back and forth between wrong states is alternating, but one undo isn
   expect loop_of("+-- -+- --+ +-- -+-") == [[1, 2], [0, 2], [0, 1]]
 }
 
+// A, B and C are three wrong results.
+fn alternates(attempts: Str) -> Bool {
+  after(attempts.replace("A", "+--").replace("B", "-+-").replace("C", "--+")).is_alternating()
+}
+
+test alternates {
+  "A B A B"         => true
+  "A B C A B"       => true
+  "A B C B A B"     => true
+  "A B B ! A ... B" => true
+  "A B A"           => false
+  "A B C A C"       => false
+  "A B C B A"       => false
+  "A B A B C"       => false
+  "+++ A +++ A"     => false
+}
+
+test "a crash counts as alternating if it undoes the last step, or happens twice" {
+  expect alternates("--- +-- --- +--") and alternates("+-- ++- --- ++- ---")
+}
+
 test "resubmitting and compile errors neither make a loop nor break one" {
   expect loop_of("+- +- +- +- +-").is_empty() and loop_of("+- ! +- ! +-").is_empty()
   expect loop_of("+- +- ! -+ -+ +- ! -+ -+ !") == [[1], [0]]
@@ -59,6 +80,7 @@ test "a loop ends with a new state, or with finishing" {
 
 test "only the loop that the student is in now is reported" {
   expect loop_of("+-- -+- +-- --+ --- --+ ---") == [[0, 1], [0, 1, 2]]
+  expect loop_of("+-- -+- --+ -+- +-- -+-") == [[1, 2], [0, 2], [0, 1]]
 }
 
 test "a loop through six states is noticed, and one through seven isn't" {

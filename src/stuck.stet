@@ -97,6 +97,28 @@ pub fn circling_is_noticed(take progress: Progress, reports: [Results; 4], timin
   reasons(progress, timing).has(:alternating)
 }
 
+// Whoever passes something new, slips and then mends it isn't alternating, unless the slip took
+// them back to the very result that they had before.
+pub fn one_slip_is_forgiven(take progress: Progress, reports: [Results; 3], now: Moment) -> Bool {
+  claim result
+
+  if reports[0].passed.all(check => progress.first_passed.has(check)) { return true }
+  before = copy progress.latest()
+  progress.record(:compiled(reports[0]), now)
+  best = copy progress.latest() else return false
+  prove every at in 0..progress.trail.size - 1 { progress.trail[at] != best }
+  prove ago(progress, 1) == before
+  progress.record(:compiled(reports[1]), now)
+  if progress.latest() == best or progress.latest() == before { return true }
+  prove every at in 0..progress.trail.size - 2 { progress.trail[at] != best }
+  prove ago(progress, 2) == before
+  progress.record(:compiled(reports[2]), now)
+  if progress.latest() != best { return true }
+  prove every at in 0..progress.trail.size - 3 { progress.trail[at] != best }
+  prove ago(progress, 3) == before and ago(progress, 1) != before and ago(progress, 1) != best
+  not progress.is_alternating()
+}
+
 // Whoever has just passed some checks, including all that they were failing, and failed none, isn't
 // stuck, however long they then wait.
 pub fn finishing_ends_it(
