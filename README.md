@@ -88,6 +88,7 @@ A visit has `id`, `student`, `exercise`, `helper` and `began_at`, and once it ha
 - A visit's running out of time is worked out from the server's clock, and saved when the lab's next visit begins or its `stuck_after_minutes` changes. If the clock is set back before then, the visit can be open again.
 - A read doesn't see a write that's still being saved. So if a visit is ended or given longer just before its time runs out, it can show as lapsed until that write is on disk. Nobody can take its student meanwhile.
 - A student whose reports have named only passes looks finished. So the checker should list the checks that it didn't reach as failed.
+- A crash that fails every check is a result like any other. So a crash and its repair can make A B A B, as when a student fails everything, passes one check, crashes and mends it. A second crash from the same result counts as alternating too.
 - To withdraw a check, the checker reports it as passed. That counts like any other pass, so a first one restarts the student's timer, and a student whose reports have named nothing else looks finished.
 - The checker is trusted with the names of exercises and checks, and mustn't let students choose them. A name is kept until its lab is removed, so made-up ones could fill the lab and shut out every new one.
 - An instructor can't be removed. One who loses their password can be given a second account in the server's settings, but the first keeps its access, even if it was stolen.
@@ -98,7 +99,7 @@ A visit has `id`, `student`, `exercise`, `helper` and `began_at`, and once it ha
 - **Finished.** They're passing a check, and failing none.
 - **No results.** They've compiled at some time, but have no result for any check, as when their program crashes at once. They haven't finished, so they stall like anyone else, and the stuck list marks them `no_results`. An attempt that names no check is counted and ends a run of compile errors, but changes no result.
 - **Stalled.** Each student has a timer for each exercise. It starts at their first attempt, and again whenever they pass a check for the first time. They've stalled if it reaches `stuck_after_minutes` and they haven't finished.
-- **Alternating.** Their last two changes of result each went back to a wrong one that they'd had before, as in A B A B. Their last eight results are remembered, leaving out repeats in a row and compile errors. A student who has stalled or is alternating is *stuck*.
+- **Alternating.** Their latest change of result went from one wrong result to another, and they had made that very change before, in the same direction. So A B A B and A B C A B count, and A B C A C doesn't. Their last eight results are remembered, leaving out repeats in a row and compile errors. A student who has stalled or is alternating is *stuck*.
 - **Order.** One check usually comes before another if at least three students passed it first, and they're at least four in five of those who passed either one first. Passing both in one attempt counts for neither.
 - **Stuck at.** The failing checks that don't usually come after another that the student is failing. They also `cannot_compile` if they never have, or after three compile errors in a row.
 - **Visits.** An open visit ends as `lapsed` when it has lasted twice `stuck_after_minutes`, its lab closes or its helper is removed. Help isn't progress, so visits change no timer, result, group or obstacle. A student who finishes during one leaves the stuck list, and the visit stays open.
@@ -120,7 +121,7 @@ The rules:
 - **An attempt that didn't compile** changes only the student's counts of attempts and compile errors, and the time of their last attempt. If it's their first, it also starts their timer. Any checks that were sent with it are ignored. *That those checks can't get the request refused as it's read is only tested.*
 - **An attempt that compiled but names no check** is saved, and changes no result and nothing about alternating. A student who has compiled but has no result hasn't finished, is in a `no_results` group, and stalls when their time runs out.
 - **Groups.** Everyone who has attempted an exercise is in exactly one of its groups, and nobody else is in any. That relies on their names being different, which is checked on every write. A group's `stage` is true of each member. Each is failing all of the group's checks, and those are over half of their failures. *That similar students end up together is only tested, even for those with no results. So are `also_failing` and the order of the groups.*
-- **Who is stuck.** The list has every unfinished student who has stalled or is alternating, and nobody else, whatever visits they've had. The wrong results A B A B always make a student stuck. An attempt that fails nothing, and passes at least one check and all that they were failing, always ends it. Sending the same attempt again does neither. A closed lab's timers stop. *That no entry appears twice is only tested. So are the list's order and pages, `has_moved_on`, `no_results` and `alternating_between`.*
+- **Who is stuck.** The list has every unfinished student who has stalled or is alternating, and nobody else, whatever visits they've had. A student is alternating just if their latest change was between two wrong results, and their last eight results show that change twice. So the wrong results A B A B always make a student stuck, and one slip and its repair just after a first pass is never alternating, unless the slip is back to the result that they had before that pass. An attempt that fails nothing, and passes at least one check and all that they were failing, always ends being stuck. Sending the same attempt again neither begins nor ends it. A closed lab's timers stop. *That no entry appears twice is only tested. So are the list's order and pages, `has_moved_on`, `no_results` and `alternating_between`.*
 - **At what.** The order of checks follows the rule above. A student is stuck at the failing checks that come after no other that they're failing, or at all of them if there's no such check. So there's always one, unless they've never compiled or have no results. *That each exercise's own order is used is only tested, and so are the counts in its report.*
 - **Obstacles.** Given an exercise's stuck students and the lab's size, everything that stops three of them and a fifth of the lab is found, and nothing else is. Each obstacle lists just the students whom it stops. *Counting the lab, merging checks and ranking obstacles are only tested.*
 - **Visits.** No visit is added while its helper or its student has another in the lab that's saved as open. Any other valid one is added, if there's room. A visit that nobody ends is open until it has lasted twice the lab's time or the lab closes, and lapses at that moment. *That every route sees the lapse, and that it frees the helper and the student, is only tested. So are lapsing when a helper is removed, choosing the next student, which visits are valid, the refusals' codes and their order, and who may end a visit.*

@@ -236,16 +236,18 @@ pub fn Progress.has_no_results(self) -> Bool {
   @latest() is some(results) and results.failed.is_empty() and results.passed.is_empty()
 }
 
-// Whether the move at this place in the trail went back to a wrong state that the student had left.
-fn Progress.went_back(self, at: Int) -> Bool {
-  @trail.get(at) is some(results) and not results.failed.is_empty() and @trail[..at].has(results)
-}
-
-// Going back once is just an undo. Going back twice running, as in A B A B, is alternating.
+// Going back to an earlier result is just an undo. Making the same move again, as in A B A B or
+// A B C A B, is alternating.
 pub fn Progress.is_alternating(self) -> Bool {
   claim result == @goes_in_circles()
 
-  @went_back(@trail.size - 1) and @went_back(@trail.size - 2)
+  [from, to] = @trail.last_items(2) else return false
+  if from.failed.is_empty() or to.failed.is_empty() { return false }
+  for at in 1..@trail.size - 1 {
+    if @trail[at - 1] == from and @trail[at] == to { return true }
+  }
+
+  false
 }
 
 // What fails in each state of the loop that the student is in, or nothing if they aren't in one.
