@@ -247,6 +247,70 @@ test "a student whose build fails is listed, even if the compiler's message is s
   })
 }
 
+// Writes an attempt of Ann's on x, with these fields too.
+fn attempt_with(fields: [Text]) -> Text {
+  `{"student":"ann","exercise":"x",` + fields.join(",") + "}"
+}
+
+const not_compiled = `"compiled":false`
+const not_names: List<Str> = ["[null]", "[3]", `[{"line":3}]`, `["\ud83d"]`, `"error"`]
+
+test "a compile error counts even if its lists don't hold names" {
+  (field, is_compiled_first) = (each("passed", "failed"), each(false, true))
+  with_class(["ann"], (lab, _, tess) => {
+    lab.submit("ann", "+-", "x")
+    for value in not_names {
+      var fields: List<Text> = ["\"{field}\":{value}", not_compiled]
+      if is_compiled_first { fields.reverse() }
+      expect lab.post(attempt_with(fields)).status() == 204
+    }
+
+    ann = progress_of(tess, lab, "ann")
+    expect ann.int_at("exercises.0.attempts") == 6
+    expect ann.int_at("exercises.0.compile_errors_in_a_row") == 5
+    expect ann.json_at("exercises.0.passed") == `["a"]`
+    expect ann.json_at("exercises.0.failing") == `["b"]`
+
+    scenarios.move_clock(10m)
+    expect tess.get("{lab.path}/stuck").json_at("stuck.0.cannot_compile") == "true"
+  })
+}
+
+test "nothing but a compile error's lists goes unchecked" {
+  with_class(["ann"], (lab, _, tess) => {
+    for value in not_names {
+      for list in ["\"passed\":{value}", "\"failed\":{value}"] {
+        expect lab.post(attempt_with([list])).status() == 400
+        expect lab.post(attempt_with([list, `"compiled":true`])).status() == 400
+      }
+    }
+
+    valid = attempt_with([not_compiled, each(`"failed":["?"]`, `"failed":[null,"?"]`)])
+    for (part, mistake) in [
+      (`"failed"`, `"faild"`),
+      (`"failed"`, `"faild":[],"failed"`),
+      (`"failed"`, `"failed":[],"failed"`),
+      (`"failed"`, `"student":"ann","failed"`),
+      (`"compiled"`, `"compiled":true,"compiled"`),
+      (`"student":"ann",`, ""),
+      (`"ann"`, "3"),
+      (`"x"`, `""`),
+      (`"x"`, `"\ud83d"`),
+      ("false", `"false"`),
+      ("false", "null"),
+      ("]", ",]"),
+      ("}", ""),
+    ] {
+      expect lab.post(valid.replace(part, mistake)).status() == 400
+    }
+
+    not_utf8 = valid.bytes.replace("?", [0xFF])
+    checker = lab.checker.with_header("content-type", "application/json")
+    expect checker.call_with_bytes("POST", "{lab.path}/attempts", not_utf8).status() == 400
+    expect tess.get("{lab.path}/exercises").json_at("exercises") == "[]"
+  })
+}
+
 // Lists of different names, on each side of the limits on their number and their size.
 fn each_list_of_names() -> List<Text> {
   (count, size) = each((0, 0), (1, 0), (1, 1), (1, 200), (1, 201), (250, 4), (251, 4))
