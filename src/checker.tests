@@ -276,6 +276,64 @@ test "a compile error counts even if its lists don't hold names" {
   })
 }
 
+// Any JSON, including what a strict reader refuses. An object may well repeat a name.
+type Value =
+  | plain(json.Sample)
+  | half_a_pair
+  | huge_number
+  | list(List<Value>)
+  | object(List<(Name, Value)>)
+
+table Name    | written: Str {
+  compiled    | `"compiled"`
+  failed      | `"failed"`
+  half_a_pair | `"\udc00"`
+}
+
+fn Value.written(self) -> Text {
+  match self {
+    :plain(sample) => sample.tree().json()
+    :half_a_pair => `"\ud83d"`
+    :huge_number => "-1e999"
+    :list(items) => "[" + items.map(item => item.written()).join(", ") + "]"
+    :object(fields) =>
+      "\{" + fields.map(((name, value)) => "{name.written}: {value.written()}").join(",\n") + "}"
+  }
+}
+
+// Sends it twice, as a checker that retries does.
+fn expect_one_compile_error(body: Str) {
+  with_class(["ann"], (lab, _, tess) => {
+    checker = lab.checker.with_header("idempotency-key", "build-1")
+    for _ in 0..2 {
+      expect checker.post("{lab.path}/attempts", body).status() == 204
+    }
+
+    expect progress_of(tess, lab, "ann").int_at("exercises.0.compile_errors_in_a_row") == 1
+    expect tess.get("{lab.path}/order?exercise=x").json_at("checks") == "[]"
+  })
+}
+
+test "a compile error counts whatever JSON its lists are" (
+  passed: Value,
+  failed: Value,
+  place: u8,
+) {
+  var fields: List<Text> = ["\"passed\":{passed.written()}", "\"failed\":{failed.written()}"]
+  fields.insert(place % 3, not_compiled)
+  expect_one_compile_error(attempt_with(fields))
+}
+
+test "a compile error counts even if its lists repeat a name, or are very deep or long" {
+  value = each(
+    `{"line":3,"line":4}`,
+    "[".repeat(199_000) + "]".repeat(199_000),
+    "[" + "0,".repeat(199_000) + "0]",
+  )
+
+  expect_one_compile_error(attempt_with(["\"failed\":{value}", not_compiled]))
+}
+
 test "nothing but a compile error's lists goes unchecked" {
   with_class(["ann"], (lab, _, tess) => {
     for value in not_names {
