@@ -62,8 +62,7 @@ fn are_check_names(names: [Text]) -> Bool {
   names.size <= max_checks and names.all(name => CheckName.of(name) is not none)
 }
 
-// If it didn't compile, its lists are ignored, so they may hold anything, such as the compiler's
-// messages.
+// If it didn't compile, its lists are ignored.
 data NewAttempt is Json {
   student: Text,
   exercise: ExerciseName,
@@ -235,7 +234,37 @@ fn NewAttempt.save(
   }
 }
 
-fn report(caller: SignedIn<Text>, request: Request, lab: Str, new: NewAttempt) -> Response {
+// An attempt's JSON, in which only `compiled` has been read.
+data RawAttempt is Json {
+  compiled: Bool = true,
+  passed: json.RawJson? = none,
+  failed: json.RawJson? = none,
+  rest: json.Unknown,
+}
+
+// A compile error's lists may be any JSON, so if it's refused, it's read again without them. That
+// takes `try_decode`, since a route's own reader refuses a repeated name even in a RawJson.
+fn read_attempt(sent: http.Body, body: http.Later<NewAttempt>) -> NewAttempt {
+  body.read() catch refusal {
+    if refusal.status != 400 or refusal.client_code() == "unknown_name" { fail refusal }
+    raw = json.try_decode<RawAttempt>(sent.bytes.utf8() else fail refusal) else fail refusal
+    if raw.compiled { fail refusal }
+
+    without_lists = json.encode(RawAttempt { ..raw, passed: none, failed: none })
+    json.decode_strict<NewAttempt>(without_lists) catch mistake {
+      fail json.Error { ..mistake, from_request: true }
+    }
+  }
+}
+
+fn report(
+  caller: SignedIn<Text>,
+  request: Request,
+  lab: Str,
+  sent: http.Body,
+  body: http.Later<NewAttempt>,
+) -> Response {
+  new = read_attempt(sent, body)
   database.write(request, caller, (state, tx) => {
     checker = access.checker_for(state, tx, lab)
     if state.labs.get(lab)?.closed_at is not none { fail lab_closed() }

@@ -345,7 +345,6 @@ test "nothing but a compile error's lists goes unchecked" {
 
     valid = attempt_with([not_compiled, each(`"failed":["?"]`, `"failed":[null,"?"]`)])
     for (part, mistake) in [
-      (`"failed"`, `"faild"`),
       (`"failed"`, `"faild":[],"failed"`),
       (`"failed"`, `"failed":[],"failed"`),
       (`"failed"`, `"student":"ann","failed"`),
@@ -361,6 +360,8 @@ test "nothing but a compile error's lists goes unchecked" {
     ] {
       expect lab.post(valid.replace(part, mistake)).status() == 400
     }
+
+    expect scene.refusal(lab.post(valid.replace("failed", "faild"))) == "400 unknown_name"
 
     not_utf8 = valid.bytes.replace("?", [0xFF])
     checker = lab.checker.with_header("content-type", "application/json")
