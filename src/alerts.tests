@@ -109,6 +109,57 @@ test "a student who has left an exercise for another is listed last" {
   })
 }
 
+// Writes each entry as in "bo on x", or "ann left x" if she has moved on.
+fn desks(lab: TestLab, staff: TestClient) -> List<Text> {
+  listed = json.decode<StuckListView>(staff.get("{lab.path}/stuck").body)
+  listed.stuck.map(entry => desk(entry.student, entry.exercise, entry.has_moved_on))
+}
+
+fn desk(student: Str, exercise: Str, has_moved_on: Bool) -> Text {
+  if has_moved_on { "{student} left {exercise}" } else { "{student} on {exercise}" }
+}
+
+test "a student who moves on within a millisecond is marked, and isn't the next" {
+  with_class(["ann", "bo"], (lab, _, tess) => {
+    lab.submit("ann", "+- -+ +-", "x")
+    began = scenarios.checkpoint().at
+    for (marks, exercise) in [("-+", "x"), ("+-", "y")] {
+      move_clock(Duration.from_ms(began - scenarios.checkpoint().at))
+      lab.submit("ann", marks, exercise)
+    }
+
+    ann = tess.get("{lab.path}/students/ann")
+    expect ann.text_at("exercises.0.last_attempt_at") == ann.text_at("exercises.1.last_attempt_at")
+
+    move_clock(1m)
+    lab.submit("bo", "+- -+ +- -+", "x")
+    expect desks(lab, tess) == ["bo on x", "ann left x"]
+
+    kill()
+    start([])
+    expect desks(lab, tess) == ["bo on x", "ann left x"]
+    expect lab.visit_next(tess).text_at("student") == "bo"
+  })
+}
+
+test "a student moves on and comes back even if the clock is set back" {
+  with_class(["ann"], (lab, prof, tess) => {
+    lab.submit("ann", "+- -+ +- -+", "x")
+    move_clock(-1m)
+    lab.submit("ann", "!", "y")
+    expect desks(lab, tess) == ["ann left x"]
+
+    both = `{"student":"ann","exercise":"x","passed":["a"],"failed":["a"]}`
+    expect refusal(lab.post(both)) == "400 passed_and_failed"
+    open_lab(prof).submit("ann", "+-", "x")
+    expect desks(lab, tess) == ["ann left x"]
+
+    move_clock(-1m)
+    lab.submit("ann", "-+", "x")
+    expect desks(lab, tess) == ["ann on x"]
+  })
+}
+
 test "the instructor gets an obstacle once students have stalled at it, until they get past" {
   with_class(["ann", "bo", "cy", "di"], (lab, prof, tess) => {
     for student in ["cy", "bo", "ann"] { lab.submit(student, "+-") }
