@@ -1,3 +1,4 @@
+import tasks
 import server/scenarios { Reply, TestClient, kill, move_clock, start, wait }
 import ./scene { TestLab, open_lab, outcomes, refusal, with_class, with_three_failing }
 
@@ -157,6 +158,75 @@ test "a student moves on and comes back even if the clock is set back" {
     move_clock(-1m)
     lab.submit("ann", "-+", "x")
     expect desks(lab, tess) == ["ann on x"]
+  })
+}
+
+type Student = ann | bo
+type Task = x | y | z
+
+// Only `attempt` is saved in the lab. `retry` repeats the first attempt that was made there.
+type Event =
+  | attempt(Student, Task)
+  | retry(Student, Task)
+  | attempt_in_another_lab(Student, Task)
+  | shift_clock(seconds: i8)
+  | restart
+
+type Events = List<Event> where it.size <= 12
+
+fn send_first(lab: TestLab, student: Student, task: Task) {
+  checker = lab.checker.with_header("idempotency-key", "{student.name}-{task.name}")
+  TestLab { ..lab, checker }.submit(student.name, "+-", task.name)
+}
+
+test "whatever the clock does, a student has moved on from all but their last exercise" (
+  events: Events,
+) {
+  with_class(["ann", "bo"], (lab, prof, tess) => {
+    // Everyone alternates on everything, and so stays on the list.
+    for student in Student.all {
+      for task in Task.all {
+        send_first(lab, student, task)
+        lab.submit(student.name, "-+ +- -+", task.name)
+      }
+    }
+
+    other_lab = open_lab(prof)
+    var last = [Task.z, Task.z], clock = scenarios.checkpoint().at
+    for event in [Event.attempt(:ann, :y)] + events {
+      // The clock stands still unless it's shifted.
+      move_clock(Duration.from_ms(clock - scenarios.checkpoint().at))
+      match event {
+        :attempt(student, task) => {
+          lab.submit(student.name, "!", task.name)
+          last[Int(student)] = task
+        }
+        :retry(student, task) => send_first(lab, student, task)
+        :attempt_in_another_lab(student, task) => other_lab.submit(student.name, "!", task.name)
+        :shift_clock(seconds) => clock += 1000 * Int(seconds)
+        :restart => {
+          kill()
+          start([])
+        }
+      }
+
+      expected = Student.all.flat_map(student => {
+        Task.all.map(task => desk(student.name, task.name, task != last[Int(student)]))
+      })
+
+      expect desks(lab, tess).sorted() == expected.sorted()
+    }
+  })
+}
+
+test "a student whose attempts arrive together is left at just one exercise" {
+  with_class(["ann"], (lab, _, tess) => {
+    for task in Task.all { lab.submit("ann", "+- -+ +-", task.name) }
+    _ = simulate(
+      only: [],
+      () => tasks.map_index(3, at => lab.submit("ann", "-+", Task.all[at].name)),
+    )
+    expect desks(lab, tess).map(entry => entry.contains("left")) == [false, true, true]
   })
 }
 
