@@ -86,6 +86,7 @@ A visit has `id`, `student`, `exercise`, `helper` and `began_at`, and once it ha
 - A lab holds up to 30 exercises, each with up to 200 students and 250 checks. An exercise's or a check's name has up to 200 bytes.
 - A lab holds up to 2,000 visits, and a note has 1 to 500 bytes.
 - A visit's running out of time is worked out from the server's clock, and saved when the lab's next visit begins or its `stuck_after_minutes` changes. If the clock is set back before then, the visit can be open again.
+- Data from an earlier version doesn't say in which order attempts were saved. There, `has_moved_on` goes by their times, until that student's next attempt in the lab.
 - A read doesn't see a write that's still being saved. So if a visit is ended or given longer just before its time runs out, it can show as lapsed until that write is on disk. Nobody can take its student meanwhile.
 - A student whose reports have named only passes looks finished. So the checker should list the checks that it didn't reach as failed.
 - A crash that fails every check is a result like any other. So a crash and its repair can make A B A B, as when a student fails everything, passes one check, crashes and mends it. A second crash from the same result counts as alternating too.
@@ -105,6 +106,7 @@ A visit has `id`, `student`, `exercise`, `helper` and `began_at`, and once it ha
 - **Stuck at.** The failing checks that don't usually come after another that the student is failing. They also `cannot_compile` if they never have, or after three compile errors in a row.
 - **Visits.** An open visit ends as `lapsed` when it has lasted twice `stuck_after_minutes`, its lab closes or its helper is removed. Help isn't progress, so visits change no timer, result, group or obstacle. A student who finishes during one leaves the stuck list, and the visit stays open.
 - **Status.** All of a student's entries in the stuck list have the first of these that applies. They're `being_helped` if they have an open visit. They're `away` if a visit ended that way, and they've neither been helped nor made any attempt since. They're `seen` if they were helped less than `stuck_after_minutes` ago, and otherwise `waiting`. A closed lab keeps the statuses that it had just after closing. `times_helped` and `last_note` are about the entry's own exercise, and the note may be from a visit with any outcome.
+- **Moved on.** An entry `has_moved_on` just if the student's last saved attempt in that lab was on another exercise, whatever the clock said.
 - **Who is next.** The stuck list goes `waiting`, `seen`, `being_helped`, `away`. Within each, those who have moved on to another exercise come last, and otherwise the longest wait comes first. A wait begins when the entry's timer started or the student's last `helped` visit ended, whichever is later.
 - **Changing the time.** A new `stuck_after_minutes` applies at once to stalling, obstacles, being `seen` and open visits, each counted from where it was before. An open visit that has already lasted twice the new value lapses at the moment of the change. One that had already lapsed stays as it was.
 - **Groups.** The checks that a whole group is failing are over half of what each member is failing. Groups form around the commonest patterns. After those `failing` groups come one each for `no_results`, `never_compiled` and `finished`.

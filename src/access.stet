@@ -100,6 +100,7 @@ pub fn Checker.record(
   exercise: Str,
   student: members.Member,
   attempt: Attempt,
+  attempt_id: Str,
   now: Moment,
 ) {
   // It carries on from the student's stored row, and starts afresh only if they have none.
@@ -112,6 +113,7 @@ pub fn Checker.record(
   }
 
   claim state.progress.row(own)?.owner == student.id
+  claim work_at(state, own)?.last_attempt_id == attempt_id
 
   // Nobody else's row changes, and nor does the student's for another exercise or lab.
   claim state.progress.differs_only_at(old state.progress, own)
@@ -124,5 +126,6 @@ pub fn Checker.record(
   }
 
   work.progress.edit_value(progress => progress.record(attempt, now))
+  work.last_attempt_id = attempt_id
   state.progress.put(key, Private(student.id, work))
 }

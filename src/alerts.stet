@@ -61,7 +61,7 @@ fn calls_for_help(in_lab: [Class], standings: Map<Text, Standing>, timing: Timin
   for class in in_lab {
     for work in class.works {
       if stuck.reasons(work.progress, timing).is_empty() { continue }
-      has_moved_on = work.progress.last_attempt_at < last_attempts[work.student]
+      has_moved_on = work.recency() < last_attempts[work.student]
       standing = standings[work.student]
       waiting_since = standing.waiting_since(work.progress.progressed_at)
       status = standing.status(timing)
@@ -189,7 +189,7 @@ fn list_obstacles(
   database.read(request, state => {
     timing = error.found(state.labs.get(lab)).timing(now)
     in_lab = classes.in_lab(state, access.viewer_for(instructor.caller), lab)
-    lab_size = classes.last_attempts(in_lab).size
+    lab_size = classes.attempt_counts(in_lab).size
     var found = List<ObstacleView>()
     for class in in_lab {
       for obstacle in obstacles.find(class.stuck(timing), lab_size) {

@@ -1,5 +1,8 @@
 import tasks
 import server/scenarios { Reply, TestClient, kill, move_clock, start, wait }
+import ./exercise { Exercise }
+import ./progress { Progress }
+import ./samples { minute }
 import ./scene { TestLab, open_lab, outcomes, refusal, with_class, with_three_failing }
 
 with scenarios
@@ -230,6 +233,25 @@ test "a student whose attempts arrive together is left at just one exercise" {
   })
 }
 
+// Says whether Ann has moved on from each exercise, given her last attempt's id and minute there.
+fn moved_on(last_attempts: [(Str, Int)]) -> List<Bool> {
+  in_lab = last_attempts.map(((last_attempt_id, at)) => {
+    work = Work { student: "ann", progress: Frozen.of(Progress(minute(at))), last_attempt_id }
+    Class { name: "e{at}", exercise: Exercise(), works: [work] }
+  })
+
+  var standings = Map<Text, Standing>()
+  standings["ann"] = Standing { attempts: in_lab.size }
+  var calls = calls_for_help(in_lab, standings, Timing { now: minute(60), patience: 10m })
+  calls.sort_by(call => call.waiting_since)
+  calls.map(call => call.has_moved_on)
+}
+
+test "rows that were saved without ids go by their times, until the student's next attempt" {
+  expect moved_on([("", 1), ("", 2), ("", 3)]) == [true, true, false]
+  expect moved_on([("01", 1), ("", 2), ("", 3)]) == [false, true, true]
+}
+
 test "the instructor gets an obstacle once students have stalled at it, until they get past" {
   with_class(["ann", "bo", "cy", "di"], (lab, prof, tess) => {
     for student in ["cy", "bo", "ann"] { lab.submit(student, "+-") }
@@ -429,9 +451,9 @@ test "only help or a later attempt in the lab ends being away, whatever the cloc
       expect lab.end(team.tess, begun_again, "cancelled").status() == 200
       expect statuses(lab, team.uma) == "bo waiting, cy waiting, ann away"
 
-      // By the clock this is before her last attempt at x, so she hasn't moved on from that.
+      // By the clock this is before her last attempt at x, but she has still moved on from that.
       lab.submit("ann", "..", "y")
-      expect statuses(lab, team.uma) == "ann waiting, bo waiting, cy waiting"
+      expect statuses(lab, team.uma) == "bo waiting, cy waiting, ann waiting"
     }
   })
 }
@@ -479,15 +501,15 @@ test "equal waits are listed by exercise" {
 }
 
 test "equal waits at one exercise are listed by who got their account first" {
-  with_class(["cy", "ann", "bo"], (lab, _, tess) => {
+  with_class(["di", "cy", "ann", "bo"], (lab, _, tess) => {
     began = scenarios.checkpoint().at
-    for (student, exercise) in [("cy", "y"), ("bo", "x"), ("ann", "x"), ("cy", "x")] {
+    for (student, exercise) in [("di", "y"), ("bo", "x"), ("ann", "x"), ("cy", "x")] {
       move_clock(Duration.from_ms(began - scenarios.checkpoint().at))
       lab.submit(student, "-", exercise)
     }
 
     move_clock(11m)
-    expect who(tess.get("{lab.path}/stuck")) == "cy on x, ann on x, bo on x, cy on y"
+    expect who(tess.get("{lab.path}/stuck")) == "cy on x, ann on x, bo on x, di on y"
   })
 }
 

@@ -134,6 +134,7 @@ fn NewAttempt.save(
   edit state: State,
   checker: Checker,
   student: members.Member,
+  id: Str,
   now: Moment,
 ) {
   spec place = (checker.lab, @exercise)
@@ -147,6 +148,7 @@ fn NewAttempt.save(
   claim if succeeds {
     state.exercises.row(place) is not none
       and access.work_at(state, own)?.progress.attempts == was.attempts + 1
+      and access.work_at(state, own)?.last_attempt_id == id
   }
 
   // One that names no check is always taken, so its student is seen.
@@ -208,7 +210,7 @@ fn NewAttempt.save(
 
   // Most attempts name nothing new, and then the rules needn't compare the names again.
   if known != exercise.check_count() { state.exercises.put((checker.lab, @exercise), exercise) }
-  checker.record(edit state, @exercise, student, attempt, now)
+  checker.record(edit state, @exercise, student, attempt, id, now)
   proof {
     if attempt is :compiled(results) and access.work_at(state, own) is some(work) {
       prove every check in results.passed {
@@ -269,7 +271,8 @@ fn report(
     checker = access.checker_for(state, tx, lab)
     if state.labs.get(lab)?.closed_at is not none { fail lab_closed() }
 
-    new.save(edit state, checker, student_named(tx, new.student), tx.now)
+    student = student_named(tx, new.student)
+    new.save(edit state, checker, student, tx.new_id(), tx.now)
     http.empty(204)
   })
 }

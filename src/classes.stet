@@ -97,17 +97,18 @@ pub fn Class.stuck(self, timing: Timing) -> List<Stuck> {
   @works.filter_map(work => stuck.diagnose(work, order, timing))
 }
 
-// When each student in the lab last made an attempt, at any exercise.
-pub fn last_attempts(classes: [Class]) -> Map<Text, Moment> {
-  var times = Map<Text, Moment>()
+// The recency of each student's last attempt in the lab, at any exercise.
+pub fn last_attempts(classes: [Class]) -> Map<Text, (Text, Moment)> {
+  var found = Map<Text, (Text, Moment)>()
   for class in classes {
     for work in class.works {
-      edit latest = times.get_or_insert(work.student, work.progress.last_attempt_at)
-      latest = max(latest, work.progress.last_attempt_at)
+      recency = work.recency()
+      if found.get(work.student) is some(latest) and recency < latest { continue }
+      found[work.student] = recency
     }
   }
 
-  times
+  found
 }
 
 // How many attempts each student in the lab has made, at all of its exercises.

@@ -268,4 +268,15 @@ fn Progress.visit_before(self, at: Int) -> Int {
 
 // A student's progress, with their name. A report reads every row of a lab, so it shares their
 // progress with the store, where copies would take too much of a request's memory.
-pub data Work { student: Text, progress: Frozen<Progress> }
+pub data Work {
+  student: Text,
+  progress: Frozen<Progress>,
+
+  // Later attempts have later ids, even if the clock goes back. It's empty in a row that was saved
+  // before attempts had ids.
+  last_attempt_id: Text = "",
+}
+
+// This is greater for work whose last attempt was saved later. The time only decides between rows
+// that have no id.
+pub fn Work.recency(self) -> (Text, Moment) { (@last_attempt_id, @progress.last_attempt_at) }
