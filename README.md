@@ -124,7 +124,8 @@ The rules:
 - **An attempt that didn't compile** changes only the student's counts of attempts and compile errors, and the time of their last attempt. If it's their first, it also starts their timer. Any checks that were sent with it are ignored. *That no JSON in their place can get the request refused as it's read is only tested.*
 - **An attempt that compiled but names no check** is saved, and changes no result and nothing about alternating. A student who has compiled but has no result hasn't finished, is in a `no_results` group, and stalls when their time runs out.
 - **Groups.** Everyone who has attempted an exercise is in exactly one of its groups, and nobody else is in any. That relies on their names being different, which is checked on every write. A group's `stage` is true of each member. Each is failing all of the group's checks, and those are over half of their failures. *That similar students end up together is only tested, even for those with no results. So are `also_failing` and the order of the groups.*
-- **Who is stuck.** The list has every unfinished student who has stalled or is alternating, and nobody else, whatever visits they've had. A student is alternating just if their latest change was between two wrong results, and their last eight results show that change twice. So the wrong results A B A B always make a student stuck, and one slip and its repair just after a first pass is never alternating, unless the slip is back to the result that they had before that pass. An attempt that fails nothing, and passes at least one check and all that they were failing, always ends being stuck. Sending the same attempt again neither begins nor ends it. A closed lab's timers stop. *That no entry appears twice is only tested. So are the list's order and pages, `has_moved_on`, `no_results` and `alternating_between`.*
+- **Who is stuck.** The list has every unfinished student who has stalled or is alternating, and nobody else, whatever visits they've had. A student is alternating just if their latest change was between two wrong results, and their last eight results show that change twice. So the wrong results A B A B always make a student stuck, and one slip and its repair just after a first pass is never alternating, unless the slip is back to the result that they had before that pass. An attempt that fails nothing, and passes at least one check and all that they were failing, always ends being stuck. Sending the same attempt again neither begins nor ends it. A closed lab's timers stop. *That no entry appears twice is only tested. So are the list's order and pages, `no_results` and `alternating_between`.*
+- **Moved on.** Each exercise keeps the id of a student's last attempt at it, and their entry `has_moved_on` just if another exercise in the lab has a later one of theirs. Between those that have no id, it goes by the times. *That an attempt that's saved later gets a later id, whatever the clock does, is only tested.*
 - **At what.** The order of checks follows the rule above. A student is stuck at the failing checks that come after no other that they're failing, or at all of them if there's no such check. So there's always one, unless they've never compiled or have no results. *That each exercise's own order is used is only tested, and so are the counts in its report.*
 - **Obstacles.** Given an exercise's stuck students and the lab's size, everything that stops three of them and a fifth of the lab is found, and nothing else is. Each obstacle lists just the students whom it stops. *Counting the lab, merging checks and ranking obstacles are only tested.*
 - **Visits.** No visit is added while its helper or its student has another in the lab that's saved as open. Any other valid one is added, if there's room. A visit that nobody ends is open until it has lasted twice the lab's time or the lab closes, and lapses at that moment. *That every route sees the lapse, and that it frees the helper and the student, is only tested. So are lapsing when a helper is removed, choosing the next student, which visits are valid, the refusals' codes and their order, and who may end a visit.*

@@ -38,6 +38,15 @@ spec fn Call.is_for(self, class: Class, work: Work) -> Bool {
   @class.name == class.name and identical(@work, work)
 }
 
+// Only rows that have no id can have the same one.
+spec fn is_later(work: Work, other: Work) -> Bool {
+  if work.last_attempt_id == other.last_attempt_id {
+    work.progress.last_attempt_at > other.progress.last_attempt_at
+  } else {
+    work.last_attempt_id > other.last_attempt_id
+  }
+}
+
 // Within each status, those who are still at the exercise come first, and then those who have
 // waited longest.
 fn calls_for_help(in_lab: [Class], standings: Map<Text, Standing>, timing: Timing) -> List<Call> {
@@ -53,6 +62,15 @@ fn calls_for_help(in_lab: [Class], standings: Map<Text, Standing>, timing: Timin
   claim every call in result {
     needs_help(call.work.progress, timing) and any class in in_lab {
       any work in class.works { call.is_for(class, work) }
+    }
+  }
+
+  // A student has moved on just if they've made a later attempt in the lab.
+  claim every call in result {
+    call.has_moved_on == any class in in_lab {
+      any work in class.works {
+        work.student == call.work.student and is_later(work, call.work)
+      }
     }
   }
 

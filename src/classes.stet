@@ -99,6 +99,18 @@ pub fn Class.stuck(self, timing: Timing) -> List<Stuck> {
 
 // The recency of each student's last attempt in the lab, at any exercise.
 pub fn last_attempts(classes: [Class]) -> Map<Text, (Text, Moment)> {
+  claim every class in classes {
+    every work in class.works {
+      result.get(work.student) is some(last) and work.recency() <= last
+    }
+  }
+
+  claim every student, last in result {
+    any class in classes {
+      any work in class.works { work.student == student and work.recency() == last }
+    }
+  }
+
   var found = Map<Text, (Text, Moment)>()
   for class in classes {
     for work in class.works {
