@@ -53,6 +53,28 @@ test "a visit is refused for the first reason that applies" {
   })
 }
 
+test "a student who is named in the query doesn't get another a visit" {
+  scene.with_class(["ann", "bo"], (lab, _, tess) => {
+    lab.submit("ann", "+- -+ +- -+", "x")
+    move_clock(1m)
+    lab.submit("bo", "+- -+ +- -+", "x")
+    to_bo = `{"student":"bo","exercise":"x"}`
+    for (query, body) in [
+      ("student=bo&exercise=x", ""),
+      ("student=bo", `{}`),
+      ("exercise=x", to_bo),
+    ] {
+      expect tess.post("{lab.path}/visits?{query}", body).status() == 400
+    }
+
+    stuck = tess.get("{lab.path}/stuck")
+    expect listed(lab, tess).total == 0
+    expect [0, 1].map(at => stuck.text_at("stuck.{at}.status")) == ["waiting", "waiting"]
+    expect tess.post("{lab.path}/visits", to_bo).status() == 201
+    expect who(listed(lab, tess, "?student=bo")) == "tess to bo"
+  })
+}
+
 test "visits are listed newest first, in pages and by student" {
   with_three_failing((lab, team) => {
     expect lab.visit(team.tess, "bo").status() == 201
