@@ -75,6 +75,45 @@ test "a student who is named in the query doesn't get another a visit" {
   })
 }
 
+// Ways to write `student` or `exercise` in a query, with any kind of value or none.
+fn misplaced_queries() -> List<Text> {
+  var queries = List<Text>()
+  for name in ["student", "exercise", "%73tudent"] {
+    for value in ["=bo", "=", "", "=%FF", "=%"] {
+      queries.extend(["{name}{value}", "other=1&{name}{value}", "{name}{value}&{name}=x"])
+    }
+  }
+
+  queries
+}
+
+test "a visit goes to the student who was named, or is refused for naming them in the query" {
+  with_three_failing((lab, team) => {
+    move_clock(11m)
+    to_bo = `{"student":"bo","exercise":"x"}`
+    for query in misplaced_queries() {
+      for body in [
+        "",
+        `{}`,
+        to_bo,
+        `{"student":"nobody","exercise":"x"}`,
+        `{"student":"bo"}`,
+        "[",
+      ] {
+        reply = team.tess.post("{lab.path}/visits?{query}", body)
+        expect reply.status() == 400 and reply.text_at("message").contains("go in the body")
+      }
+    }
+
+    expect team.tess.post("{lab.path}/visits?for=student", to_bo).status() == 201
+    expect who(listed(lab, team.uma)) == "tess to bo"
+
+    expect team.tess.post("{lab.path}/visits?student=cy", "").status() == 400
+    expect team.prof.post("{lab.path}/close", "").status() == 200
+    expect team.tess.post("{lab.path}/visits?student=cy", "").status() == 400
+  })
+}
+
 test "visits are listed newest first, in pages and by student" {
   with_three_failing((lab, team) => {
     expect lab.visit(team.tess, "bo").status() == 201
