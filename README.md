@@ -75,7 +75,7 @@ Bodies and replies are JSON. A token or a key goes in `Authorization: Bearer …
 | `GET /labs/:lab/obstacles` | instructor | What's worth explaining, most students first. Takes `?skip=` and `?limit=` (up to 200) |
 | `GET /healthz` | anyone | Whether the server is up |
 
-A visit has `id`, `student`, `exercise`, `helper` and `began_at`, and once it has ended, `ended_at`, `outcome` and any `note`. A new one gets 400 if it gives just one of its two fields, and is otherwise refused by the first of these that applies:
+A visit has `id`, `student`, `exercise`, `helper` and `began_at`, and once it has ended, `ended_at`, `outcome` and any `note`. A new one gets 400 if its query has `student` or `exercise`, which go in the body, or if its body gives just one of them. It's otherwise refused by the first of these that applies:
 1. 409 `lab_closed`
 2. 422 `unknown_student`, or 422 `no_attempt` if they haven't attempted that exercise
 3. 409 `already_helping`, if the caller has an open visit in the lab

@@ -1,6 +1,7 @@
 // The routes by which staff say whom they're helping.
 import error
 import json { Json }
+import url
 import server/http { Created, Reply, Request, Response }
 import server/members
 import server/saved_state { Tx }
@@ -234,6 +235,12 @@ fn begin(
   sent: http.Later<http.Body>,
   body: http.Later<NewVisit>,
 ) -> Response {
+  // Ignoring these would send the helper to the next student, and not to the one whom they named.
+  query = request.target().cut('?').1 else ""
+  if ["student", "exercise"].any(name => url.find_param(query, name) is not none) {
+    fail error.bad_request("The student and exercise go in the body, and not in the query.")
+  }
+
   new = if sent.read().bytes.is_empty() { NewVisit {} } else { body.read() }
   database.write(request, staff, (state, tx) => {
     if error.found(state.labs.get(lab)).closed_at is not none { fail checker.lab_closed() }
