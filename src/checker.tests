@@ -38,6 +38,23 @@ test "only the lab's current key reports an attempt" {
   })
 }
 
+test "a wrong password gets no key, even just after logging in" {
+  with_class(["ann"], (lab, prof, _) => {
+    path = "{lab.path}/key"
+    (right, wrong) = (`{"password":"prof password"}`, `{"password":"not the password"}`)
+    expect scene.refusal(prof.post(path, wrong)) == "403 bad_password"
+    lab.submit("ann", "+-")
+    for body in [`{}`, right] { expect prof.post(path, body).status() == 201 }
+
+    scenarios.move_clock(11m)
+    for body in [wrong, `{}`] {
+      expect scene.refusal(prof.post(path, body)) == "403 bad_password"
+    }
+
+    expect prof.post(path, right).status() == 201
+  })
+}
+
 test "an attempt that makes no sense is refused, and leaves nothing behind" {
   with_server(() => {
     prof = log_in("prof")
