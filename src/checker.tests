@@ -55,6 +55,41 @@ test "a wrong password gets no key, even just after logging in" {
   })
 }
 
+type Password = right | wrong | left_out
+
+fn each_way_to_ask() -> (Password, Str, scenarios.BodyType) {
+  each(
+    (Password.right, `{"password":"prof password"}`, scenarios.BodyType.json),
+    (:right, "password=prof+password", :form),
+    (:wrong, `{"password":"Prof password"}`, :json),
+    (:wrong, `{"password":"ann password"}`, :json),
+    (:wrong, `{"password":""}`, :json),
+    (:wrong, `{"password":12345678}`, :json),
+    (:wrong, `{"password":false}`, :json),
+    (:wrong, `{"password":["prof password"]}`, :json),
+    (:wrong, "password=a+guess", :form),
+    (:wrong, "password=", :form),
+    (:left_out, `{}`, :json),
+    (:left_out, `{"password":null}`, :json),
+    (:left_out, "", :json),
+  )
+}
+
+test "a key is issued or ended only by the right password, or by none soon after logging in" {
+  (password, body, body_type) = each_way_to_ask()
+  since_login = each(-5m, 0m, 9m, 11m)
+  with_class(["ann"], (lab, prof, _) => {
+    scenarios.move_clock(since_login)
+    reply = prof.post("{lab.path}/key", body, body_type)
+    with_old_key = lab.post(attempt_json("ann", "+-"))
+    if password is :right or (password is :left_out and since_login < 10m) {
+      expect reply.status() == 201 and with_old_key.status() == 401
+    } else {
+      expect with_old_key.status() == 204 and scene.refusal(reply) == "403 bad_password"
+    }
+  })
+}
+
 test "an attempt that makes no sense is refused, and leaves nothing behind" {
   with_server(() => {
     prof = log_in("prof")
