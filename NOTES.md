@@ -35,7 +35,7 @@ There are none.
 - Ties in the stuck list fall by the exercise's name, and then by who got their account first.
 - Students aren't shown which check they're stuck at, since that's inferred from their classmates' attempts.
 - A checker's key doesn't expire, or end with the session that issued it.
-- A key can be issued without the password for ten minutes after logging in. If two are asked for at once, one may get 409.
+- When asking for a key, a `password` that's null counts as left out, and one that's empty or isn't text is wrong. If two keys are asked for at once, one may get 409.
 - A retry with the same `Idempotency-Key` counts once for a day, even if the lab has a new key by then. So a checker that's given a new key mustn't reuse them for other attempts.
 - Beginning a visit gets 201, and ending one 200. An empty body asks for the next student, as `{}` does. An unknown lab or visit gets 404. Someone who may not end a visit gets 403 even if it has ended.
 - Listing the visits of a name that isn't a student's gives an empty list. `total` counts the visits that match, and a page has 200 unless `?limit=` says otherwise. A visit that begins between two pages makes the second repeat an entry.

@@ -59,7 +59,7 @@ Bodies and replies are JSON. A token or a key goes in `Authorization: Bearer …
 | `GET /labs` | signed in | Newest first. Takes `?limit=`, and the last page's `next` as `?from=` |
 | `POST /labs` | instructor | `title`, and `stuck_after_minutes` (10 by default, up to 1440) |
 | `PUT /labs/:lab/stuck_after` | instructor | `stuck_after_minutes`, a whole number from 1 to 1440. Returns the changed lab. A closed lab gets 409 `lab_closed` |
-| `POST /labs/:lab/key` | instructor | `password`. Returns the checker's `key`, once, and ends the last one |
+| `POST /labs/:lab/key` | instructor | `password`, which may be left out for ten minutes after logging in. A wrong one gets 403 `bad_password` even then. Returns the checker's `key`, once, and ends the last one |
 | `POST /labs/:lab/close` | instructor | Stops attempts, visits and timers, for good |
 | `DELETE /labs/:lab` | instructor | Removes the lab, its results, its visits and its key |
 | `POST /labs/:lab/attempts` | the lab's checker | `student`, `exercise`, `passed`, `failed`, and `"compiled":false` if it didn't. Both lists may be empty. Send an `Idempotency-Key` header so that a retry counts once |

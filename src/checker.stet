@@ -30,11 +30,19 @@ pub fn add_routes(edit router: http.Router<Text>) {
 // A request that's sent with a key has this and the key's id as its caller's id.
 const key_caller = "key:"
 
+// The library takes a password that isn't text, such as a number, to be left out.
+fn has_password_field(body: [u8]) -> Bool {
+  doc = json.parse(body) catch _ { return false }
+  doc.root().get("password") is some(field) and field.value() is not :null
+}
+
 // A lab has one key at a time. A new one replaces the last, which ends that one and takes over its
-// idempotency keys. Ten minutes after logging in, the instructor has to send their password to do
-// this.
-fn issue_key(instructor: Instructor, request: Request, lab: Str) -> Response {
+// idempotency keys. The instructor may leave out their password for ten minutes after logging in.
+fn issue_key(instructor: Instructor, request: Request, lab: Str, sent: http.Body) -> Response {
   password = account.password_if_sent(request)
+
+  // The library doesn't check a password during its grace, so one that's sent gets none.
+  password_grace = if password is not none or has_password_field(sent.bytes) { 0s } else { 10m }
   last = database.state().labs.get(lab)?.checker
   api_keys.create(
     request,
@@ -42,7 +50,7 @@ fn issue_key(instructor: Instructor, request: Request, lab: Str) -> Response {
     password,
     "checker",
     database,
-    password_grace: 10m,
+    password_grace,
     (state, _, key) => {
       var row = error.found(state.labs.get(lab))
       if row.checker != last {
