@@ -18,6 +18,9 @@ There are none.
 12. Students see nothing of visits or notes, even their own.
 13. Changing the lab's `stuck_after_minutes` never restarts my timer or changes my results.
 14. Only an instructor can change it, and only while the lab is open.
+15. I'm only called alternating if I've made the same change between two wrong results twice.
+16. I'm marked as having moved on from every exercise but the one that I last attempted. README.md's limits have an exception, for data from an earlier version.
+17. A wrong password never issues a key or ends one.
 
 ## Other rules
 - Nobody signs up by themselves. The instructor adds each person, and can't add another instructor or remove themselves.
@@ -37,7 +40,7 @@ There are none.
 - A checker's key doesn't expire, or end with the session that issued it.
 - When asking for a key, a `password` that's null counts as left out, and one that's empty or isn't text is wrong. If two keys are asked for at once, one may get 409.
 - A retry with the same `Idempotency-Key` counts once for a day, even if the lab has a new key by then. So a checker that's given a new key mustn't reuse them for other attempts.
-- Beginning a visit gets 201, and ending one 200. An empty body asks for the next student, as `{}` does. An unknown lab or visit gets 404. Someone who may not end a visit gets 403 even if it has ended.
+- Beginning a visit gets 201, and ending one 200. An empty body asks for the next student, as `{}` does. A `student` or `exercise` in the query gets 400 even if it's empty, and other parameters are ignored. An unknown lab or visit gets 404. Someone who may not end a visit gets 403 even if it has ended.
 - Listing the visits of a name that isn't a student's gives an empty list. `total` counts the visits that match, and a page has 200 unless `?limit=` says otherwise. A visit that begins between two pages makes the second repeat an entry.
 - Whether an attempt or a visit came after a student was found `away` goes by the order in which they were saved, and not by the clock. An attempt that's refused, or made in another lab, doesn't count.
 - A cancelled or lapsed visit leaves an `away` student away, and a later visit with no note leaves `last_note` as it was.

@@ -137,7 +137,7 @@ The rules:
 
 **Checked on every write:** only the instructor changes a lab or removes results, progress is only removed along with its lab or its student, no two students on an exercise have the same name, no two open visits in a lab have the same helper or the same student, only staff change visits, a visit is only removed along with its lab or its student, and the limits on exercises, students and visits.
 
-**Also only tested:** who may call each route, when a session ends, that an acknowledged attempt or visit survives a crash and counts once, and that a lab's new time survives one too. The tests:
+**Also only tested:** who may call each route, when a session ends, that a wrong password never issues a key or ends one, that an acknowledged attempt or visit survives a crash and counts once, and that a lab's new time survives one too. The tests:
 - compare every report with a slow model, in labs of up to twenty students and three exercises that have visits, change their times, are closed and restarted, and lose a student and an assistant;
 - run a scene twice, with classmates who form an order and obstacles in only one run, and compare all that a stalled student is sent;
 - race attempts and visits against each other, against removals and against disk faults;
