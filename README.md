@@ -121,7 +121,7 @@ These rules are proved for every input and any stored data, and the parts in ita
 The rules:
 - **Saving an attempt** changes nobody else's progress, and no other code works out a student's progress. If it compiled, each check that it names gets that result, and every other keeps the one it had. So a student who is failing a check goes on failing it, and hasn't finished, until they pass it. *Finding the student by name is only tested. So is that a valid attempt is accepted and saved just once, and that nothing copies a student's progress or puts an old one back.*
 - **The timer** starts again when a student passes a check for the first time, and not otherwise. A first pass is never forgotten or made up, and it ends any alternating.
-- **An attempt that didn't compile** changes only the student's counts of attempts and compile errors, and the time of their last attempt. If it's their first, it also starts their timer. Any checks that were sent with it are ignored. *That no JSON in their place can get the request refused as it's read is only tested.*
+- **An attempt that didn't compile** changes only the student's counts of attempts and compile errors, and the time and id of their last attempt. If it's their first, it also starts their timer. Any checks that were sent with it are ignored. *That no JSON in their place can get the request refused as it's read is only tested.*
 - **An attempt that compiled but names no check** is saved, and changes no result and nothing about alternating. A student who has compiled but has no result hasn't finished, is in a `no_results` group, and stalls when their time runs out.
 - **Groups.** Everyone who has attempted an exercise is in exactly one of its groups, and nobody else is in any. That relies on their names being different, which is checked on every write. A group's `stage` is true of each member. Each is failing all of the group's checks, and those are over half of their failures. *That similar students end up together is only tested, even for those with no results. So are `also_failing` and the order of the groups.*
 - **Who is stuck.** The list has every unfinished student who has stalled or is alternating, and nobody else, whatever visits they've had. A student is alternating just if their latest change was between two wrong results, and their last eight results show that change twice. So the wrong results A B A B always make a student stuck, and one slip and its repair just after a first pass is never alternating, unless the slip is back to the result that they had before that pass. An attempt that fails nothing, and passes at least one check and all that they were failing, always ends being stuck. Sending the same attempt again neither begins nor ends it. A closed lab's timers stop. *That no entry appears twice is only tested. So are the list's order and pages, `no_results` and `alternating_between`.*
