@@ -75,6 +75,16 @@ test "alternating goes by a student's whole results, and not by what each report
   })
 }
 
+test "finishing in the middle of a loop doesn't hide it, but isn't a side of a change" {
+  with_class(["ann", "bo"], (lab, _, tess) => {
+    lab.submit("ann", "+- -+ ++ +- -+", "x")
+    lab.submit("bo", "+- -+ +- -+ ++ -+", "x")
+    stuck = tess.get("{lab.path}/stuck")
+    expect who(stuck) == "ann on x" and stuck.json_at("stuck.0.reasons") == `["alternating"]`
+    expect stuck.json_at("stuck.0.alternating_between") == `[["b"],["a"]]`
+  })
+}
+
 test "a student who is progressing isn't alternating after one crash and its repair" {
   with_class(["ann", "bo", "cy"], (lab, prof, tess) => {
     for student in ["ann", "bo", "cy"] { lab.submit(student, "--- +-- ++- --- ++-", "x") }

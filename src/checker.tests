@@ -55,6 +55,21 @@ test "a wrong password gets no key, even just after logging in" {
   })
 }
 
+test "a misspelled password counts as left out, and a closed lab can get a new key" {
+  with_class(["ann"], (lab, prof, _) => {
+    misspelled = prof.post("{lab.path}/key", `{"pasword":"x"}`)
+    expect prof.post("{lab.path}/close", "").status() == 200
+    when_closed = prof.post("{lab.path}/key", `{}`)
+    expect misspelled.status() == 201 and when_closed.status() == 201
+
+    body = attempt_json("ann", "!", "x")
+    with_old_key = TestLab { ..lab, checker: scene.checker_with(misspelled) }
+    with_new_key = TestLab { ..lab, checker: scene.checker_with(when_closed) }
+    expect with_old_key.post(body).status() == 401
+    expect scene.refusal(with_new_key.post(body)) == "409 lab_closed"
+  })
+}
+
 type Password = right | wrong | left_out
 
 fn each_way_to_ask() -> (Password, Str, scenarios.BodyType) {
@@ -101,6 +116,25 @@ test "an attempt that makes no sense is refused, and leaves nothing behind" {
     both = `{"student":"ann","exercise":"sort","passed":["a"],"failed":["a"]}`
     expect lab.post(both).text_at("error") == "passed_and_failed"
     expect stored_rows("exercises").is_empty() and stored_rows("progress").is_empty()
+  })
+}
+
+test "an attempt is refused for its body, then its key, then a closed lab, then its student" {
+  body = each(
+    `{"student":"nobody","exercise":"x","passed":["a"],"failed":["a"]}`,
+    `{"student":"nobody","exercise":"x","compiled":false,"failed":[null]}`,
+  )
+
+  with_class([], (lab, prof, _) => {
+    with_other_key = TestLab { ..lab, checker: open_lab(prof).checker }
+    for (is_closed, expected) in [(false, "422 unknown_student"), (true, "409 lab_closed")] {
+      if is_closed { expect prof.post("{lab.path}/close", "").status() == 200 }
+      expect scene.refusal(lab.post(body)) == expected
+      expect with_other_key.post(body).status() == 404
+      for sender in [lab, with_other_key] {
+        expect sender.post(body.replace(`"x"`, `""`)).status() == 400
+      }
+    }
   })
 }
 
@@ -257,8 +291,7 @@ test "keys that are issued together leave the lab with just one" {
     expect replies.all(reply => reply.status() == 201 or reply.text_at("error") == "key_changed")
 
     statuses = replies.filter(reply => reply.status() == 201).map(reply => {
-      checker = as_user("checker").with_header("authorization", "Bearer {reply.text_at("key")}")
-      report_once(TestLab { path, checker }, "ann").status()
+      report_once(TestLab { path, checker: scene.checker_with(reply) }, "ann").status()
     })
 
     expect statuses.filter(status => status != 401) == [204]

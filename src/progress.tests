@@ -83,6 +83,12 @@ test "only the loop that the student is in now is reported" {
   expect loop_of("+-- -+- --+ -+- +-- -+-") == [[1, 2], [0, 2], [0, 1]]
 }
 
+test "a loop starts where the student last had each side of their latest change" {
+  // In A B A C A B that's the first B, and in A B C A D B A B it's the second A, so C is left out.
+  expect loop_of("+-- -+- +-- --+ +-- -+-") == [[0, 2], [1, 2], [0, 1]]
+  expect loop_of("+-- -+- --+ +-- --- -+- +-- -+-") == [[1, 2], [0, 1, 2], [0, 2]]
+}
+
 test "a loop through six states is noticed, and one through seven isn't" {
   expect loop_of("--- +-- -+- --+ ++- +-+ --- +--").size == 6
   expect loop_of("--- +-- -+- --+ ++- +-+ -++ --- +--").is_empty()

@@ -50,3 +50,13 @@ test "an assistant sees the order in which checks tend to be passed" {
     ])
   })
 }
+
+test "the groups and the order need an exercise's exact name" {
+  with_class(["ann"], (lab, _, tess) => {
+    lab.submit("ann", "+-", "x")
+    for report in ["groups", "order"] {
+      expect tess.get("{lab.path}/{report}").status() == 400
+      expect tess.get("{lab.path}/{report}?exercise=X").status() == 404
+    }
+  })
+}

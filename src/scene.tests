@@ -29,8 +29,12 @@ pub fn open_lab(prof: TestClient, title: Str = "Week 1") -> TestLab {
 }
 
 pub fn new_checker(prof: TestClient, lab_path: Str) -> TestClient {
-  key = prof.post("{lab_path}/key", `{"password":"prof password"}`).text_at("key")
-  as_user("checker").with_header("authorization", "Bearer {key}")
+  checker_with(prof.post("{lab_path}/key", `{"password":"prof password"}`))
+}
+
+// A client that has the key in this reply.
+pub fn checker_with(issued: Reply) -> TestClient {
+  as_user("checker").with_header("authorization", "Bearer {issued.text_at("key")}")
 }
 
 // Writes an attempt from marks as in samples.attempt. Its checks are named a, b, c and so on.

@@ -26,6 +26,14 @@ test "a student sees their own progress, and staff see anyone's" {
   })
 }
 
+test "an assistant's own progress has no exercises" {
+  with_class(["ann"], (lab, _, tess) => {
+    lab.submit("ann", "+-", "x")
+    reply = tess.get("{lab.path}/{each("students/tess", "progress")}")
+    expect reply.status() == 200 and reply.json_at("exercises") == "[]"
+  })
+}
+
 test "checks that are listed with a compile error are ignored" {
   with_server(() => {
     prof = log_in("prof")

@@ -75,6 +75,16 @@ test "a student who is named in the query doesn't get another a visit" {
   })
 }
 
+test "a student in the query is refused after the caller is checked, and before the lab" {
+  scene.with_class(["ann"], (lab, _, tess) => {
+    lab.submit("ann", "+-", "x")
+    expect log_in("ann").post("{lab.path}/visits?student=bo", "").status() == 403
+    for path in [lab.path[..], "/labs/nowhere"] {
+      expect tess.post("{path}/visits?student=bo", "").status() == 400
+    }
+  })
+}
+
 // Ways to write `student` or `exercise` in a query, with any kind of value or none.
 fn misplaced_queries() -> List<Text> {
   var queries = List<Text>()
