@@ -1,5 +1,5 @@
-import server/scenarios { anonymous, as_user, kill, start }
-import ./scene { with_class, with_server }
+import server/scenarios { anonymous, as_user }
+import ./scene { restart, with_class, with_server }
 
 with scenarios
 
@@ -115,10 +115,7 @@ test "anyone's session lasts twelve hours, whether a login or a new password beg
     }
 
     scenarios.move_clock(12h - 1m)
-    if is_restarted {
-      kill()
-      start([])
-    }
+    if is_restarted { restart() }
 
     expect person.get("/labs").status() == 200
     scenarios.move_clock(2m)

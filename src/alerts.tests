@@ -1,9 +1,12 @@
 import tasks
-import server/scenarios { Reply, TestClient, kill, move_clock, start, wait }
+import server/scenarios { Reply, TestClient, move_clock, wait }
 import ./exercise { Exercise }
 import ./progress { Progress }
 import ./samples { minute }
-import ./scene { TestLab, open_lab, outcomes, refusal, with_class, with_three_failing }
+import ./scene {
+  TestLab, open_lab, outcomes, refusal, restart, server_time, set_clock, with_class,
+  with_three_failing,
+}
 
 with scenarios
 
@@ -136,9 +139,9 @@ fn desk(student: Str, exercise: Str, has_moved_on: Bool) -> Text {
 test "a student who moves on within a millisecond is marked, and isn't the next" {
   with_class(["ann", "bo"], (lab, _, tess) => {
     lab.submit("ann", "+- -+ +-", "x")
-    began = scenarios.checkpoint().at
+    began = server_time()
     for (marks, exercise) in [("-+", "x"), ("+-", "y")] {
-      move_clock(Duration.from_ms(began - scenarios.checkpoint().at))
+      set_clock(began)
       lab.submit("ann", marks, exercise)
     }
 
@@ -149,8 +152,7 @@ test "a student who moves on within a millisecond is marked, and isn't the next"
     lab.submit("bo", "+- -+ +- -+", "x")
     expect desks(lab, tess) == ["bo on x", "ann left x"]
 
-    kill()
-    start([])
+    restart()
     expect desks(lab, tess) == ["bo on x", "ann left x"]
     expect lab.visit_next(tess).text_at("student") == "bo"
   })
@@ -188,8 +190,7 @@ type Event =
 type Events = List<Event> where it.size <= 12
 
 fn send_first(lab: TestLab, student: Student, task: Task) {
-  checker = lab.checker.with_header("idempotency-key", "{student.name}-{task.name}")
-  TestLab { ..lab, checker }.submit(student.name, "+-", task.name)
+  lab.once("{student.name}-{task.name}").submit(student.name, "+-", task.name)
 }
 
 test "whatever the clock does, a student has moved on from all but their last exercise" (
@@ -205,10 +206,10 @@ test "whatever the clock does, a student has moved on from all but their last ex
     }
 
     other_lab = open_lab(prof)
-    var last = [Task.z, Task.z], clock = scenarios.checkpoint().at
+    var last = [Task.z, Task.z], clock = server_time()
     for event in [Event.attempt(:ann, :y)] + events {
       // The clock stands still unless it's shifted.
-      move_clock(Duration.from_ms(clock - scenarios.checkpoint().at))
+      set_clock(clock)
       match event {
         :attempt(student, task) => {
           lab.submit(student.name, "!", task.name)
@@ -216,11 +217,8 @@ test "whatever the clock does, a student has moved on from all but their last ex
         }
         :retry(student, task) => send_first(lab, student, task)
         :attempt_in_another_lab(student, task) => other_lab.submit(student.name, "!", task.name)
-        :shift_clock(seconds) => clock += 1000 * Int(seconds)
-        :restart => {
-          kill()
-          start([])
-        }
+        :shift_clock(seconds) => clock += 1s * Int(seconds)
+        :restart => restart()
       }
 
       expected = Student.all.flat_map(student => {
@@ -316,10 +314,7 @@ test "a student whose program crashes before any check has a group, and stalls" 
     expect groups_in(lab, tess) == groups and who(tess.get("{lab.path}/stuck")) == ""
 
     wait(10m)
-    if each(false, true) {
-      kill()
-      start([])
-    }
+    if each(false, true) { restart() }
 
     expect groups_in(lab, tess) == groups
     expect tess.get("{lab.path}/exercises").json_at("exercises")
@@ -512,9 +507,9 @@ test "equal waits are listed by exercise" {
 
 test "equal waits at one exercise are listed by who got their account first" {
   with_class(["di", "cy", "ann", "bo"], (lab, _, tess) => {
-    began = scenarios.checkpoint().at
+    began = server_time()
     for (student, exercise) in [("di", "y"), ("bo", "x"), ("ann", "x"), ("cy", "x")] {
-      move_clock(Duration.from_ms(began - scenarios.checkpoint().at))
+      set_clock(began)
       lab.submit(student, "-", exercise)
     }
 
@@ -558,10 +553,7 @@ test "each helper who asks for the next student gets the first who is waiting" {
     move_clock(8m)
     expect lab.visit_next(team.tess).text_at("student") == "ann"
     expect lab.visit_next(team.uma).text_at("student") == "bo"
-    if each(false, true) {
-      kill()
-      start([])
-    }
+    if each(false, true) { restart() }
 
     expect statuses(lab, team.prof)
       == "cy waiting, ann being_helped by tess, bo being_helped by uma"
@@ -611,8 +603,7 @@ test "a longer time takes students off the list at once, and their timers run on
     expect statuses(lab, team.uma) == "" and obstacles_in(lab, team.prof) == "[]"
     expect ann.get("{lab.path}/progress").body == not_stuck.body
 
-    kill()
-    start([])
+    restart()
     expect ann.get("/labs").json_at("labs.0") == changed.body
     move_clock(7m - 1s)
     expect statuses(lab, team.uma) == ""

@@ -1,7 +1,8 @@
 import tasks
-import server/scenarios { Reply, TestClient, anonymous, as_user, kill, start, stored_rows }
+import server/scenarios { Reply, TestClient, anonymous, as_user, stored_rows }
 import ./scene {
-  TestLab, with_class, add_person, attempt_json, log_in, new_checker, open_lab, with_server,
+  TestLab, add_person, attempt_json, log_in, new_checker, open_lab, restart, with_class,
+  with_server,
 }
 
 with scenarios
@@ -201,8 +202,7 @@ test "an attempt that races the removal of its student or its lab leaves nothing
 }
 
 fn report_once(lab: TestLab, student: Str) -> Reply {
-  lab.checker.with_header("idempotency-key", student)
-    .post("{lab.path}/attempts", attempt_json(student, "+-"))
+  lab.once(student).post(attempt_json(student, "+-"))
 }
 
 // This runs many times, with a crash, a power loss, a full disk or a failed sync at each step.
@@ -240,8 +240,7 @@ type Event = attempt | new_key | new_password | restart | an_hour | closing
 type Events = List<Event> where it.size <= 12
 
 fn report_numbered(lab: TestLab, number: Int) -> Reply {
-  lab.checker.with_header("idempotency-key", "attempt-{number}")
-    .post("{lab.path}/attempts", attempt_json("ann", ["+-", "-+", "!"][number % 3]))
+  lab.once("attempt-{number}").post(attempt_json("ann", ["+-", "-+", "!"][number % 3]))
 }
 
 test "whatever has happened since, a retry is acknowledged and changes nothing" (events: Events) {
@@ -264,10 +263,7 @@ test "whatever has happened since, a retry is acknowledged and changes nothing" 
           change = `{"password":"prof password","new_password":"prof password"}`
           prof = as_user("prof").with_login(prof.post("/password", change))
         }
-        :restart => {
-          kill()
-          start([])
-        }
+        :restart => restart()
         :an_hour => scenarios.move_clock(1h)
         :closing => {
           expect prof.post("{lab.path}/close", "").status() == 200
@@ -389,10 +385,7 @@ fn Value.written(self) -> Text {
 // Sends it twice, as a checker that retries does.
 fn expect_one_compile_error(body: Str) {
   with_class(["ann"], (lab, _, tess) => {
-    checker = lab.checker.with_header("idempotency-key", "build-1")
-    for _ in 0..2 {
-      expect checker.post("{lab.path}/attempts", body).status() == 204
-    }
+    for _ in 0..2 { expect lab.once("build-1").post(body).status() == 204 }
 
     expect progress_of(tess, lab, "ann").int_at("exercises.0.compile_errors_in_a_row") == 1
     expect tess.get("{lab.path}/order?exercise=x").json_at("checks") == "[]"

@@ -2,8 +2,8 @@
 // works each answer out afresh from README.md's words. It calls none of the server's code.
 import json { Json }
 import random
-import server/scenarios { TestClient, kill, start }
-import ./scene { TestLab, add_person, attempt_json, new_checker, refusal, with_class }
+import server/scenarios { TestClient }
+import ./scene { TestLab, add_person, attempt_json, new_checker, refusal, restart, with_class }
 
 const checks: List<Text> = ["a", "b", "c", "d"]
 
@@ -736,10 +736,7 @@ fn play(plan: Plan, seed: u16, changes_times: Bool) -> Set<Situation> {
 
       minutes = rng.below(7)
       scenarios.move_clock(1m * minutes)
-      if round == 5 or round == 8 {
-        kill()
-        start([])
-      }
+      if round == 5 or round == 8 { restart() }
 
       for edit model in models {
         for _ in 0..minutes { model.pass_minute() }

@@ -8,6 +8,21 @@ pub fn with_server(scene: fn()) {
   scenarios.run(main.main, settings: settings, scene)
 }
 
+// Kills the server, with no chance to tidy up, and starts it again on the same data.
+pub fn restart() {
+  scenarios.kill()
+  scenarios.start([])
+}
+
+pub fn server_time() -> Moment { Moment.from_ms(scenarios.checkpoint().at) }
+
+// Each request takes a little time. To hold the clock still, call this before each of them.
+pub fn set_clock(to: Moment) { scenarios.move_clock(to - server_time()) }
+
+pub fn with_idempotency_key(client: TestClient, key: Str) -> TestClient {
+  client.with_header("idempotency-key", key)
+}
+
 pub fn log_in(name: Str) -> TestClient {
   as_user(name)
     .with_login(anonymous().post("/login", "name={name}&password={name}+password", :form))
@@ -35,6 +50,11 @@ pub fn new_checker(prof: TestClient, lab_path: Str) -> TestClient {
 // A client that has the key in this reply.
 pub fn checker_with(issued: Reply) -> TestClient {
   as_user("checker").with_header("authorization", "Bearer {issued.text_at("key")}")
+}
+
+// The same lab, with a checker that sends this Idempotency-Key, so that a repeat is a retry.
+pub fn TestLab.once(self, key: Str) -> TestLab {
+  TestLab { ..self, checker: with_idempotency_key(@checker, key) }
 }
 
 // Writes an attempt from marks as in samples.attempt. Its checks are named a, b, c and so on.

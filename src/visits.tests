@@ -1,6 +1,9 @@
 import tasks
-import server/scenarios { TestClient, kill, move_clock, start, stored_rows }
-import ./scene { TestLab, add_person, log_in, open_lab, outcomes, refusal, with_three_failing }
+import server/scenarios { TestClient, move_clock, stored_rows }
+import ./scene {
+  TestLab, add_person, log_in, open_lab, outcomes, refusal, restart, with_idempotency_key,
+  with_three_failing,
+}
 
 with scenarios
 
@@ -244,15 +247,11 @@ test "of two who end a visit at once, one decides its outcome" {
   })
 }
 
-fn with_key(client: TestClient, key: Str) -> TestClient {
-  client.with_header("idempotency-key", key)
-}
-
 // This runs many times, with a crash, a power loss, a full disk or a failed sync at each step.
 test "whatever fails, an acknowledged visit or ending is kept, and a retry doesn't count twice" {
   with_three_failing((lab, team) => {
     to_ann = lab.visit(team.tess, "ann")
-    (tess, uma) = (with_key(team.tess, "end"), with_key(team.uma, "begin"))
+    (tess, uma) = (with_idempotency_key(team.tess, "end"), with_idempotency_key(team.uma, "begin"))
     (ended, begun) = simulate(() => {
       tasks.all(() => lab.end(tess, to_ann, "helped", "off by one"), () => lab.visit(uma, "bo"))
     })
@@ -297,8 +296,7 @@ test "a visit lapses at the first of its time running out, its lab closing and i
       if minute == removal { expect team.prof.delete("/people/tess").status() == 204 }
     }
 
-    kill()
-    start([])
+    restart()
     expect outcomes(lab, team.uma) == "tess lapsed after {min(min(closing, removal), 20)}"
   })
 }
@@ -372,8 +370,7 @@ test "a new time neither reopens a visit that has lapsed nor moves its end" {
     expect listed(lab, team.uma) == lapsed
     expect refusal(lab.end(team.tess, begun, "helped")) == "409 visit_ended"
 
-    kill()
-    start([])
+    restart()
     move_clock(-14m)
     expect listed(lab, team.uma) == lapsed
   })
