@@ -28,9 +28,7 @@ test "the instructor adds students and assistants, whom staff can list" {
 }
 
 test "only the instructor manages accounts" {
-  with_server(() => {
-    prof = scene.log_in("prof")
-    _ = scene.add_person(prof, "ann")
+  with_class(["ann"], (_, prof, _) => {
     other = scene.add_person(prof, "pat", each("student", "assistant"))
     expect other.post("/people", `{"name":"bo","password":"bo password"}`).status() == 403
     expect other.put("/people/ann/password", `{"password":"now it is mine"}`).status() == 403
@@ -40,9 +38,8 @@ test "only the instructor manages accounts" {
 }
 
 test "a password is changed by its owner, or reset by the instructor" {
-  with_server(() => {
-    prof = scene.log_in("prof")
-    ann = scene.add_person(prof, "ann")
+  with_class(["ann"], (_, prof, _) => {
+    ann = scene.log_in("ann")
     expect ann.post("/password", `{"password":"a wrong guess","new_password":"her own secret"}`)
         .status()
       == 403
@@ -59,9 +56,7 @@ test "a password is changed by its owner, or reset by the instructor" {
 }
 
 test "a removed person is signed out" {
-  with_server(() => {
-    prof = scene.log_in("prof")
-    tess = scene.add_person(prof, "tess", "assistant")
+  with_class([], (_, prof, tess) => {
     expect prof.delete("/people/tess").status() == 204
     expect tess.get("/people").status() == 401
     expect prof.delete("/people/tess").status() == 404
@@ -69,9 +64,7 @@ test "a removed person is signed out" {
 }
 
 test "a student may be named by an email address" {
-  with_server(() => {
-    prof = scene.log_in("prof")
-    _ = scene.add_person(prof, "ann@example.edu")
+  with_class(["ann@example.edu"], (_, prof, _) => {
     expect prof.delete("/people/ann@example.edu").status() == 204
   })
 }

@@ -1,17 +1,13 @@
 import tasks
 import server/scenarios { Reply, TestClient, anonymous, as_user, stored_rows }
 import ./scene {
-  TestLab, add_person, attempt_json, log_in, new_checker, open_lab, restart, with_class,
-  with_server,
+  TestLab, attempt_json, log_in, new_checker, open_lab, refusal, restart, with_class,
 }
 
 with scenarios
 
 test "a student has one row for an exercise, however often they submit" {
-  with_server(() => {
-    prof = log_in("prof")
-    _ = add_person(prof, "ann")
-    lab = open_lab(prof)
+  with_class(["ann"], (lab, prof, _) => {
     lab.submit("ann", "! -- +-")
     lab.submit("ANN", "++")
     expect stored_rows("progress").size == 1
@@ -22,10 +18,8 @@ test "a student has one row for an exercise, however often they submit" {
 }
 
 test "only the lab's current key reports an attempt" {
-  with_server(() => {
-    prof = log_in("prof")
-    ann = add_person(prof, "ann")
-    (lab, other_lab) = (open_lab(prof), open_lab(prof))
+  with_class(["ann"], (lab, prof, _) => {
+    (ann, other_lab) = (log_in("ann"), open_lab(prof))
     (path, body) = ("{lab.path}/attempts", attempt_json("ann", "++"))
     for client in [ann, prof, anonymous()] { expect client.post(path, body).status() == 401 }
     expect other_lab.checker.post(path, body).status() == 404
@@ -43,14 +37,12 @@ test "a wrong password gets no key, even just after logging in" {
   with_class(["ann"], (lab, prof, _) => {
     path = "{lab.path}/key"
     (right, wrong) = (`{"password":"prof password"}`, `{"password":"not the password"}`)
-    expect scene.refusal(prof.post(path, wrong)) == "403 bad_password"
+    expect refusal(prof.post(path, wrong)) == "403 bad_password"
     lab.submit("ann", "+-")
     for body in [`{}`, right] { expect prof.post(path, body).status() == 201 }
 
     scenarios.move_clock(11m)
-    for body in [wrong, `{}`] {
-      expect scene.refusal(prof.post(path, body)) == "403 bad_password"
-    }
+    for body in [wrong, `{}`] { expect refusal(prof.post(path, body)) == "403 bad_password" }
 
     expect prof.post(path, right).status() == 201
   })
@@ -67,7 +59,7 @@ test "a misspelled password counts as left out, and a closed lab can get a new k
     with_old_key = TestLab { ..lab, checker: scene.checker_with(misspelled) }
     with_new_key = TestLab { ..lab, checker: scene.checker_with(when_closed) }
     expect with_old_key.post(body).status() == 401
-    expect scene.refusal(with_new_key.post(body)) == "409 lab_closed"
+    expect refusal(with_new_key.post(body)) == "409 lab_closed"
   })
 }
 
@@ -101,16 +93,13 @@ test "a key is issued or ended only by the right password, or by none soon after
     if password is :right or (password is :left_out and since_login < 10m) {
       expect reply.status() == 201 and with_old_key.status() == 401
     } else {
-      expect with_old_key.status() == 204 and scene.refusal(reply) == "403 bad_password"
+      expect with_old_key.status() == 204 and refusal(reply) == "403 bad_password"
     }
   })
 }
 
 test "an attempt that makes no sense is refused, and leaves nothing behind" {
-  with_server(() => {
-    prof = log_in("prof")
-    _ = add_person(prof, "ann")
-    lab = open_lab(prof)
+  with_class(["ann"], (lab, _, _) => {
     expect lab.post(attempt_json("nobody", "+")).text_at("error") == "unknown_student"
     expect lab.post(attempt_json("prof", "+")).text_at("error") == "unknown_student"
     expect lab.post(attempt_json("ann", "+", exercise: "")).status() == 400
@@ -130,7 +119,7 @@ test "an attempt is refused for its body, then its key, then a closed lab, then 
     with_other_key = TestLab { ..lab, checker: open_lab(prof).checker }
     for (is_closed, expected) in [(false, "422 unknown_student"), (true, "409 lab_closed")] {
       if is_closed { expect prof.post("{lab.path}/close", "").status() == 200 }
-      expect scene.refusal(lab.post(body)) == expected
+      expect refusal(lab.post(body)) == expected
       expect with_other_key.post(body).status() == 404
       for sender in [lab, with_other_key] {
         expect sender.post(body.replace(`"x"`, `""`)).status() == 400
@@ -140,10 +129,7 @@ test "an attempt is refused for its body, then its key, then a closed lab, then 
 }
 
 test "an exercise has at most 250 checks, and a lab at most 30 exercises" {
-  with_server(() => {
-    prof = log_in("prof")
-    _ = add_person(prof, "ann")
-    lab = open_lab(prof)
+  with_class(["ann"], (lab, _, _) => {
     names: List<Text> = List.filled_by(250, n => "check {n}")
     full = json.object().put("student", "ann").put("exercise", "sort").put("failed", names)
     expect lab.post(full.finish()).status() == 204
@@ -155,9 +141,7 @@ test "an exercise has at most 250 checks, and a lab at most 30 exercises" {
 }
 
 test "a checker's key reads nothing" {
-  with_server(() => {
-    prof = log_in("prof")
-    (_, lab) = (add_person(prof, "ann"), open_lab(prof))
+  with_class(["ann"], (lab, prof, _) => {
     lab.submit("ann", "+-")
     reports = [
       "progress", "students/ann", "exercises", "stuck", "obstacles", "groups?exercise=sort",
@@ -190,13 +174,13 @@ test "attempts that arrive together are all counted, under the right names" {
 test "an attempt that races the removal of its student or its lab leaves nothing behind" {
   with_class(["ann"], (lab, prof, _) => {
     is_lab = each(false, true)
-    (removed, refusal) = if is_lab { (lab.path[..], 401) } else { ("/people/ann", 422) }
+    (removed, refused) = if is_lab { (lab.path[..], 401) } else { ("/people/ann", 422) }
     (reported, removal) = simulate(only: [], () => {
       tasks.all(() => lab.post(attempt_json("ann", "+-")), () => prof.delete(removed))
     })
 
     expect removal.status() == 204
-    expect reported.status() == 204 or reported.status() == refusal
+    expect reported.status() == 204 or reported.status() == refused
     expect stored_rows("progress").is_empty()
   })
 }
@@ -244,10 +228,8 @@ fn report_numbered(lab: TestLab, number: Int) -> Reply {
 }
 
 test "whatever has happened since, a retry is acknowledged and changes nothing" (events: Events) {
-  with_server(() => {
-    var prof = log_in("prof")
-    _ = add_person(prof, "ann")
-    var lab = open_lab(prof), saved = 0, is_open = true
+  with_class(["ann"], (with_first_key, first_session, _) => {
+    var lab = copy with_first_key, prof = copy first_session, saved = 0, is_open = true
     for event in [Event.attempt] + events {
       match event {
         :attempt => {
@@ -439,7 +421,7 @@ test "nothing but a compile error's lists goes unchecked" {
       expect lab.post(valid.replace(part, mistake)).status() == 400
     }
 
-    expect scene.refusal(lab.post(valid.replace("failed", "faild"))) == "400 unknown_name"
+    expect refusal(lab.post(valid.replace("failed", "faild"))) == "400 unknown_name"
 
     not_utf8 = valid.bytes.replace("?", [0xFF])
     checker = lab.checker.with_header("content-type", "application/json")

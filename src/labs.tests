@@ -1,8 +1,7 @@
 import tasks
 import server/scenarios { anonymous, move_clock, stored_rows, wait }
 import ./scene {
-  TestLab, add_person, attempt_json, log_in, open_lab, refusal, with_class, with_server,
-  with_three_failing,
+  TestLab, attempt_json, log_in, open_lab, refusal, with_class, with_server, with_three_failing,
 }
 
 with scenarios
@@ -21,10 +20,9 @@ test "the instructor opens a lab" {
 }
 
 test "a student finds the newest lab first" {
-  with_server(() => {
-    prof = log_in("prof")
-    for title in ["Week 1", "Week 2"] { _ = open_lab(prof, title) }
-    ann = add_person(prof, "ann")
+  with_class(["ann"], (_, prof, _) => {
+    _ = open_lab(prof, "Week 2")
+    ann = log_in("ann")
     first_page = ann.get("/labs?limit=1")
     expect first_page.text_at("labs.0.title") == "Week 2"
     expect ann.get("/labs?from={first_page.text_at("next")}").text_at("labs.0.title") == "Week 1"

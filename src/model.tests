@@ -3,7 +3,7 @@
 import json { Json }
 import random
 import server/scenarios { TestClient }
-import ./scene { TestLab, add_person, attempt_json, new_checker, refusal, restart, with_class }
+import ./scene { TestLab, add_person, attempt_json, open_lab, refusal, restart, with_class }
 
 const checks: List<Text> = ["a", "b", "c", "d"]
 
@@ -655,8 +655,7 @@ fn large_lab() -> Plan {
 }
 
 fn open_quiz(prof: TestClient) -> Model {
-  path = "/labs/{prof.post("/labs", `{"title":"Quiz","stuck_after_minutes":4}`).text_at("id")}"
-  Model { lab: TestLab { path, checker: new_checker(prof, path) }, patience: 4 }
+  Model { lab: open_lab(prof, "Quiz", stuck_after_minutes: 4), patience: 4 }
 }
 
 // Has someone begin a visit, or end one of the latest.

@@ -38,8 +38,14 @@ pub fn add_person(prof: TestClient, name: Str, role: Str = "student") -> TestCli
 // An open lab, whose checker has a key.
 pub data TestLab { path: Text, checker: TestClient }
 
-pub fn open_lab(prof: TestClient, title: Str = "Week 1") -> TestLab {
-  id = prof.post("/labs", json.object().put("title", title).finish()).text_at("id")
+pub fn open_lab(
+  prof: TestClient,
+  title: Str = "Week 1",
+  stuck_after_minutes: Int? = none,
+) -> TestLab {
+  var body = json.object().put("title", title)
+  if stuck_after_minutes is some(minutes) { body = body.put("stuck_after_minutes", minutes) }
+  id = prof.post("/labs", body.finish()).text_at("id")
   TestLab { path: "/labs/{id}", checker: new_checker(prof, "/labs/{id}") }
 }
 

@@ -1,14 +1,11 @@
 import server/scenarios { Reply, wait }
-import ./scene { add_person, log_in, open_lab, with_class, with_server }
+import ./scene { add_person, log_in, open_lab, with_class }
 
 with scenarios
 
 test "a student sees their own progress, and staff see anyone's" {
-  with_server(() => {
-    prof = log_in("prof")
-    (ann, bo) = (add_person(prof, "ann"), add_person(prof, "bo"))
-    tess = add_person(prof, "tess", "assistant")
-    lab = open_lab(prof)
+  with_class(["ann", "bo"], (lab, _, tess) => {
+    (ann, bo) = (log_in("ann"), log_in("bo"))
     lab.submit("ann", "+-- -+-")
 
     own = ann.get("{lab.path}/progress")
@@ -35,9 +32,8 @@ test "an assistant's own progress has no exercises" {
 }
 
 test "checks that are listed with a compile error are ignored" {
-  with_server(() => {
-    prof = log_in("prof")
-    (ann, lab) = (add_person(prof, "ann"), open_lab(prof))
+  with_class(["ann"], (lab, _, _) => {
+    ann = log_in("ann")
     lab.submit("ann", "+-")
     before = ann.get("{lab.path}/progress")
     wait(1m)
@@ -54,9 +50,7 @@ test "checks that are listed with a compile error are ignored" {
 }
 
 test "a new student doesn't get the progress of a removed one who had their name" {
-  with_server(() => {
-    prof = log_in("prof")
-    (_, lab) = (add_person(prof, "ann"), open_lab(prof))
+  with_class(["ann"], (lab, prof, _) => {
     lab.submit("ann", "+-")
     expect prof.delete("/people/ann").status() == 204
     expect add_person(prof, "ann").get("{lab.path}/progress").json_at("exercises") == "[]"
@@ -64,15 +58,13 @@ test "a new student doesn't get the progress of a removed one who had their name
 }
 
 test "a student sees that they've stalled, by the lab's own time limit" {
-  with_server(() => {
-    prof = log_in("prof")
-    ann = add_person(prof, "ann")
-    path = "/labs/{prof.post("/labs", `{"title":"Quiz","stuck_after_minutes":2}`).text_at("id")}"
-    scene.TestLab { path, checker: scene.new_checker(prof, path) }.submit("ann", "+-")
+  with_class(["ann"], (_, prof, _) => {
+    (ann, quiz) = (log_in("ann"), open_lab(prof, "Quiz", stuck_after_minutes: 2))
+    quiz.submit("ann", "+-")
     wait(119s)
-    expect ann.get("{path}/progress").json_at("exercises.0.stuck_because") == "[]"
+    expect ann.get("{quiz.path}/progress").json_at("exercises.0.stuck_because") == "[]"
     wait(1s)
-    expect ann.get("{path}/progress").json_at("exercises.0.stuck_because") == `["stalled"]`
+    expect ann.get("{quiz.path}/progress").json_at("exercises.0.stuck_because") == `["stalled"]`
   })
 }
 
