@@ -101,7 +101,7 @@ pub fn next_waiting(state: State, viewer: Viewer, lab: Str, now: Moment) -> (Tex
   (copy call.work.student, copy call.class.name)
 }
 
-data StuckView is Json {
+pub data StuckView is Json {
   student: Text,
   exercise: Text,
   reasons: List<Reason>,
@@ -119,7 +119,7 @@ data StuckView is Json {
 }
 
 // `next` is the `skip` for the next page, if there is one.
-data StuckListView is Json { total: Int, stuck: List<StuckView>, next: Int? }
+pub data StuckListView is Json { total: Int, stuck: List<StuckView>, next: Int? }
 
 fn Call.view(self, order: Order, timing: Timing) -> StuckView {
   found = stuck.diagnose(@work, order, timing) else panic("a listed student isn't stuck")

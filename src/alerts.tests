@@ -1,20 +1,14 @@
 import tasks
-import server/scenarios { Reply, TestClient, move_clock, wait }
+import server/scenarios { TestClient, move_clock, wait }
 import ./exercise { Exercise }
 import ./progress { Progress }
+import ./replies { obstacles_in, outcomes, statuses, stuck_entries, stuck_page, tried, who }
 import ./samples { minute }
 import ./scene {
-  TestLab, open_lab, outcomes, refusal, restart, server_time, set_clock, with_class,
-  with_three_failing,
+  TestLab, open_lab, refusal, restart, server_time, set_clock, with_class, with_three_failing,
 }
 
 with scenarios
-
-// Writes the list as in "ann on sort, bo on sort".
-fn who(reply: Reply) -> Text {
-  listed = json.decode<StuckListView>(reply.body)
-  listed.stuck.map(entry => "{entry.student} on {entry.exercise}").join(", ")
-}
 
 test "an assistant sees who is stuck and at what, longest first" {
   with_class(["ann", "bo", "cy", "di"], (lab, _, tess) => {
@@ -52,7 +46,7 @@ test "an assistant sees who is stuck and at what, longest first" {
     expect who(first) == "di on sort" and first.int_at("next") == 1
     second = tess.get("{lab.path}/stuck?skip=1&limit=1")
     expect who(second) == "ann on sort" and second.int_at("total") == 2
-    expect json.decode<StuckListView>(second.body).next is none
+    expect stuck_page(second).next is none
     expect who(tess.get("{lab.path}/stuck?skip=3")) == ""
   })
 }
@@ -128,8 +122,7 @@ test "a student who has left an exercise for another is listed last" {
 
 // Writes each entry as in "bo on x", or "ann left x" if she has moved on.
 fn desks(lab: TestLab, staff: TestClient) -> List<Text> {
-  listed = json.decode<StuckListView>(staff.get("{lab.path}/stuck").body)
-  listed.stuck.map(entry => desk(entry.student, entry.exercise, entry.has_moved_on))
+  stuck_entries(lab, staff).map(entry => desk(entry.student, entry.exercise, entry.has_moved_on))
 }
 
 fn desk(student: Str, exercise: Str, has_moved_on: Bool) -> Text {
@@ -372,29 +365,6 @@ test "an attempt that names no check changes no result, and having none is no ob
   })
 }
 
-// Writes the stuck list as in "bo waiting, ann being_helped by tess".
-fn statuses(lab: TestLab, staff: TestClient) -> Text {
-  listed = json.decode<StuckListView>(staff.get("{lab.path}/stuck").body)
-  expect listed.total == listed.stuck.size
-  entries = listed.stuck.map(entry => {
-    helper = if entry.helper is some(name) { " by {name}" } else { "" }
-    "{entry.student} {entry.status.name}{helper}"
-  })
-
-  entries.join(", ")
-}
-
-// Writes what has been tried for each entry, as in "0, 1 off by one".
-fn tried(lab: TestLab, staff: TestClient) -> Text {
-  listed = json.decode<StuckListView>(staff.get("{lab.path}/stuck").body)
-  entries = listed.stuck.map(entry => {
-    note = if entry.last_note is some(text) { " {text}" } else { "" }
-    "{entry.times_helped}{note}"
-  })
-
-  entries.join(", ")
-}
-
 test "a helped student is seen for a while, and then waits from the visit's end" {
   with_three_failing((lab, team) => {
     for student in ["di", "ed"] { _ = scene.add_person(team.prof, student) }
@@ -579,10 +549,6 @@ test "asking for the next passes over the seen and the away, but not one who has
     expect refusal(lab.visit_next(team.tess)) == "409 already_helping"
     expect refusal(lab.visit_next(team.uma)) == "409 nobody_waiting"
   })
-}
-
-fn obstacles_in(lab: TestLab, prof: TestClient) -> Text {
-  prof.get("{lab.path}/obstacles").json_at("obstacles")
 }
 
 const all_stuck_at_b =

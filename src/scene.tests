@@ -143,17 +143,3 @@ pub fn TestLab.end(
   if note is some(text) { body = body.put("note", text) }
   staff.post("{@path}/visits/{begun.text_at("id")}/end", body.finish())
 }
-
-data Listed is json.Json { helper: Text, began_at: Moment, ended_at: Moment?, outcome: Text? }
-
-// Writes a lab's visits as in "uma open, tess lapsed after 20", in whole minutes.
-pub fn outcomes(lab: TestLab, staff: TestClient) -> Text {
-  listed = json.decode<List<Listed>>(staff.get("{lab.path}/visits").json_at("visits"))
-  visits = listed.map(visit => match (visit.outcome, visit.ended_at) {
-    (some(outcome), some(at)) =>
-      "{visit.helper} {outcome} after {(at - visit.began_at).seconds() / 60}"
-    _ => "{visit.helper} open"
-  })
-
-  visits.join(", ")
-}

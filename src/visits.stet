@@ -137,7 +137,7 @@ pub fn dismiss_helper(edit state: State, viewer: Viewer, helper: Str, now: Momen
   }
 }
 
-data VisitView is Json {
+pub data VisitView is Json {
   id: Text,
   student: Text,
   exercise: Text,
@@ -294,7 +294,7 @@ type PageSize = Int where 1 <= it <= 200
 data Wanted is http.Query { student: Text? = none, skip: Size = 0, limit: PageSize = 200 }
 
 // `next` is the `skip` for the next page, if there is one.
-data VisitsView is Json { total: Int, visits: List<VisitView>, next: Int? }
+pub data VisitsView is Json { total: Int, visits: List<VisitView>, next: Int? }
 
 // The newest come first.
 fn list(staff: Staff, request: Request, lab: Str, wanted: Wanted) -> VisitsView {

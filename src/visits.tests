@@ -1,18 +1,14 @@
 import tasks
-import server/scenarios { TestClient, move_clock, stored_rows }
+import server/scenarios { move_clock, stored_rows }
+import ./replies { outcomes, visits_page }
 import ./scene {
-  TestLab, add_person, log_in, open_lab, outcomes, refusal, restart, with_idempotency_key,
-  with_three_failing,
+  TestLab, add_person, log_in, open_lab, refusal, restart, with_idempotency_key, with_three_failing,
 }
 
 with scenarios
 
-fn listed(lab: TestLab, staff: TestClient, query: Str = "") -> VisitsView {
-  json.decode<VisitsView>(staff.get("{lab.path}/visits{query}").body)
-}
-
 // Writes the list as in "uma to bo, tess to ann".
-fn who(page: VisitsView) -> Text {
+fn pairs(page: VisitsView) -> Text {
   page.visits.map(visit => "{visit.helper} to {visit.student}").join(", ")
 }
 
@@ -30,7 +26,7 @@ test "a visit keeps its helper and its student from another, in that lab alone" 
     other_lab = open_lab(team.prof)
     other_lab.submit("ann", "-", "x")
     expect other_lab.visit(team.tess, "ann").status() == 201
-    expect listed(lab, team.uma).total == 1
+    expect visits_page(lab, team.uma).total == 1
   })
 }
 
@@ -71,10 +67,10 @@ test "a student who is named in the query doesn't get another a visit" {
     }
 
     stuck = tess.get("{lab.path}/stuck")
-    expect listed(lab, tess).total == 0
+    expect visits_page(lab, tess).total == 0
     expect [0, 1].map(at => stuck.text_at("stuck.{at}.status")) == ["waiting", "waiting"]
     expect tess.post("{lab.path}/visits", to_bo).status() == 201
-    expect who(listed(lab, tess, "?student=bo")) == "tess to bo"
+    expect pairs(visits_page(lab, tess, "?student=bo")) == "tess to bo"
   })
 }
 
@@ -119,7 +115,7 @@ test "a visit goes to the student who was named, or is refused for naming them i
     }
 
     expect team.tess.post("{lab.path}/visits?for=student", to_bo).status() == 201
-    expect who(listed(lab, team.uma)) == "tess to bo"
+    expect pairs(visits_page(lab, team.uma)) == "tess to bo"
 
     expect team.tess.post("{lab.path}/visits?student=cy", "").status() == 400
     expect team.prof.post("{lab.path}/close", "").status() == 200
@@ -133,19 +129,21 @@ test "visits are listed newest first, in pages and by student" {
     move_clock(-5m)
     expect lab.visit(team.uma, "ann").status() == 201
     expect lab.visit(team.prof, "cy").status() == 201
-    expect who(listed(lab, team.tess)) == "prof to cy, uma to ann, tess to bo"
+    expect pairs(visits_page(lab, team.tess)) == "prof to cy, uma to ann, tess to bo"
 
-    first = listed(lab, team.tess, "?limit=2")
-    expect who(first) == "prof to cy, uma to ann" and first.total == 3 and first.next == 2
-    second = listed(lab, team.tess, "?limit=2&skip=2")
-    expect who(second) == "tess to bo" and second.total == 3 and second.next is none
-    expect listed(lab, team.tess, "?skip={1 << 56}")
+    first = visits_page(lab, team.tess, "?limit=2")
+    expect pairs(first) == "prof to cy, uma to ann" and first.total == 3 and first.next == 2
+    second = visits_page(lab, team.tess, "?limit=2&skip=2")
+    expect pairs(second) == "tess to bo" and second.total == 3 and second.next is none
+    expect visits_page(lab, team.tess, "?skip={1 << 56}")
       == VisitsView { total: 3, visits: [], next: none }
     expect team.tess.get("{lab.path}/visits?limit=201").status() == 400
 
-    anns = listed(lab, team.tess, "?student=ANN")
-    expect who(anns) == "uma to ann" and anns.total == 1
-    for name in ["nobody", "uma"] { expect listed(lab, team.tess, "?student={name}").total == 0 }
+    anns = visits_page(lab, team.tess, "?student=ANN")
+    expect pairs(anns) == "uma to ann" and anns.total == 1
+    for name in ["nobody", "uma"] {
+      expect visits_page(lab, team.tess, "?student={name}").total == 0
+    }
   })
 }
 
@@ -159,10 +157,12 @@ test "removing a student or a lab removes their visits, and no others" {
     }
 
     expect team.prof.delete("/people/ann").status() == 204
-    for each_lab in [lab, other_lab] { expect who(listed(each_lab, team.tess)) == "uma to bo" }
+    for each_lab in [lab, other_lab] {
+      expect pairs(visits_page(each_lab, team.tess)) == "uma to bo"
+    }
 
     expect team.prof.delete(lab.path).status() == 204
-    expect stored_rows("visits").size == 1 and listed(other_lab, team.tess).total == 1
+    expect stored_rows("visits").size == 1 and visits_page(other_lab, team.tess).total == 1
   })
 }
 
@@ -171,7 +171,7 @@ test "of two who name one student at once, one gets the visit" {
     helpers = [team.tess, team.uma]
     replies = simulate(only: [], () => tasks.map_index(2, at => lab.visit(helpers[at], "ann")))
     refused = replies.filter(reply => reply.status() != 201).map(reply => refusal(reply))
-    expect refused == ["409 already_being_helped"] and listed(lab, team.prof).total == 1
+    expect refused == ["409 already_being_helped"] and visits_page(lab, team.prof).total == 1
   })
 }
 
@@ -180,7 +180,7 @@ test "a helper who names two students at once gets one" {
     students = ["ann", "bo"]
     replies = simulate(only: [], () => tasks.map_index(2, at => lab.visit(team.tess, students[at])))
     refused = replies.filter(reply => reply.status() != 201).map(reply => refusal(reply))
-    expect refused == ["409 already_helping"] and listed(lab, team.prof).total == 1
+    expect refused == ["409 already_helping"] and visits_page(lab, team.prof).total == 1
   })
 }
 
@@ -199,7 +199,7 @@ test "ending a visit frees its helper and its student, and is final" {
     }
 
     expect lab.end(team.uma, begun, "helped").status() == 403
-    expect listed(lab, team.uma).visits == [visit]
+    expect visits_page(lab, team.uma).visits == [visit]
     expect lab.visit(team.tess, "bo").status() == 201 and lab.visit(team.uma, "ann").status() == 201
   })
 }
@@ -237,10 +237,10 @@ test "a student can't see or affect their visit, and only its helper or an instr
 
 test "of two who end a visit at once, one decides its outcome" {
   with_three_failing((lab, team) => {
-    (begun, staff, outcomes) =
+    (begun, staff, chosen) =
       (lab.visit(team.tess, "ann"), [team.tess, team.prof], ["helped", "away"])
     replies =
-      simulate(only: [], () => tasks.map_index(2, at => lab.end(staff[at], begun, outcomes[at])))
+      simulate(only: [], () => tasks.map_index(2, at => lab.end(staff[at], begun, chosen[at])))
     refused = replies.filter(reply => reply.status() != 200).map(reply => refusal(reply))
     saved = team.uma.get("{lab.path}/visits").json_at("visits.0")
     expect refused == ["409 visit_ended"] and replies.any(reply => reply.body == saved)
@@ -262,7 +262,7 @@ test "whatever fails, an acknowledged visit or ending is kept, and a retry doesn
 
     expect lab.end(tess, to_ann, "helped", "off by one").status() == 200
     expect lab.visit(uma, "bo").status() == 201
-    expect who(listed(lab, team.prof)) == "uma to bo, tess to ann"
+    expect pairs(visits_page(lab, team.prof)) == "uma to bo, tess to ann"
   })
 }
 
@@ -273,13 +273,13 @@ test "a forgotten visit lapses after twice the lab's time, and stays so" {
     expect outcomes(lab, team.uma) == "tess open"
 
     move_clock(each(1s, 121s))
-    lapsed = listed(lab, team.uma).visits[0]
+    lapsed = visits_page(lab, team.uma).visits[0]
     expect lapsed.outcome == :lapsed and lapsed.ended_at == lapsed.began_at + 20m
     expect refusal(lab.end(team.tess, begun, "helped")) == "409 visit_ended"
     expect lab.visit(team.tess, "bo").status() == 201 and lab.visit(team.uma, "ann").status() == 201
 
     move_clock(-10m)
-    expect listed(lab, team.uma).visits[2] == lapsed
+    expect visits_page(lab, team.uma).visits[2] == lapsed
   })
 }
 
@@ -364,15 +364,15 @@ test "a new time neither reopens a visit that has lapsed nor moves its end" {
       move_clock(10m)
     }
 
-    lapsed = listed(lab, team.uma)
+    lapsed = visits_page(lab, team.uma)
     expect lapsed.visits[0].outcome == :lapsed
     expect lab.set_stuck_after(team.prof, each(1, 12, 1440)).status() == 200
-    expect listed(lab, team.uma) == lapsed
+    expect visits_page(lab, team.uma) == lapsed
     expect refusal(lab.end(team.tess, begun, "helped")) == "409 visit_ended"
 
     restart()
     move_clock(-14m)
-    expect listed(lab, team.uma) == lapsed
+    expect visits_page(lab, team.uma) == lapsed
   })
 }
 
@@ -431,7 +431,7 @@ test "whatever fails, a new time and its lapses are saved together, and kept onc
     changed = simulate(() => lab.set_stuck_after(team.prof, 3))
 
     minutes = team.prof.get("/labs").int_at("labs.0.stuck_after_minutes")
-    outcome = listed(lab, team.uma).visits[0].outcome
+    outcome = visits_page(lab, team.uma).visits[0].outcome
     expect (minutes == 3 and outcome == :lapsed) or (minutes == 10 and outcome is none)
     if changed.end is :status(200) { expect minutes == 3 }
   })
