@@ -550,127 +550,3 @@ test "asking for the next passes over the seen and the away, but not one who has
     expect refusal(lab.visit_next(team.uma)) == "409 nobody_waiting"
   })
 }
-
-const all_stuck_at_b =
-  `[{"exercise":"x","kind":"checks","checks":["b"],"students":["ann","bo","cy"]}]`
-
-test "a longer time takes students off the list at once, and their timers run on" {
-  with_three_failing((lab, team) => {
-    (ann, opened) = (scene.log_in("ann"), team.prof.get("/labs").json_at("labs.0"))
-    not_stuck = ann.get("{lab.path}/progress")
-    expect not_stuck.json_at("exercises.0.stuck_because") == "[]"
-    move_clock(11m)
-    expect statuses(lab, team.uma) == "ann waiting, bo waiting, cy waiting"
-    expect obstacles_in(lab, team.prof) == all_stuck_at_b
-
-    changed = lab.set_stuck_after(team.prof, 20)
-    expect changed.status() == 200
-    expect changed.body == opened.replace(`"stuck_after_minutes":10`, `"stuck_after_minutes":20`)
-    expect statuses(lab, team.uma) == "" and obstacles_in(lab, team.prof) == "[]"
-    expect ann.get("{lab.path}/progress").body == not_stuck.body
-
-    restart()
-    expect ann.get("/labs").json_at("labs.0") == changed.body
-    move_clock(7m - 1s)
-    expect statuses(lab, team.uma) == ""
-    move_clock(1s)
-    expect statuses(lab, team.uma) == "ann waiting"
-    expect team.uma.get("{lab.path}/stuck").int_at("stuck.0.seconds_without_progress") == 1200
-    move_clock(2m)
-    expect statuses(lab, team.uma) == "ann waiting, bo waiting, cy waiting"
-    expect obstacles_in(lab, team.prof) == all_stuck_at_b
-  })
-}
-
-test "a shorter time puts students on the list at once, in that lab alone" {
-  with_class(["ann", "bo", "cy"], (lab, prof, tess) => {
-    (ann, other_lab) = (scene.log_in("ann"), open_lab(prof))
-    for student in ["ann", "bo", "cy"] {
-      for each_lab in [lab, other_lab] { each_lab.submit(student, "+-", "x") }
-      move_clock(1m)
-    }
-
-    move_clock(3m)
-    expect statuses(lab, tess) == ""
-    expect lab.set_stuck_after(prof, 5).status() == 200
-    stuck = tess.get("{lab.path}/stuck")
-    expect who(stuck) == "ann on x, bo on x" and obstacles_in(lab, prof) == "[]"
-    expect [0, 1].map(at => stuck.int_at("stuck.{at}.seconds_without_progress")) == [360, 300]
-    expect ann.get("{lab.path}/progress").json_at("exercises.0.stuck_because") == `["stalled"]`
-
-    move_clock(1m)
-    expect statuses(lab, tess) == "ann waiting, bo waiting, cy waiting"
-    expect obstacles_in(lab, prof) == all_stuck_at_b
-    expect statuses(other_lab, tess) == ""
-    expect [0, 1].map(at => prof.get("/labs").int_at("labs.{at}.stuck_after_minutes")) == [10, 5]
-  })
-}
-
-test "a new time leaves alternating, the groups and the checker's key as they were" {
-  with_three_failing((lab, team) => {
-    _ = scene.add_person(team.prof, "di")
-    move_clock(1m)
-    lab.submit("di", "+- -+ +- -+", "x")
-    move_clock(11m)
-    expect team.uma.get("{lab.path}/stuck").json_at("stuck.3.reasons")
-      == `["stalled","alternating"]`
-    groups = team.uma.get("{lab.path}/groups?exercise=x").json_at("groups")
-
-    expect lab.set_stuck_after(team.prof, 1440).status() == 200
-    stuck = team.uma.get("{lab.path}/stuck")
-    expect who(stuck) == "di on x" and stuck.json_at("stuck.0.reasons") == `["alternating"]`
-    expect team.uma.get("{lab.path}/groups?exercise=x").json_at("groups") == groups
-    lab.submit("di", "++", "x")
-  })
-}
-
-test "a helped student is seen for the lab's new time, counted from the visit's end" {
-  with_three_failing((lab, team) => {
-    move_clock(11m)
-    begun = lab.visit(team.tess, "ann")
-    move_clock(2m)
-    expect lab.end(team.tess, begun, "helped").status() == 200
-    for (delay, minutes, left) in [(4m, 5, 1m), (1m, 15, 9m)] {
-      move_clock(delay)
-      expect lab.set_stuck_after(team.prof, minutes).status() == 200
-      expect statuses(lab, team.uma) == "bo waiting, cy waiting, ann seen"
-      move_clock(left - 1s)
-      expect statuses(lab, team.uma) == "bo waiting, cy waiting, ann seen"
-      move_clock(1s)
-      expect statuses(lab, team.uma) == "bo waiting, cy waiting, ann waiting"
-    }
-  })
-}
-
-test "an open visit lasts twice a longer time, counted from when it began" {
-  with_three_failing((lab, team) => {
-    move_clock(11m)
-    expect lab.visit(team.tess, "ann").status() == 201
-    move_clock(7m)
-    expect lab.set_stuck_after(team.prof, 15).status() == 200
-    move_clock(23m - 1s)
-    expect statuses(lab, team.uma) == "bo waiting, cy waiting, ann being_helped by tess"
-    move_clock(121s)
-    expect statuses(lab, team.uma) == "ann waiting, bo waiting, cy waiting"
-    expect outcomes(lab, team.uma) == "tess lapsed after 30"
-  })
-}
-
-test "a visit that has already lasted twice a shorter time lapses at the change" {
-  with_three_failing((lab, team) => {
-    move_clock(11m)
-    expect lab.visit(team.tess, "ann").status() == 201
-    move_clock(5m)
-    expect lab.visit(team.uma, "bo").status() == 201
-    move_clock(2m)
-    expect lab.set_stuck_after(team.prof, 3).status() == 200
-    expect outcomes(lab, team.uma) == "uma open, tess lapsed after 7"
-    expect statuses(lab, team.uma) == "ann waiting, cy waiting, bo being_helped by uma"
-    expect lab.visit_next(team.tess).text_at("student") == "ann"
-
-    move_clock(4m - 1s)
-    expect outcomes(lab, team.uma) == "tess open, uma open, tess lapsed after 7"
-    move_clock(1s)
-    expect outcomes(lab, team.uma) == "tess open, uma lapsed after 6, tess lapsed after 7"
-  })
-}

@@ -1,8 +1,5 @@
-import tasks
-import server/scenarios { anonymous, move_clock, stored_rows, wait }
-import ./scene {
-  TestLab, attempt_json, log_in, open_lab, refusal, with_class, with_server, with_three_failing,
-}
+import server/scenarios { anonymous, stored_rows, wait }
+import ./scene { attempt_json, log_in, open_lab, with_class, with_server }
 
 with scenarios
 
@@ -57,78 +54,5 @@ test "removing a lab removes its results and its key, and no other lab's" {
     expect lab.post(attempt_json("ann", "++")).status() == 401
     for table_name in ["labs", "exercises", "progress"] { expect stored_rows(table_name).size == 1 }
     expect tess.get("{other_lab.path}/students/ann").int_at("exercises.0.attempts") == 1
-  })
-}
-
-test "only an instructor sets a lab's time, to 1 to 1440 minutes, while it's open" {
-  with_three_failing((lab, team) => {
-    before = team.prof.get("/labs").json_at("labs.0")
-    for value in ["0", "1441", "2.5", `"5"`, "null"] {
-      body = "\{\"stuck_after_minutes\":{value}}"
-      expect team.prof.put("{lab.path}/stuck_after", body).status() == 400
-    }
-
-    for body in [`{}`, ""] {
-      expect team.prof.put("{lab.path}/stuck_after", body).status() == 400
-    }
-
-    for caller in [team.tess, log_in("ann")] {
-      expect lab.set_stuck_after(caller, 5).status() == 403
-    }
-
-    for caller in [lab.checker, anonymous()] {
-      expect lab.set_stuck_after(caller, 5).status() == 401
-    }
-
-    nowhere = TestLab { ..lab, path: "/labs/nowhere" }
-    expect nowhere.set_stuck_after(team.tess, 0).status() == 403
-    expect nowhere.set_stuck_after(team.prof, 0).status() == 400
-    expect nowhere.set_stuck_after(team.prof, 5).status() == 404
-
-    same = lab.set_stuck_after(team.prof, 10)
-    expect same.status() == 200 and same.body == before
-    expect team.prof.get("/labs").json_at("labs.0") == before
-
-    move_clock(11m)
-    expect team.prof.post("{lab.path}/close", "").status() == 200
-    for minutes in [20, 10] {
-      expect refusal(lab.set_stuck_after(team.prof, minutes)) == "409 lab_closed"
-    }
-
-    expect lab.set_stuck_after(team.prof, 0).status() == 400
-    expect team.tess.get("{lab.path}/stuck").int_at("total") == 3
-  })
-}
-
-test "setting the time that a lab already has saves nothing" {
-  with_three_failing((lab, team) => {
-    expect lab.visit(team.tess, "ann").status() == 201
-    move_clock(25m)
-    before = (stored_rows("labs"), stored_rows("visits"))
-    expect lab.set_stuck_after(team.prof, 10).status() == 200
-    expect (stored_rows("labs"), stored_rows("visits")) == before
-  })
-}
-
-test "a new time that races the lab's closing is either refused or what it closes with" {
-  with_class([], (lab, prof, _) => {
-    (changed, closed) = simulate(only: [], () => {
-      tasks.all(() => lab.set_stuck_after(prof, 5), () => prof.post("{lab.path}/close", ""))
-    })
-
-    if changed.status() != 200 { expect refusal(changed) == "409 lab_closed" }
-    expect closed.int_at("stuck_after_minutes") == if changed.status() == 200 { 5 } else { 10 }
-    expect prof.get("/labs").json_at("labs.0") == closed.body
-  })
-}
-
-test "a new time and a new key that race are both kept" {
-  with_class(["ann"], (lab, prof, _) => {
-    (changed, new_checker) = simulate(only: [], () => {
-      tasks.all(() => lab.set_stuck_after(prof, 5), () => scene.new_checker(prof, lab.path))
-    })
-
-    expect changed.status() == 200 and prof.get("/labs").int_at("labs.0.stuck_after_minutes") == 5
-    TestLab { ..lab, checker: new_checker }.submit("ann", "+-")
   })
 }

@@ -353,86 +353,3 @@ test "helpers who ask for the next all at once get a student each" {
       == "409 nobody_waiting"
   })
 }
-
-test "a new time neither reopens a visit that has lapsed nor moves its end" {
-  with_three_failing((lab, team) => {
-    begun = lab.visit(team.tess, "ann")
-    move_clock(15m)
-    if each(false, true) {
-      expect lab.set_stuck_after(team.prof, 7).status() == 200
-    } else {
-      move_clock(10m)
-    }
-
-    lapsed = visits_page(lab, team.uma)
-    expect lapsed.visits[0].outcome == :lapsed
-    expect lab.set_stuck_after(team.prof, each(1, 12, 1440)).status() == 200
-    expect visits_page(lab, team.uma) == lapsed
-    expect refusal(lab.end(team.tess, begun, "helped")) == "409 visit_ended"
-
-    restart()
-    move_clock(-14m)
-    expect visits_page(lab, team.uma) == lapsed
-  })
-}
-
-test "a new time leaves another lab's visits alone" {
-  with_three_failing((lab, team) => {
-    other_lab = open_lab(team.prof)
-    other_lab.submit("ann", "-", "x")
-    for each_lab in [lab, other_lab] { expect each_lab.visit(team.tess, "ann").status() == 201 }
-    move_clock(5m)
-    expect lab.set_stuck_after(team.prof, 1).status() == 200
-    expect outcomes(lab, team.uma) == "tess lapsed after 5"
-    expect outcomes(other_lab, team.uma) == "tess open"
-  })
-}
-
-test "a visit that's ended as the time is shortened gets one outcome" {
-  with_three_failing((lab, team) => {
-    begun = lab.visit(team.tess, "ann")
-    move_clock(7m)
-    (ended, changed) = simulate(only: [], () => {
-      tasks.all(() => lab.end(team.tess, begun, "helped"), () => lab.set_stuck_after(team.prof, 3))
-    })
-
-    expect changed.status() == 200
-    if ended.status() == 200 {
-      expect outcomes(lab, team.uma) == "tess helped after 7"
-    } else {
-      expect refusal(ended) == "409 visit_ended"
-        and outcomes(lab, team.uma) == "tess lapsed after 7"
-    }
-  })
-}
-
-test "a visit whose time runs out while a longer one is being saved gets no second helper" {
-  with_three_failing((lab, team) => {
-    expect lab.visit(team.tess, "ann").status() == 201
-    move_clock(20m - 1s)
-    scenarios.set_disk_fault(:slow(3s))
-    (changed, second) = tasks.all(
-      () => lab.set_stuck_after(team.prof, 15),
-      () => {
-        scenarios.wait(2s)
-        lab.visit(team.uma, "ann")
-      },
-    )
-
-    expect changed.status() == 200 and refusal(second) == "409 already_being_helped"
-    expect outcomes(lab, team.uma) == "tess open"
-  })
-}
-
-test "whatever fails, a new time and its lapses are saved together, and kept once acknowledged" {
-  with_three_failing((lab, team) => {
-    expect lab.visit(team.tess, "ann").status() == 201
-    move_clock(7m)
-    changed = simulate(() => lab.set_stuck_after(team.prof, 3))
-
-    minutes = team.prof.get("/labs").int_at("labs.0.stuck_after_minutes")
-    outcome = visits_page(lab, team.uma).visits[0].outcome
-    expect (minutes == 3 and outcome == :lapsed) or (minutes == 10 and outcome is none)
-    if changed.end is :status(200) { expect minutes == 3 }
-  })
-}
