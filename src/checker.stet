@@ -6,12 +6,11 @@ import server/api_keys
 import server/auth
 import server/http { Request, Response, SignedIn }
 import server/members
-import server/saved_state { Tx }
 import server/verbs { Verbs }
 import ./access { Checker, Instructor }
 import ./exercise { CheckName, Exercise, ExerciseName }
+import ./lookup
 import ./progress { Attempt, Check, Progress, Results, max_checks }
-import ./roles { Role }
 import ./state { database, State }
 
 pub fn add_routes(edit router: http.Router<Text>) {
@@ -277,22 +276,9 @@ fn report(
   new = read_attempt(sent, body)
   database.write(request, caller, (state, tx) => {
     checker = access.checker_for(state, tx, lab)
-    if state.labs.get(lab)?.closed_at is not none { fail lab_closed() }
-
-    student = student_named(tx, new.student)
+    _ = lookup.lab_if_open(state, lab)
+    student = lookup.student_named(tx, new.student)
     new.save(edit state, checker, student, tx.new_id(), tx.now)
     http.empty(204)
   })
-}
-
-pub fn lab_closed() -> error.Error { error.conflict("The lab is closed.", code: "lab_closed") }
-
-pub fn student_named(tx: Tx, name: Str) -> members.Member {
-  student = tx.members.by_name(name) else fail unknown_student()
-  if student.role != Role.student.rank { fail unknown_student() }
-  student
-}
-
-fn unknown_student() -> error.Error {
-  error.new(422, "No student has that name.", code: "unknown_student")
 }

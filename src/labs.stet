@@ -5,7 +5,7 @@ import server/api_keys
 import server/http { Created, Reply, Request, Response, SignedIn }
 import server/verbs { Verbs }
 import ./access { Instructor, Viewer }
-import ./checker
+import ./lookup
 import ./state { database, Lab, State, StuckMinutes, Title }
 import ./visits
 
@@ -84,8 +84,7 @@ fn retime(edit state: State, viewer: Viewer, lab: Str, minutes: StuckMinutes, no
     }
   }
 
-  var row = error.found(state.labs.get(lab))
-  if row.closed_at is not none { fail checker.lab_closed() }
+  var row = lookup.lab_if_open(state, lab)
   if row.stuck_after_minutes == minutes { return row }
 
   row.stuck_after_minutes = minutes

@@ -8,8 +8,8 @@ import server/saved_state { Tx }
 import server/verbs { Verbs }
 import ./access { Staff, Viewer }
 import ./alerts
-import ./checker
 import ./classes { Class }
+import ./lookup
 import ./standing { Standing }
 import ./state { Lab, database, State, VisitKey, max_visits_per_lab }
 import ./visit { Ending, Note, Outcome, Person, Visit }
@@ -216,7 +216,7 @@ fn add(edit state: State, key: VisitKey, helper: Person, desk: Desk?, now: Momen
 }
 
 fn desk_of(state: State, tx: Tx, lab: Str, name: Str, exercise: Str) -> Desk {
-  student = person(checker.student_named(tx, name))
+  student = person(lookup.student_named(tx, name))
   if not state.progress.has((lab, exercise, student.id)) {
     fail error.new(422, "They haven't attempted that exercise.", code: "no_attempt")
   }
@@ -243,8 +243,7 @@ fn begin(
 
   new = if sent.read().bytes.is_empty() { NewVisit {} } else { body.read() }
   database.write(request, staff, (state, tx) => {
-    if error.found(state.labs.get(lab)).closed_at is not none { fail checker.lab_closed() }
-
+    _ = lookup.lab_if_open(state, lab)
     viewer = access.staff_viewer(staff)
     wanted: (Text, Text)? = match (new.student, new.exercise) {
       (some(student), some(exercise)) => (copy student, copy exercise)
