@@ -14,6 +14,7 @@ import ./access
 import ./accounts
 import ./alerts
 import ./checker
+import ./checker_keys
 import ./labs
 import ./progress
 import ./reports
@@ -45,6 +46,7 @@ claim never uses access.Checker.record except [checker.NewAttempt.save]
 fn add_routes(edit router: http.Router<Text>) {
   accounts.add_routes(edit router)
   labs.add_routes(edit router)
+  checker_keys.add_routes(edit router)
   checker.add_routes(edit router)
   students.add_routes(edit router)
   reports.add_routes(edit router)
