@@ -13,7 +13,7 @@ import server/saved_state
 import ./access
 import ./accounts
 import ./alerts
-import ./checker
+import ./attempts
 import ./checker_keys
 import ./labs
 import ./progress
@@ -41,13 +41,13 @@ claim never uses private_rows.Private.read_for_index except [
 // every route. `for_staff` can only make a visit.
 claim never uses progress.Progress.record except [access.Checker.record]
 claim never uses private_rows.Private.new except [access.Checker.record, access.for_staff]
-claim never uses access.Checker.record except [checker.NewAttempt.save]
+claim never uses access.Checker.record except [attempts.save]
 
 fn add_routes(edit router: http.Router<Text>) {
   accounts.add_routes(edit router)
   labs.add_routes(edit router)
   checker_keys.add_routes(edit router)
-  checker.add_routes(edit router)
+  attempts.add_routes(edit router)
   students.add_routes(edit router)
   reports.add_routes(edit router)
   alerts.add_routes(edit router)

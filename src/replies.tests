@@ -1,4 +1,4 @@
-// Reads the server's lists for the scenes, mostly as short texts that are easy to compare.
+// Reads the server's reports for the scenes, mostly as short texts that are easy to compare.
 import json
 import server/scenarios { Reply, TestClient }
 import ./alerts { StuckListView, StuckView }
@@ -37,6 +37,10 @@ pub fn tried(lab: TestLab, staff: TestClient) -> Text {
   })
 
   entries.join(", ")
+}
+
+pub fn progress_of(lab: TestLab, staff: TestClient, student: Str) -> Reply {
+  staff.get("{lab.path}/students/{student}")
 }
 
 pub fn obstacles_in(lab: TestLab, prof: TestClient) -> Text {

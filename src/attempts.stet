@@ -1,13 +1,13 @@
 // The route that takes an attempt from a lab's checker, and saves it.
 import error
-import json { Json }
 import server/http { Request, Response, SignedIn }
 import server/members
 import server/verbs { Verbs }
 import ./access { Checker }
-import ./exercise { CheckName, Exercise, ExerciseName }
+import ./exercise { CheckName, Exercise }
 import ./lookup
-import ./progress { Attempt, Check, Progress, Results, max_checks }
+import ./new_attempt { NewAttempt }
+import ./progress { Attempt, Check, Progress, Results }
 import ./state { database, State }
 
 pub fn add_routes(edit router: http.Router<Text>) {
@@ -18,55 +18,57 @@ pub fn add_routes(edit router: http.Router<Text>) {
     accepts_null_as_empty: true,
   }
 
-  router.with(for_checkers, group => group.write("POST /labs/:lab/attempts", report))
+  router.with(for_checkers, group => group.write("POST /labs/:lab/attempts", receive))
 }
 
-fn are_check_names(names: [Text]) -> Bool {
-  names.size <= max_checks and names.all(name => CheckName.of(name) is not none)
+fn receive(
+  caller: SignedIn<Text>,
+  request: Request,
+  lab: Str,
+  sent: http.Body,
+  body: http.Later<NewAttempt>,
+) -> Response {
+  new = NewAttempt.from_body(sent, body)
+  database.write(request, caller, (state, tx) => {
+    checker = access.checker_for(state, tx, lab)
+    _ = lookup.lab_if_open(state, lab)
+    student = lookup.student_named(tx, new.student)
+    save(new, edit state, checker, student, tx.new_id(), tx.now)
+    http.empty(204)
+  })
 }
-
-// If it didn't compile, its lists are ignored.
-data NewAttempt is Json {
-  student: Text,
-  exercise: ExerciseName,
-  compiled: Bool = true,
-  passed: List<Text> = [],
-  failed: List<Text> = [],
-}
-  where not compiled or (are_check_names(passed) and are_check_names(failed)),
-    "passed and failed may each have up to 250 names, of 1 to 200 bytes"
 
 // Gives a number to each check that's new to the exercise.
-fn NewAttempt.to_attempt(self, edit exercise: Exercise) -> Attempt {
+fn to_attempt(new: NewAttempt, edit exercise: Exercise) -> Attempt {
   // Some checkers list every check as failed when the build fails. That says nothing about them.
-  claim if not @compiled {
+  claim if not new.compiled {
     succeeds and result is :did_not_compile and identical(exercise, old exercise)
   }
 
   // The names that passed and failed become those checks, and no others.
-  claim if @compiled and succeeds {
+  claim if new.compiled and succeeds {
     result is :compiled(results)
-      and exercise.are_named(results.passed, @passed)
-      and exercise.are_named(results.failed, @failed)
-      and exercise.are_numbers_of(results.passed, @passed)
-      and exercise.are_numbers_of(results.failed, @failed)
+      and exercise.are_named(results.passed, new.passed)
+      and exercise.are_named(results.failed, new.failed)
+      and exercise.are_numbers_of(results.passed, new.passed)
+      and exercise.are_numbers_of(results.failed, new.failed)
   }
 
   claim exercise.extends(old exercise)
 
   // It's refused only for the reasons in NOTES.md.
-  claim if @compiled and @passed.any(name => @failed.has(name)) { fails }
+  claim if new.compiled and new.passed.any(name => new.failed.has(name)) { fails }
 
   claim if fails {
-    @passed.any(name => @failed.has(name))
-      or exercise.has_no_room_for(@passed)
-      or exercise.has_no_room_for(@failed)
+    new.passed.any(name => new.failed.has(name))
+      or exercise.has_no_room_for(new.passed)
+      or exercise.has_no_room_for(new.failed)
   }
 
-  if not @compiled { return :did_not_compile }
+  if not new.compiled { return :did_not_compile }
   results = Results {
-    passed: exercise.numbers(@passed.map(name => CheckName(name))),
-    failed: exercise.numbers(@failed.map(name => CheckName(name))),
+    passed: exercise.numbers(new.passed.map(name => CheckName(name))),
+    failed: exercise.numbers(new.failed.map(name => CheckName(name))),
   } catch _ {
     fail error.conflict("The exercise has too many checks.", code: "too_many_checks")
   }
@@ -92,16 +94,16 @@ spec fn has_result(progress: Progress, exercise: Exercise, name: Text, is_pass: 
 
 // Records the attempt as this student's. Its claims give the rules from end to end: from the names
 // that the checker sent to the rows that are stored.
-fn NewAttempt.save(
-  self,
+fn save(
+  new: NewAttempt,
   edit state: State,
   checker: Checker,
   student: members.Member,
   id: Str,
   now: Moment,
 ) {
-  spec place = (checker.lab, @exercise)
-  spec own = (checker.lab, @exercise, student.id)
+  spec place = (checker.lab, new.exercise)
+  spec own = (checker.lab, new.exercise, student.id)
   spec was = if access.work_at(old state, own) is some(work) {
     work.progress
   } else {
@@ -115,10 +117,10 @@ fn NewAttempt.save(
   }
 
   // One that names no check is always taken, so its student is seen.
-  claim if @passed.is_empty() and @failed.is_empty() { succeeds }
+  claim if new.passed.is_empty() and new.failed.is_empty() { succeeds }
 
   // An attempt that didn't compile is always taken, and says nothing about a check.
-  claim if not @compiled {
+  claim if not new.compiled {
     succeeds
       and access.work_at(state, own) is some(work)
       and identical(work.progress.trail, was.trail)
@@ -128,14 +130,14 @@ fn NewAttempt.save(
 
   // Otherwise, each check that it names now has that result, and every other keeps the one it had.
   claim if succeeds
-      and @compiled
+      and new.compiled
       and access.work_at(state, own) is some(work)
       and state.exercises.row(place) is some(exercise) {
     work.progress.has_compiled()
-      and (every name in @passed { has_result(work.progress, exercise, name, true) })
-      and (every name in @failed { has_result(work.progress, exercise, name, false) })
+      and (every name in new.passed { has_result(work.progress, exercise, name, true) })
+      and (every name in new.failed { has_result(work.progress, exercise, name, false) })
       and every check: Check {
-        (exercise.name_at(check) is some(name) and (@passed.has(name) or @failed.has(name)))
+        (exercise.name_at(check) is some(name) and (new.passed.has(name) or new.failed.has(name)))
           or (work.progress.is_passing(check) == was.is_passing(check)
             and work.progress.is_failing(check) == was.is_failing(check))
       }
@@ -143,11 +145,11 @@ fn NewAttempt.save(
 
   // Their timer starts again if it passes a check for the first time, and only then.
   claim if succeeds
-      and @compiled
+      and new.compiled
       and access.work_at(state, own) is some(work)
       and state.exercises.row(place) is some(exercise) {
-    (every name in @passed { has_passed(work.progress, exercise, name) })
-      and if (every name in @passed { has_passed(was, exercise, name) }) {
+    (every name in new.passed { has_passed(work.progress, exercise, name) })
+      and if (every name in new.passed { has_passed(was, exercise, name) }) {
         work.progress.progressed_at == was.progressed_at
       } else {
         work.progress.progressed_at == now
@@ -165,15 +167,15 @@ fn NewAttempt.save(
     state.exercises.row(place) is some(exercise) and exercise.extends(earlier)
   }
 
-  stored = state.exercises.get((checker.lab, @exercise))
+  stored = state.exercises.get((checker.lab, new.exercise))
   known = stored?.check_count()
   var exercise = stored else Exercise()
-  attempt = @to_attempt(edit exercise)
+  attempt = to_attempt(new, edit exercise)
   spec named = exercise
 
   // Most attempts name nothing new, and then the rules needn't compare the names again.
-  if known != exercise.check_count() { state.exercises.put((checker.lab, @exercise), exercise) }
-  checker.record(edit state, @exercise, student, attempt, id, now)
+  if known != exercise.check_count() { state.exercises.put((checker.lab, new.exercise), exercise) }
+  checker.record(edit state, new.exercise, student, attempt, id, now)
   proof {
     if attempt is :compiled(results) and access.work_at(state, own) is some(work) {
       prove every check in results.passed {
@@ -184,11 +186,11 @@ fn NewAttempt.save(
         work.progress.is_failing(check) and not work.progress.is_passing(check)
       }
 
-      prove every name in @passed { has_result(work.progress, named, name, true) }
-      prove every name in @failed { has_result(work.progress, named, name, false) }
+      prove every name in new.passed { has_result(work.progress, named, name, true) }
+      prove every name in new.failed { has_result(work.progress, named, name, false) }
       prove every check in results.passed { work.progress.first_passed.has(check) }
-      prove every name in @passed { has_passed(work.progress, named, name) }
-      if (every name in @passed { has_passed(was, named, name) }) {
+      prove every name in new.passed { has_passed(work.progress, named, name) }
+      if (every name in new.passed { has_passed(was, named, name) }) {
         prove every check in results.passed { was.first_passed.has(check) }
         prove work.progress.progressed_at == was.progressed_at
       } else {
@@ -197,44 +199,4 @@ fn NewAttempt.save(
       }
     }
   }
-}
-
-// An attempt's JSON, in which only `compiled` has been read.
-data RawAttempt is Json {
-  compiled: Bool = true,
-  passed: json.RawJson? = none,
-  failed: json.RawJson? = none,
-  rest: json.Unknown,
-}
-
-// A compile error's lists may be any JSON, so if it's refused, it's read again without them. That
-// takes `try_decode`, since a route's own reader refuses a repeated name even in a RawJson.
-fn read_attempt(sent: http.Body, body: http.Later<NewAttempt>) -> NewAttempt {
-  body.read() catch refusal {
-    if refusal.status != 400 or refusal.client_code() == "unknown_name" { fail refusal }
-    raw = json.try_decode<RawAttempt>(sent.bytes.utf8() else fail refusal) else fail refusal
-    if raw.compiled { fail refusal }
-
-    without_lists = json.encode(RawAttempt { ..raw, passed: none, failed: none })
-    json.decode_strict<NewAttempt>(without_lists) catch mistake {
-      fail json.Error { ..mistake, from_request: true }
-    }
-  }
-}
-
-fn report(
-  caller: SignedIn<Text>,
-  request: Request,
-  lab: Str,
-  sent: http.Body,
-  body: http.Later<NewAttempt>,
-) -> Response {
-  new = read_attempt(sent, body)
-  database.write(request, caller, (state, tx) => {
-    checker = access.checker_for(state, tx, lab)
-    _ = lookup.lab_if_open(state, lab)
-    student = lookup.student_named(tx, new.student)
-    new.save(edit state, checker, student, tx.new_id(), tx.now)
-    http.empty(204)
-  })
 }
