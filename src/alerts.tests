@@ -1,9 +1,6 @@
 import tasks
 import server/scenarios { TestClient, move_clock, wait }
-import ./exercise { Exercise }
-import ./progress { Progress }
 import ./replies { obstacles_in, outcomes, statuses, stuck_entries, stuck_page, tried, who }
-import ./samples { minute }
 import ./scene {
   TestLab, open_lab, refusal, restart, server_time, set_clock, with_class, with_three_failing,
 }
@@ -232,25 +229,6 @@ test "a student whose attempts arrive together is left at just one exercise" {
     )
     expect desks(lab, tess).map(entry => entry.contains("left")) == [false, true, true]
   })
-}
-
-// Says whether Ann has moved on from each exercise, given her last attempt's id and minute there.
-fn moved_on(last_attempts: [(Str, Int)]) -> List<Bool> {
-  in_lab = last_attempts.map(((last_attempt_id, at)) => {
-    work = Work { student: "ann", progress: Frozen.of(Progress(minute(at))), last_attempt_id }
-    Class { name: "e{at}", exercise: Exercise(), works: [work] }
-  })
-
-  var standings = Map<Text, Standing>()
-  standings["ann"] = Standing { attempts: in_lab.size }
-  var calls = calls_for_help(in_lab, standings, Timing { now: minute(60), patience: 10m })
-  calls.sort_by(call => call.waiting_since)
-  calls.map(call => call.has_moved_on)
-}
-
-test "rows that were saved without ids go by their times, until the student's next attempt" {
-  expect moved_on([("", 1), ("", 2), ("", 3)]) == [true, true, false]
-  expect moved_on([("01", 1), ("", 2), ("", 3)]) == [false, true, true]
 }
 
 test "the instructor gets an obstacle once students have stalled at it, until they get past" {

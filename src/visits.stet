@@ -7,43 +7,17 @@ import server/members
 import server/saved_state { Tx }
 import server/verbs { Verbs }
 import ./access { Staff, Viewer }
-import ./alerts
-import ./classes { Class }
+import ./classes
 import ./lookup
-import ./standing { Standing }
 import ./state { Lab, database, State, VisitKey, max_visits_per_lab }
+import ./stuck_list { StuckList }
 import ./visit { Ending, Note, Outcome, Person, Visit }
+import ./visit_log
 
 pub fn add_routes(edit router: http.Router<Text>) {
   router.write("POST /labs/:lab/visits", begin)
   router.write("POST /labs/:lab/visits/:id/end", end)
   router.read("GET /labs/:lab/visits", list)
-}
-
-fn visit_at(state: State, viewer: Viewer, key: VisitKey, now: Moment) -> Visit {
-  access.visit(state, viewer, key).as_of(error.found(state.labs.get(key.0)), now)
-}
-
-// A lab's visits, oldest first.
-fn in_lab(state: State, viewer: Viewer, lab: Str, now: Moment) -> List<(VisitKey, Visit)> {
-  state.visits.keys_in(:under(lab)).map(key => (key, visit_at(state, viewer, key, now)))
-}
-
-// The standing of each student in a lab, by name.
-pub fn standings(
-  state: State,
-  viewer: Viewer,
-  lab: Str,
-  classes_in_lab: [Class],
-  now: Moment,
-) -> Map<Text, Standing> {
-  var found = Map<Text, Standing>()
-  for student, attempts in classes.attempt_counts(classes_in_lab) {
-    found[student] = Standing { attempts }
-  }
-
-  for (_, visit) in in_lab(state, viewer, lab, now) { found[visit.student.name].visits.push(visit) }
-  found
 }
 
 // No visit has been added or removed, and those that had ended are as they were.
@@ -66,7 +40,7 @@ fn save_lapses(edit state: State, viewer: Viewer, lab: Str, now: Moment) {
   for key in state.visits.keys_in_by(it => it.being_helped, :under(lab)) {
     invariant keeps_ended(old state, state)
 
-    visit = visit_at(state, viewer, key, now)
+    visit = visit_log.get(state, viewer, key, now)
     if visit.ending is not none { state.visits.put(key, access.for_staff(visit)) }
   }
 }
@@ -119,7 +93,7 @@ pub fn lapse_before_retiming(
     }
 
     if access.visit(state, viewer, key).ending is not none { continue }
-    visit = visit_at(state, viewer, key, now)
+    visit = visit_log.get(state, viewer, key, now)
     if visit.as_of(retimed, now).ending is not none {
       state.visits.put(key, access.for_staff(visit.lapsed_at(now)))
     }
@@ -133,7 +107,7 @@ pub fn dismiss_helper(edit state: State, viewer: Viewer, helper: Str, now: Momen
   for key in state.visits.keys_in_by(it => it.helping, :under(helper)) {
     invariant keeps_ended(old state, state)
 
-    state.visits.put(key, access.for_staff(visit_at(state, viewer, key, now).lapsed_at(now)))
+    state.visits.put(key, access.for_staff(visit_log.get(state, viewer, key, now).lapsed_at(now)))
   }
 }
 
@@ -247,7 +221,7 @@ fn begin(
     viewer = access.staff_viewer(staff)
     wanted: (Text, Text)? = match (new.student, new.exercise) {
       (some(student), some(exercise)) => (copy student, copy exercise)
-      _ => alerts.next_waiting(state, viewer, lab, tx.now)
+      _ => StuckList(state, viewer, lab, tx.now).first_waiting()
     }
 
     desk = wanted.map(((student, exercise)) => desk_of(state, tx, lab, student, exercise))
@@ -265,7 +239,7 @@ data Report is Json { outcome: ChosenOutcome, note: Note? = none }
 fn end(staff: Staff, request: Request, lab: Str, id: Str, report: Report) -> Response {
   database.write(request, staff, (state, tx) => {
     viewer = access.staff_viewer(staff)
-    var visit = visit_at(state, viewer, (lab, id), tx.now)
+    var visit = visit_log.get(state, viewer, (lab, id), tx.now)
     if not access.may_end(tx, visit) { fail error.forbidden() }
     if visit.ending is not none {
       fail error.conflict("The visit has already ended.", code: "visit_ended")
@@ -301,7 +275,7 @@ fn list(staff: Staff, request: Request, lab: Str, wanted: Wanted) -> VisitsView 
   now = Clock.now()
   database.read(request, state => {
     _ = error.found(state.labs.get(lab))
-    var found = in_lab(state, access.staff_viewer(staff), lab, now)
+    var found = visit_log.oldest_first(state, access.staff_viewer(staff), lab, now)
     if wanted.student is not none {
       found.retain(((_, visit)) => student?.id == visit.student.id)
     }
