@@ -7,9 +7,9 @@ import server/http { Anyone, Created, NoLimit, Reply, Request, Response, SignedI
 import server/members
 import server/verbs { Verbs }
 import ./access { Staff }
+import ./lapses
 import ./roles { Role }
 import ./state { database }
-import ./visits
 
 pub fn add_routes(edit router: http.Router<Text>) {
   router.write("POST /logout", log_out)
@@ -101,7 +101,7 @@ fn remove_person(staff: Staff, request: Request, name: Str) -> Response {
     member = error.found(tx.members.by_name(name))
     members.remove_account(edit tx, member.id, permission, database)
     state.remove_student(member.id)
-    visits.dismiss_helper(edit state, access.staff_viewer(staff), member.id, tx.now)
+    lapses.for_removed_helper(edit state, access.staff_viewer(staff), member.id, tx.now)
     http.empty(204)
   })
 }

@@ -5,9 +5,9 @@ import server/api_keys
 import server/http { Created, Reply, Request, Response, SignedIn }
 import server/verbs { Verbs }
 import ./access { Instructor, Viewer }
+import ./lapses
 import ./lookup
 import ./state { database, Lab, State, StuckMinutes, Title }
-import ./visits
 
 pub fn add_routes(edit router: http.Router<Text>) {
   router.read("GET /labs", list)
@@ -88,7 +88,7 @@ fn retime(edit state: State, viewer: Viewer, lab: Str, minutes: StuckMinutes, no
   if row.stuck_after_minutes == minutes { return row }
 
   row.stuck_after_minutes = minutes
-  visits.lapse_before_retiming(edit state, viewer, lab, row, now)
+  lapses.before_new_time(edit state, viewer, lab, row, now)
   state.labs.put(lab, row)
   row
 }

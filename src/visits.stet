@@ -6,10 +6,11 @@ import server/http { Created, Reply, Request, Response }
 import server/members
 import server/saved_state { Tx }
 import server/verbs { Verbs }
-import ./access { Staff, Viewer }
+import ./access { Staff }
 import ./classes
+import ./lapses
 import ./lookup
-import ./state { Lab, database, State, VisitKey, max_visits_per_lab }
+import ./state { database, State, VisitKey, max_visits_per_lab }
 import ./stuck_list { StuckList }
 import ./visit { Ending, Note, Outcome, Person, Visit }
 import ./visit_log
@@ -18,97 +19,6 @@ pub fn add_routes(edit router: http.Router<Text>) {
   router.write("POST /labs/:lab/visits", begin)
   router.write("POST /labs/:lab/visits/:id/end", end)
   router.read("GET /labs/:lab/visits", list)
-}
-
-// No visit has been added or removed, and those that had ended are as they were.
-spec fn keeps_ended(before: State, after: State) -> Bool {
-  every key: VisitKey {
-    if before.visits.row(key) is none {
-      after.visits.row(key) is none
-    } else {
-      after.visits.row(key) is not none
-        and (access.stored_visit(before, key)?.ending is none
-          or access.stored_visit(after, key) == access.stored_visit(before, key))
-    }
-  }
-}
-
-// Frees the helpers and students of a lab's lapsed visits for good, even if the clock goes back.
-fn save_lapses(edit state: State, viewer: Viewer, lab: Str, now: Moment) {
-  claim keeps_ended(old state, state)
-
-  for key in state.visits.keys_in_by(it => it.being_helped, :under(lab)) {
-    invariant keeps_ended(old state, state)
-
-    visit = visit_log.get(state, viewer, key, now)
-    if visit.ending is not none { state.visits.put(key, access.for_staff(visit)) }
-  }
-}
-
-// A visit that had ended or lapsed is saved as it was read. An open one lapses now if it has lasted
-// twice the new time, and otherwise stays open.
-spec fn is_retimed(before: State, after: State, key: VisitKey, retimed: Lab, now: Moment) -> Bool {
-  lab = before.labs.row(key.0) else return true
-  visit = access.stored_visit(before, key)?.as_of(lab, now) else return true
-  if visit.ending is none and now - visit.began_at >= 1m * (2 * retimed.stuck_after_minutes) {
-    access.stored_visit(after, key)
-      == Visit { ..visit, ending: Ending { at: now, outcome: :lapsed } }
-  } else {
-    access.stored_visit(after, key) == visit
-  }
-}
-
-// Call this while the stored lab still has its old time. Visits that have lapsed by that time are
-// saved as they are, or the new one would reopen them or move their ends. Those that have only
-// outlasted the new time lapse now.
-pub fn lapse_before_retiming(
-  edit state: State,
-  viewer: Viewer,
-  lab: Str,
-  retimed: Lab,
-  now: Moment,
-) {
-  require retimed.closed_at is none
-  claim if viewer.is_staff and (old state).labs.row(lab) is not none { succeeds }
-  claim keeps_ended(old state, state)
-  claim if succeeds {
-    every key: VisitKey {
-      if key.0 == lab {
-        is_retimed(old state, state, key, retimed, now)
-      } else {
-        access.stored_visit(state, key) == access.stored_visit(old state, key)
-      }
-    }
-  }
-
-  keys = state.visits.keys_in(:under(lab))
-  for done, key in keys {
-    invariant keeps_ended(old state, state)
-    invariant every other: VisitKey {
-      if keys[..done].has(other) {
-        is_retimed(old state, state, other, retimed, now)
-      } else {
-        access.stored_visit(state, other) == access.stored_visit(old state, other)
-      }
-    }
-
-    if access.visit(state, viewer, key).ending is not none { continue }
-    visit = visit_log.get(state, viewer, key, now)
-    if visit.as_of(retimed, now).ending is not none {
-      state.visits.put(key, access.for_staff(visit.lapsed_at(now)))
-    }
-  }
-}
-
-// Ends the open visits of a helper who is being removed, in every lab.
-pub fn dismiss_helper(edit state: State, viewer: Viewer, helper: Str, now: Moment) {
-  claim keeps_ended(old state, state)
-
-  for key in state.visits.keys_in_by(it => it.helping, :under(helper)) {
-    invariant keeps_ended(old state, state)
-
-    state.visits.put(key, access.for_staff(visit_log.get(state, viewer, key, now).lapsed_at(now)))
-  }
 }
 
 pub data VisitView is Json {
@@ -225,7 +135,7 @@ fn begin(
     }
 
     desk = wanted.map(((student, exercise)) => desk_of(state, tx, lab, student, exercise))
-    save_lapses(edit state, viewer, lab, tx.now)
+    lapses.before_new_visit(edit state, viewer, lab, tx.now)
     id = tx.new_id()
     visit = add(edit state, (lab, id), person(access.caller_in(tx)), desk, tx.now)
     Created(view(id, visit)).respond()
