@@ -7,6 +7,7 @@ import ./access { Instructor, Staff }
 import ./classes { Class }
 import ./obstacles { Obstacle }
 import ./order { Order }
+import ./paging { Ranks }
 import ./standing { Status }
 import ./state { database }
 import ./stuck { Reason, Timing }
@@ -16,12 +17,6 @@ pub fn add_routes(edit router: http.Router<Text>) {
   router.read("GET /labs/:lab/stuck", list_stuck)
   router.read("GET /labs/:lab/obstacles", list_obstacles)
 }
-
-// These lists are ranked afresh for each request, so a page is a range of ranks.
-type PageSize = Int where 1 <= it <= 200
-data Ranks is http.Query { skip: Size = 0, limit: PageSize = 200 }
-
-fn Ranks.of<T>(self, ranked: [T]) -> [T] { ranked[min(@skip, ranked.size)..].first_items(@limit) }
 
 pub data StuckView is Json {
   student: Text,
@@ -40,7 +35,6 @@ pub data StuckView is Json {
   last_note: Text?,
 }
 
-// `next` is the `skip` for the next page, if there is one.
 pub data StuckListView is Json { total: Int, stuck: List<StuckView>, next: Int? }
 
 fn stuck_view(call: Call, order: Order, timing: Timing) -> StuckView {
@@ -81,8 +75,7 @@ fn page_of(list: StuckList, ranks: Ranks) -> StuckListView {
     stuck.push(view)
   }
 
-  end = ranks.skip + stuck.size
-  StuckListView { total: calls.size, stuck, next: if end < calls.size { end } else { none } }
+  StuckListView { total: calls.size, stuck, next: ranks.next(stuck.size, calls.size) }
 }
 
 fn list_stuck(staff: Staff, request: Request, lab: Str, ranks: Ranks) -> StuckListView {

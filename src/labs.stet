@@ -7,6 +7,7 @@ import server/verbs { Verbs }
 import ./access { Instructor, Viewer }
 import ./lapses
 import ./lookup
+import ./paging { PageSize }
 import ./state { database, Lab, State, StuckMinutes, Title }
 
 pub fn add_routes(edit router: http.Router<Text>) {
@@ -35,7 +36,7 @@ fn view(id: Str, lab: Lab) -> LabView {
   }
 }
 
-type PageSize = Int where 1 <= it <= 200
+// Labs are stored in order, so a page starts from a key and not from a rank.
 data Wanted is http.Query { from: Text = "", limit: PageSize = 50 }
 data LabsView is Json { labs: List<LabView>, next: Text? }
 

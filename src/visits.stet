@@ -1,5 +1,6 @@
 // The routes by which staff say whom they're helping.
 import error
+import format
 import json { Json }
 import url
 import server/http { Created, Reply, Request, Response }
@@ -10,6 +11,7 @@ import ./access { Staff }
 import ./classes
 import ./lapses
 import ./lookup
+import ./paging { Ranks }
 import ./state { database, State, VisitKey, max_visits_per_lab }
 import ./stuck_list { StuckList }
 import ./visit { Ending, Note, Outcome, Person, Visit }
@@ -173,10 +175,7 @@ fn end(staff: Staff, request: Request, lab: Str, id: Str, report: Report) -> Res
   })
 }
 
-type PageSize = Int where 1 <= it <= 200
-data Wanted is http.Query { student: Text? = none, skip: Size = 0, limit: PageSize = 200 }
-
-// `next` is the `skip` for the next page, if there is one.
+data Wanted is http.Query { student: Text? = none, ranks: format.Flat<Ranks> }
 pub data VisitsView is Json { total: Int, visits: List<VisitView>, next: Int? }
 
 // The newest come first.
@@ -192,12 +191,12 @@ fn list(staff: Staff, request: Request, lab: Str, wanted: Wanted) -> VisitsView 
 
     found.reverse()
 
-    page = found[min(wanted.skip, found.size)..].first_items(wanted.limit)
-    next = wanted.skip + page.size
+    ranks = wanted.ranks.value
+    page = ranks.of(found)
     VisitsView {
       total: found.size,
       visits: page.map(((key, visit)) => view(key.1, visit)),
-      next: if next < found.size { next } else { none },
+      next: ranks.next(page.size, found.size),
     }
   })
 }
