@@ -236,34 +236,50 @@ pub fn Progress.has_no_results(self) -> Bool {
   @latest() is some(results) and results.failed.is_empty() and results.passed.is_empty()
 }
 
-// Going back to an earlier result is just an undo. Making the same move again, as in A B A B or
+// If their latest change was between two wrong results, and they had made it before, this is where
+// in the trail they first did.
+fn Progress.repeated_change(self) -> Int? {
+  [from, to] = @trail.last_items(2) else return none
+  if from.failed.is_empty() or to.failed.is_empty() { return none }
+  for at in 1..@trail.size - 1 {
+    if @trail[at - 1] == from and @trail[at] == to { return at - 1 }
+  }
+
+  none
+}
+
+// Going back to an earlier result is just an undo. Making the same change again, as in A B A B or
 // A B C A B, is alternating.
 pub fn Progress.is_alternating(self) -> Bool {
   claim result == @goes_in_circles()
 
-  [from, to] = @trail.last_items(2) else return false
-  if from.failed.is_empty() or to.failed.is_empty() { return false }
-  for at in 1..@trail.size - 1 {
-    if @trail[at - 1] == from and @trail[at] == to { return true }
-  }
-
-  false
+  @repeated_change() is not none
 }
 
-// What fails in each state of the loop that the student is in, or nothing if they aren't in one.
+// The shortest end of the trail that has each side of the repeated change twice, or nothing if they
+// aren't alternating. That leaves out older detours, so A B C A D B A B gives A D B A B.
+fn Progress.current_loop(self) -> [Results] {
+  change = @repeated_change() else return []
+
+  // Where they last had each side, before their latest change.
+  var last_from = change, last_to = change + 1
+  for at in change + 2..@trail.size - 2 {
+    if @trail[at] == @trail[last_from] { last_from = at }
+    if @trail[at] == @trail[last_to] { last_to = at }
+  }
+
+  // Either may be the earlier, and the loop has to take in both.
+  @trail[min(last_from, last_to)..]
+}
+
+// What fails in each wrong result of the loop that the student is in.
 pub fn Progress.alternating_between(self) -> List<Set<Check>> {
-  if not @is_alternating() { return [] }
-  start = min(@visit_before(@trail.size - 1), @visit_before(@trail.size - 2))
-  var states = List<Set<Check>>()
-  for results in @trail[start..] {
-    if not results.failed.is_empty() { states.push_unique(results.failed) }
+  var failures = List<Set<Check>>()
+  for results in @current_loop() {
+    if not results.failed.is_empty() { failures.push_unique(results.failed) }
   }
 
-  states
-}
-
-fn Progress.visit_before(self, at: Int) -> Int {
-  @trail[..at].find_last_where(results => results == @trail[at]) else panic("it's the first visit")
+  failures
 }
 
 // A student's progress, with their name. A report reads every row of a lab, so it shares their
