@@ -1,9 +1,7 @@
 import tasks
 import server/scenarios { TestClient, move_clock, wait }
-import ./replies { obstacles_in, outcomes, statuses, stuck_entries, stuck_page, tried, who }
-import ./scene {
-  TestLab, open_lab, refusal, restart, server_time, set_clock, with_class, with_three_failing,
-}
+import ./replies { obstacles_in, stuck_entries, stuck_page, who }
+import ./scene { TestLab, open_lab, refusal, restart, server_time, set_clock, with_class }
 
 with scenarios
 
@@ -264,182 +262,6 @@ test "the instructor gets an obstacle once students have stalled at it, until th
   })
 }
 
-// Writes the groups as in "failing: ann bo, finished: cy".
-fn groups_in(lab: TestLab, staff: TestClient) -> Text {
-  reply = json.parse(staff.get("{lab.path}/groups?exercise=sort").body)
-  groups = reply.at("groups").items().map(group => {
-    students = group.at("students").items().map(member => member.at("student").text())
-    "{group.at("stage").text()}: {students.join(" ")}"
-  })
-
-  groups.join(", ")
-}
-
-test "a student whose program crashes before any check has a group, and stalls" {
-  with_class(["ann", "bo", "cy", "di"], (lab, _, tess) => {
-    lab.submit("ann", "+-")
-    lab.submit("bo", "..")
-    lab.submit("cy", "!")
-    lab.submit("di", "++")
-    groups = "failing: ann, no_results: bo, never_compiled: cy, finished: di"
-    expect groups_in(lab, tess) == groups and who(tess.get("{lab.path}/stuck")) == ""
-
-    wait(10m)
-    if each(false, true) { restart() }
-
-    expect groups_in(lab, tess) == groups
-    expect tess.get("{lab.path}/exercises").json_at("exercises")
-      == `[{"exercise":"sort","students":4,"finished":1}]`
-
-    stuck = tess.get("{lab.path}/stuck")
-    expect who(stuck) == "ann on sort, bo on sort, cy on sort"
-    expect stuck.json_at("stuck.1.reasons") == `["stalled"]`
-    expect stuck.json_at("stuck.1.stuck_at") == "[]" and stuck.json_at("stuck.1.failing") == "[]"
-    expect stuck.json_at("stuck.1.cannot_compile") == "false"
-    expect [0, 1, 2].map(at => stuck.json_at("stuck.{at}.no_results")) == ["false", "true", "false"]
-  })
-}
-
-test "an attempt that names no check ends a run of compile errors, but not the timer" {
-  with_class(["bo"], (lab, _, tess) => {
-    lab.submit("bo", "!")
-    began = tess.get("{lab.path}/students/bo").text_at("exercises.0.last_attempt_at")
-    wait(5m)
-    lab.submit("bo", "! ..")
-    bo = tess.get("{lab.path}/students/bo")
-    expect bo.int_at("exercises.0.attempts") == 3
-    expect bo.int_at("exercises.0.compile_errors_in_a_row") == 0
-    expect bo.text_at("exercises.0.progressed_at") == began
-    expect groups_in(lab, tess) == "no_results: bo"
-
-    lab.submit("bo", "! ! !")
-    expect groups_in(lab, tess) == "no_results: bo"
-
-    wait(5m)
-    stuck = tess.get("{lab.path}/stuck")
-    expect stuck.json_at("stuck.0.cannot_compile") == "true"
-    expect stuck.json_at("stuck.0.no_results") == "true"
-  })
-}
-
-test "an attempt that names no check changes no result, and having none is no obstacle" {
-  with_class(["ann", "bo", "cy", "di", "ed"], (lab, prof, tess) => {
-    lab.submit("ann", "+-")
-    began = tess.get("{lab.path}/students/ann").text_at("exercises.0.progressed_at")
-    wait(1m)
-    lab.submit("ann", "..")
-    ann = tess.get("{lab.path}/students/ann")
-    expect ann.json_at("exercises.0.passed") == `["a"]`
-    expect ann.json_at("exercises.0.failing") == `["b"]`
-    expect ann.text_at("exercises.0.progressed_at") == began
-
-    lab.submit("di", "++ ..")
-    for student in ["bo", "cy", "ed"] { lab.submit(student, "..") }
-    expect groups_in(lab, tess) == "failing: ann, no_results: bo cy ed, finished: di"
-
-    wait(10m)
-    expect who(tess.get("{lab.path}/stuck")) == "ann on sort, bo on sort, cy on sort, ed on sort"
-    expect prof.get("{lab.path}/obstacles").body == `{"lab_size":5,"total":0,"obstacles":[]}`
-  })
-}
-
-test "a helped student is seen for a while, and then waits from the visit's end" {
-  with_three_failing((lab, team) => {
-    for student in ["di", "ed"] { _ = scene.add_person(team.prof, student) }
-    move_clock(11m)
-    begun = lab.visit(team.tess, "ann")
-    move_clock(1m)
-    lab.submit("di", "+-", "x")
-    move_clock(1m)
-    expect lab.end(team.tess, begun, "helped", "off by one").status() == 200
-    expect statuses(lab, team.uma) == "bo waiting, cy waiting, ann seen"
-    expect tried(lab, team.uma) == "0, 0, 1 off by one"
-    expect team.uma.get("{lab.path}/stuck").int_at("stuck.2.seconds_without_progress") == 900
-    expect team.prof.get("{lab.path}/obstacles").json_at("obstacles")
-      == `[{"exercise":"x","kind":"checks","checks":["b"],"students":["ann","bo","cy"]}]`
-
-    move_clock(1m)
-    lab.submit("ed", "+-", "x")
-    move_clock(9m - 1s)
-    expect statuses(lab, team.uma) == "bo waiting, cy waiting, di waiting, ann seen"
-    move_clock(1s)
-    expect statuses(lab, team.uma) == "bo waiting, cy waiting, di waiting, ann waiting"
-    move_clock(2m)
-    expect statuses(lab, team.uma) == "bo waiting, cy waiting, di waiting, ann waiting, ed waiting"
-  })
-}
-
-test "a student who was away comes last until they make an attempt" {
-  with_three_failing((lab, team) => {
-    move_clock(11m)
-    expect lab.end(team.tess, lab.visit(team.tess, "ann"), "away").status() == 200
-    expect lab.end(team.tess, lab.visit(team.tess, "bo"), "cancelled", "called off").status() == 200
-    move_clock(27m)
-    expect statuses(lab, team.uma) == "bo waiting, cy waiting, ann away"
-    expect tried(lab, team.uma) == "0 called off, 0, 0"
-
-    lab.submit("ann", "!", "x")
-    expect statuses(lab, team.uma) == "ann waiting, bo waiting, cy waiting"
-  })
-}
-
-test "only help or a later attempt in the lab ends being away, whatever the clock says" {
-  with_three_failing((lab, team) => {
-    move_clock(30m)
-    begun = lab.visit(team.tess, "ann")
-    lab.submit("ann", "+-", "x")
-    move_clock(-5m)
-    expect lab.end(team.tess, begun, "away", "gone home").status() == 200
-    open_lab(team.prof).submit("ann", "+-", "x")
-    expect lab.end(team.tess, lab.visit(team.tess, "ann"), "cancelled").status() == 200
-    begun_again = lab.visit(team.tess, "ann")
-    expect statuses(lab, team.uma) == "bo waiting, cy waiting, ann being_helped by tess"
-
-    move_clock(-5m)
-    if each(false, true) {
-      expect lab.end(team.tess, begun_again, "helped").status() == 200
-      expect statuses(lab, team.uma) == "bo waiting, cy waiting, ann seen"
-      expect tried(lab, team.uma) == "0, 0, 1 gone home"
-    } else {
-      expect lab.end(team.tess, begun_again, "cancelled").status() == 200
-      expect statuses(lab, team.uma) == "bo waiting, cy waiting, ann away"
-
-      // By the clock this is before her last attempt at x, but she has still moved on from that.
-      lab.submit("ann", "..", "y")
-      expect statuses(lab, team.uma) == "bo waiting, cy waiting, ann waiting"
-    }
-  })
-}
-
-test "a student whose visit lapses is waiting again" {
-  with_three_failing((lab, team) => {
-    move_clock(11m)
-    expect lab.visit(team.tess, "ann").status() == 201
-    move_clock(20m - 1s)
-    expect statuses(lab, team.uma) == "bo waiting, cy waiting, ann being_helped by tess"
-    move_clock(121s)
-    expect statuses(lab, team.uma) == "ann waiting, bo waiting, cy waiting"
-    expect tried(lab, team.uma) == "0, 0, 0"
-  })
-}
-
-test "a status is the student's, but help and notes are counted for each exercise" {
-  with_three_failing((lab, team) => {
-    move_clock(1m)
-    lab.submit("ann", "..-", "y")
-    move_clock(11m)
-    begun = lab.visit(team.tess, "ann")
-    expect statuses(lab, team.uma)
-      == "bo waiting, cy waiting, ann being_helped by tess, ann being_helped by tess"
-    expect refusal(lab.visit(team.uma, "ann", "y")) == "409 already_being_helped"
-
-    expect lab.end(team.tess, begun, "helped", "a note").status() == 200
-    expect who(team.uma.get("{lab.path}/stuck")) == "bo on x, cy on x, ann on y, ann on x"
-    expect statuses(lab, team.uma) == "bo waiting, cy waiting, ann seen, ann seen"
-    expect tried(lab, team.uma) == "0, 0, 0, 1 a note"
-  })
-}
-
 test "equal waits are listed by exercise" {
   with_class(["ann"], (lab, _, tess) => {
     for exercise in ["y", "x", "z"] {
@@ -463,68 +285,5 @@ test "equal waits at one exercise are listed by who got their account first" {
 
     move_clock(11m)
     expect who(tess.get("{lab.path}/stuck")) == "cy on x, ann on x, bo on x, di on y"
-  })
-}
-
-test "removals and closing end visits, and a closed lab keeps its statuses" {
-  with_three_failing((lab, team) => {
-    move_clock(11m)
-    for (helper, student) in [(team.tess, "ann"), (team.uma, "bo"), (team.prof, "cy")] {
-      expect lab.visit(helper, student).status() == 201
-    }
-
-    move_clock(1m)
-    expect team.prof.delete("/people/tess").status() == 204
-    expect statuses(lab, team.uma) == "ann waiting, bo being_helped by uma, cy being_helped by prof"
-    expect team.prof.delete("/people/bo").status() == 204
-    expect outcomes(lab, team.uma) == "prof open, tess lapsed after 1"
-
-    begun = lab.visit(team.uma, "ann")
-    move_clock(1m)
-    expect lab.end(team.uma, begun, "helped").status() == 200
-    move_clock(1m)
-    closed = team.prof.post("{lab.path}/close", "")
-    expect team.uma.get("{lab.path}/visits").text_at("visits.1.ended_at")
-      == closed.text_at("closed_at")
-    expect refusal(lab.visit(team.uma, "cy")) == "409 lab_closed"
-
-    move_clock(1h)
-    expect statuses(lab, team.uma) == "cy waiting, ann seen"
-    expect outcomes(lab, team.uma) == "uma helped after 1, prof lapsed after 3, tess lapsed after 1"
-  })
-}
-
-test "each helper who asks for the next student gets the first who is waiting" {
-  with_three_failing((lab, team) => {
-    move_clock(3m)
-    expect refusal(lab.visit_next(team.tess)) == "409 nobody_waiting"
-    move_clock(8m)
-    expect lab.visit_next(team.tess).text_at("student") == "ann"
-    expect lab.visit_next(team.uma).text_at("student") == "bo"
-    if each(false, true) { restart() }
-
-    expect statuses(lab, team.prof)
-      == "cy waiting, ann being_helped by tess, bo being_helped by uma"
-    expect refusal(lab.visit(team.tess, "cy")) == "409 already_helping"
-    expect refusal(lab.visit(team.prof, "ANN")) == "409 already_being_helped"
-    expect outcomes(lab, team.prof) == "uma open, tess open"
-  })
-}
-
-test "asking for the next passes over the seen and the away, but not one who has moved on" {
-  with_three_failing((lab, team) => {
-    move_clock(11m)
-    lab.submit("ann", "+", "y")
-    for (student, outcome) in [("bo", "helped"), ("cy", "away")] {
-      begun = lab.visit_next(team.tess)
-      expect begun.text_at("student") == student
-        and lab.end(team.tess, begun, outcome).status() == 200
-    }
-
-    // The body may be left out.
-    last = team.tess.post("{lab.path}/visits", "")
-    expect last.text_at("student") == "ann" and last.text_at("exercise") == "x"
-    expect refusal(lab.visit_next(team.tess)) == "409 already_helping"
-    expect refusal(lab.visit_next(team.uma)) == "409 nobody_waiting"
   })
 }

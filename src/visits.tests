@@ -1,8 +1,8 @@
 import tasks
 import server/scenarios { move_clock, stored_rows }
-import ./replies { visits_page }
+import ./replies { outcomes, statuses, visits_page }
 import ./scene {
-  TestLab, add_person, log_in, open_lab, refusal, with_idempotency_key, with_three_failing,
+  TestLab, add_person, log_in, open_lab, refusal, restart, with_idempotency_key, with_three_failing,
 }
 
 with scenarios
@@ -263,6 +263,41 @@ test "whatever fails, an acknowledged visit or ending is kept, and a retry doesn
     expect lab.end(tess, to_ann, "helped", "off by one").status() == 200
     expect lab.visit(uma, "bo").status() == 201
     expect pairs(visits_page(lab, team.prof)) == "uma to bo, tess to ann"
+  })
+}
+
+test "each helper who asks for the next student gets the first who is waiting" {
+  with_three_failing((lab, team) => {
+    move_clock(3m)
+    expect refusal(lab.visit_next(team.tess)) == "409 nobody_waiting"
+    move_clock(8m)
+    expect lab.visit_next(team.tess).text_at("student") == "ann"
+    expect lab.visit_next(team.uma).text_at("student") == "bo"
+    if each(false, true) { restart() }
+
+    expect statuses(lab, team.prof)
+      == "cy waiting, ann being_helped by tess, bo being_helped by uma"
+    expect refusal(lab.visit(team.tess, "cy")) == "409 already_helping"
+    expect refusal(lab.visit(team.prof, "ANN")) == "409 already_being_helped"
+    expect outcomes(lab, team.prof) == "uma open, tess open"
+  })
+}
+
+test "asking for the next passes over the seen and the away, but not one who has moved on" {
+  with_three_failing((lab, team) => {
+    move_clock(11m)
+    lab.submit("ann", "+", "y")
+    for (student, outcome) in [("bo", "helped"), ("cy", "away")] {
+      begun = lab.visit_next(team.tess)
+      expect begun.text_at("student") == student
+        and lab.end(team.tess, begun, outcome).status() == 200
+    }
+
+    // The body may be left out.
+    last = team.tess.post("{lab.path}/visits", "")
+    expect last.text_at("student") == "ann" and last.text_at("exercise") == "x"
+    expect refusal(lab.visit_next(team.tess)) == "409 already_helping"
+    expect refusal(lab.visit_next(team.uma)) == "409 nobody_waiting"
   })
 }
 
