@@ -34,15 +34,15 @@ fn log_out(caller: SignedIn<Text>, request: Request) -> Response {
   members.log_out(request, caller, database)
 }
 
-data Person is Json { name: Text, role: Role }
-data People is Json { people: List<Person> }
+data PersonView is Json { name: Text, role: Role }
+data PeopleView is Json { people: List<PersonView> }
 
-fn person(member: members.Member) -> Person {
-  Person { name: member.name, role: Role.of_rank(member.role) }
+fn view(member: members.Member) -> PersonView {
+  PersonView { name: member.name, role: Role.of_rank(member.role) }
 }
 
-fn list_people(_: Staff) -> People {
-  People { people: database.members().list().items.map(member => person(member)) }
+fn list_people(_: Staff) -> PeopleView {
+  PeopleView { people: database.members().list().items.map(member => view(member)) }
 }
 
 data PasswordChange is Json { password: account.Password, new_password: account.Password }
@@ -54,7 +54,7 @@ fn change_password(caller: SignedIn<Text>, request: Request, change: PasswordCha
     change.password,
     change.new_password,
     database,
-    (_, member) => { http.json_of(200, person(member)) },
+    (_, member) => { http.json_of(200, view(member)) },
   )
 }
 
@@ -79,7 +79,7 @@ fn add_person(staff: Staff, request: Request, new: NewPerson) -> Response {
     }
 
     members.set_role(edit tx, member.id, role.rank, permission, database)
-    Created(Person { name: member.name, role }).respond()
+    Created(PersonView { name: member.name, role }).respond()
   })
 }
 

@@ -14,9 +14,9 @@ test "the instructor adds students and assistants, whom staff can list" {
     prof = scene.log_in("prof")
     (ann, tess) = (scene.add_person(prof, "ann"), scene.add_person(prof, "tess", "assistant"))
     expect tess.get("/people").json_at("people") == json.encode([
-      Person { name: "prof", role: :instructor },
-      Person { name: "ann", role: :student },
-      Person { name: "tess", role: :assistant },
+      PersonView { name: "prof", role: :instructor },
+      PersonView { name: "ann", role: :student },
+      PersonView { name: "tess", role: :assistant },
     ])
     expect ann.get("/people").status() == 403
 

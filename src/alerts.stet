@@ -51,7 +51,7 @@ fn stuck_view(call: Call, order: Order, timing: Timing) -> StuckView {
     failing: exercise.names_of(progress.failing()),
     cannot_compile: found.cannot_compile(),
     no_results: progress.has_no_results(),
-    alternating_between: progress.alternating_between().map(state => exercise.names_of(state)),
+    alternating_between: progress.alternating_between().map(failed => exercise.names_of(failed)),
     has_moved_on: call.has_moved_on,
     status: call.status,
     helper: call.standing.helper()?.name,
@@ -119,10 +119,10 @@ fn list_obstacles(
   now = Clock.now()
   database.read(request, state => {
     timing = error.found(state.labs.get(lab)).timing(now)
-    in_lab = classes.in_lab(state, access.viewer_for(instructor.caller), lab)
-    lab_size = classes.attempt_counts(in_lab).size
+    lab_classes = classes.in_lab(state, access.viewer_for(instructor.caller), lab)
+    lab_size = classes.attempt_counts(lab_classes).size
     var found = List<ObstacleView>()
-    for class in in_lab {
+    for class in lab_classes {
       for obstacle in obstacles.find(class.stuck(timing), lab_size) {
         found.push(obstacle_view(class, obstacle))
       }

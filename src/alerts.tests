@@ -45,7 +45,7 @@ test "an assistant sees who is stuck and at what, longest first" {
   })
 }
 
-test "an assistant sees the states that a student alternates between" {
+test "an assistant sees the results that a student alternates between" {
   with_class(["ann"], (lab, _, tess) => {
     lab.submit("ann", "+- -+ ! +- -+")
     stuck = tess.get("{lab.path}/stuck")
@@ -54,7 +54,7 @@ test "an assistant sees the states that a student alternates between" {
   })
 }
 
-test "alternating goes by a student's whole results, and not by what each report names" {
+test "alternating goes by a student's whole results, and not by what each attempt names" {
   with_class(["ann", "bo"], (lab, _, tess) => {
     lab.submit("ann", "-. .- -. .-")
     lab.submit("bo", "+-- -+. +-. -+.")

@@ -77,17 +77,17 @@ test "an attempt that races the removal of its student or its lab leaves nothing
   with_class(["ann"], (lab, prof, _) => {
     is_lab = each(false, true)
     (removed, refused) = if is_lab { (lab.path[..], 401) } else { ("/people/ann", 422) }
-    (reported, removal) = simulate(only: [], () => {
+    (sent, removal) = simulate(only: [], () => {
       tasks.all(() => lab.post(attempt_json("ann", "+-")), () => prof.delete(removed))
     })
 
     expect removal.status() == 204
-    expect reported.status() == 204 or reported.status() == refused
+    expect sent.status() == 204 or sent.status() == refused
     expect stored_rows("progress").is_empty()
   })
 }
 
-fn report_once(lab: TestLab, student: Str) -> Reply {
+fn send_once(lab: TestLab, student: Str) -> Reply {
   lab.once(student).post(attempt_json(student, "+-"))
 }
 
@@ -95,7 +95,7 @@ fn report_once(lab: TestLab, student: Str) -> Reply {
 test "whatever fails, an acknowledged attempt is kept and a retry doesn't count twice" {
   students: List<Str> = ["ann", "bo"]
   with_class(students, (lab, prof, _) => {
-    replies = simulate(() => tasks.map_index(2, at => report_once(lab, students[at])))
+    replies = simulate(() => tasks.map_index(2, at => send_once(lab, students[at])))
     for at, reply in replies {
       if reply.end is :status(204) {
         expect progress_of(lab, prof, students[at]).int_at("exercises.size") == 1
@@ -103,7 +103,7 @@ test "whatever fails, an acknowledged attempt is kept and a retry doesn't count 
     }
 
     for student in students {
-      expect report_once(lab, student).status() == 204
+      expect send_once(lab, student).status() == 204
       expect progress_of(lab, prof, student).int_at("exercises.0.attempts") == 1
     }
   })
@@ -111,11 +111,11 @@ test "whatever fails, an acknowledged attempt is kept and a retry doesn't count 
 
 test "a retry with the lab's new key doesn't count again, or undo a later attempt" {
   with_class(["ann"], (lab, prof, _) => {
-    expect report_once(lab, "ann").status() == 204
+    expect send_once(lab, "ann").status() == 204
     lab.submit("ann", "++")
 
     with_new_key = TestLab { path: lab.path, checker: new_checker(prof, lab.path) }
-    expect report_once(with_new_key, "ann").status() == 204
+    expect send_once(with_new_key, "ann").status() == 204
     ann = progress_of(lab, prof, "ann")
     expect ann.int_at("exercises.0.attempts") == 2 and ann.json_at("exercises.0.finished") == "true"
   })
@@ -125,7 +125,7 @@ test "a retry with the lab's new key doesn't count again, or undo a later attemp
 type Event = attempt | new_key | new_password | restart | an_hour | closing
 type Events = List<Event> where it.size <= 12
 
-fn report_numbered(lab: TestLab, number: Int) -> Reply {
+fn send_numbered(lab: TestLab, number: Int) -> Reply {
   lab.once("attempt-{number}").post(attempt_json("ann", ["+-", "-+", "!"][number % 3]))
 }
 
@@ -135,13 +135,13 @@ test "whatever has happened since, a retry is acknowledged and changes nothing" 
     for event in [Event.attempt] + events {
       match event {
         :attempt => {
-          expect report_numbered(lab, saved).status() == if is_open { 204 } else { 409 }
+          expect send_numbered(lab, saved).status() == if is_open { 204 } else { 409 }
           if is_open { saved += 1 }
         }
         :new_key => {
           ended = copy lab
           lab.checker = new_checker(prof, lab.path)
-          expect report_numbered(ended, saved).status() == 401
+          expect send_numbered(ended, saved).status() == 401
         }
         :new_password => {
           change = `{"password":"prof password","new_password":"prof password"}`
@@ -157,7 +157,7 @@ test "whatever has happened since, a retry is acknowledged and changes nothing" 
 
       before = progress_of(lab, prof, "ann")
       expect before.int_at("exercises.0.attempts") == saved
-      for number in 0..saved { expect report_numbered(lab, number).status() == 204 }
+      for number in 0..saved { expect send_numbered(lab, number).status() == 204 }
       expect progress_of(lab, prof, "ann").body == before.body
     }
   })
@@ -166,10 +166,10 @@ test "whatever has happened since, a retry is acknowledged and changes nothing" 
 // The library lists up to a hundred of a lab's keys, and then forgets those that have ended.
 test "a lab never runs out of keys" {
   with_class(["ann"], (first, prof, _) => {
-    expect report_once(first, "ann").status() == 204
+    expect send_once(first, "ann").status() == 204
     var lab = copy first
     for _ in 0..101 { lab.checker = new_checker(prof, lab.path) }
-    expect report_once(lab, "ann").status() == 204
+    expect send_once(lab, "ann").status() == 204
     expect progress_of(lab, prof, "ann").int_at("exercises.0.attempts") == 1
   })
 }

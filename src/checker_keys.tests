@@ -6,7 +6,7 @@ import ./scene {
 
 with scenarios
 
-test "only the lab's current key reports an attempt" {
+test "only the lab's current key sends an attempt" {
   with_class(["ann"], (lab, prof, _) => {
     (ann, other_lab) = (log_in("ann"), open_lab(prof))
     (path, body) = ("{lab.path}/attempts", attempt_json("ann", "++"))

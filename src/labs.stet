@@ -37,11 +37,11 @@ fn view(id: Str, lab: Lab) -> LabView {
 }
 
 // Labs are stored in order, so a page starts from a key and not from a rank.
-data Wanted is http.Query { from: Text = "", limit: PageSize = 50 }
+data LabsQuery is http.Query { from: Text = "", limit: PageSize = 50 }
 data LabsView is Json { labs: List<LabView>, next: Text? }
 
 // The newest come first.
-fn list(_: SignedIn<Text>, request: Request, wanted: Wanted) -> LabsView {
+fn list(_: SignedIn<Text>, request: Request, wanted: LabsQuery) -> LabsView {
   database.read(request, state => {
     page = state.labs.all().reversed().page(wanted.from, wanted.limit, (id, lab) => view(id, lab))
     LabsView { labs: page.items, next: page.next }

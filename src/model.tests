@@ -88,9 +88,9 @@ fn History.last_progress(self) -> Entry {
 // The last eight results, leaving out repeats in a row.
 fn History.remembered(self) -> List<Text> {
   attempts = @compiled().filter(marks => marks != "....")
-  var moves = List.filled_by(attempts.size, at => whole_picture(attempts[..at + 1]))
-  moves.dedup()
-  copy moves.last_items(8)
+  var results = List.filled_by(attempts.size, at => whole_picture(attempts[..at + 1]))
+  results.dedup()
+  copy results.last_items(8)
 }
 
 fn History.is_alternating(self) -> Bool {
@@ -101,7 +101,7 @@ fn History.is_alternating(self) -> Bool {
   latest.0.has('-') and latest.1.has('-') and changes.has(latest)
 }
 
-// What fails in each wrong state, from the earlier of the two that the student has gone back to.
+// What fails in each wrong result, from the earlier of the two that the student has gone back to.
 fn History.alternating_between(self) -> List<List<Text>> {
   if not @is_alternating() { return [] }
 
@@ -112,12 +112,12 @@ fn History.alternating_between(self) -> List<List<Text>> {
     from = min(from, earlier)
   }
 
-  var states = List<List<Text>>()
+  var failures = List<List<Text>>()
   for marks in recent[from..] {
-    if marks.has('-') { states.push_unique(marked(marks, '-')) }
+    if marks.has('-') { failures.push_unique(marked(marks, '-')) }
   }
 
-  states
+  failures
 }
 
 fn Model.submit(edit self, student: Str, exercise: Str, marks: Str) {
@@ -538,10 +538,10 @@ type Situation =
   | behind_an_earlier_check
   | stuck_when_closed
   | spared_by_closing
-  | stuck_though_last_report_only_passed
-  | alternating_by_partial_reports
+  | stuck_though_last_attempt_only_passed
+  | alternating_by_partial_attempts
   | stalled_with_no_results
-  | stuck_after_an_empty_report
+  | stuck_after_an_empty_attempt
   | being_helped
   | seen
   | away
@@ -573,14 +573,14 @@ fn Model.meets(self, situation: Situation, stuck: [StuckEntry]) -> Bool {
     :stuck_when_closed => @is_closed and not stuck.is_empty()
     :spared_by_closing =>
       @is_closed and stuck.size < @histories.count(one => one.stage() != "finished")
-    :stuck_though_last_report_only_passed => @histories.any(one => {
+    :stuck_though_last_attempt_only_passed => @histories.any(one => {
       not @reasons(one).is_empty() and one.compiled().last() == "+..."
     })
-    :alternating_by_partial_reports => @histories.any(one => {
+    :alternating_by_partial_attempts => @histories.any(one => {
       @reasons(one).has("alternating") and one.compiled().last()?.has('.') == true
     })
     :stalled_with_no_results => stuck.any(entry => entry.no_results)
-    :stuck_after_an_empty_report => @histories.any(one => {
+    :stuck_after_an_empty_attempt => @histories.any(one => {
       not @reasons(one).is_empty() and one.stage() == "failing" and one.compiled().last() == "...."
     })
     :being_helped | :seen | :away => stuck.any(entry => entry.status == situation.name)

@@ -12,11 +12,11 @@ pub type Check = Int where 0 <= it < max_checks
 // What one attempt found, or what all of a student's have. A check in neither set has no result.
 pub data Results { passed: Set<Check>, failed: Set<Check> }
 
-// A program may crash before it reaches a check, so one that the report leaves out stays as it was.
-fn Results.updated_by(self, report: Results) -> Results {
+// A program may crash before it reaches a check, so one that it leaves out stays as it was.
+fn Results.updated_by(self, sent: Results) -> Results {
   Results {
-    passed: @passed.difference(report.failed).union(report.passed),
-    failed: @failed.difference(report.passed).union(report.failed),
+    passed: @passed.difference(sent.failed).union(sent.passed),
+    failed: @failed.difference(sent.passed).union(sent.failed),
   }
 }
 
@@ -38,7 +38,7 @@ pub type Progress {
   pub readonly first_passed: Map<Check, Int> = Map(),
 
   // The student's whole results after each of the latest attempts that compiled, oldest first.
-  // Having the same results twice running adds nothing, so each is a move from the one before.
+  // Having the same results twice running adds nothing, so each is a change from the one before.
   pub readonly trail: List<Results> = [],
 }
   claim every results in @trail {
@@ -154,7 +154,7 @@ pub fn Progress.record(edit self, attempt: Attempt, now: Moment) {
   }
 
   // One that names no check changes nothing about alternating.
-  claim if attempt is :compiled(report) and report.passed.is_empty() and report.failed.is_empty() {
+  claim if attempt is :compiled(sent) and sent.passed.is_empty() and sent.failed.is_empty() {
     @goes_in_circles() == (old self).goes_in_circles()
       and if (old self).has_compiled() {
         identical(@trail, old @trail)
@@ -186,18 +186,18 @@ pub fn Progress.record(edit self, attempt: Attempt, now: Moment) {
 
   @attempts += 1
   @last_attempt_at = now
-  :compiled(report) = attempt else {
+  :compiled(sent) = attempt else {
     @compile_errors_in_a_row += 1
     return
   }
 
   @compile_errors_in_a_row = 0
-  if report.passed.any(check => not @first_passed.has(check)) { @progressed_at = now }
-  for check in report.passed {
+  if sent.passed.any(check => not @first_passed.has(check)) { @progressed_at = now }
+  for check in sent.passed {
     if not @first_passed.has(check) { @first_passed[check] = @attempts }
   }
 
-  results = if @latest() is some(earlier) { earlier.updated_by(report) } else { report }
+  results = if @latest() is some(earlier) { earlier.updated_by(sent) } else { sent }
   if @trail.last() == results { return }
   if @trail.size >= trail_size { @trail.remove(0) }
   @trail.push(results)

@@ -30,10 +30,10 @@ test "an exercise is finished while no check's last result is a failure" {
 }
 
 fn loop_of(attempts: Str) -> List<List<Check>> {
-  after(attempts).alternating_between().map(state => sorted(state))
+  after(attempts).alternating_between().map(failed => sorted(failed))
 }
 
-test "going back and forth between wrong states is alternating, but one undo isn't" {
+test "going back and forth between wrong results is alternating, but one undo isn't" {
   expect loop_of("+- -+ +-").is_empty()
   expect loop_of("+- -+ +- -+") == [[1], [0]]
   expect loop_of("+- -+ ".repeat(20)) == [[1], [0]]
@@ -72,13 +72,13 @@ test "an attempt that names no check neither makes a loop nor breaks one" {
   expect loop_of("... --- +-- -+- --+ ++- +-+ --- +--").size == 6
 }
 
-test "a loop ends with a new state, or with finishing" {
+test "a loop ends with a new result, or with finishing" {
   expect loop_of("+-- -+- +-- -+- ---").is_empty()
   expect loop_of("+- -+ +- -+ ++").is_empty()
   expect loop_of(each("++ +- ++ +-", "++ +- ++ +- ++")).is_empty()
 }
 
-test "only the loop that the student is in now is reported" {
+test "only the loop that the student is in now is listed" {
   expect loop_of("+-- -+- +-- --+ --- --+ ---") == [[0, 1], [0, 1, 2]]
   expect loop_of("+-- -+- --+ -+- +-- -+-") == [[1, 2], [0, 2], [0, 1]]
 }
@@ -89,7 +89,7 @@ test "a loop starts where the student last had each side of their latest change"
   expect loop_of("+-- -+- --+ +-- --- -+- +-- -+-") == [[1, 2], [0, 1, 2], [0, 2]]
 }
 
-test "a loop through six states is noticed, and one through seven isn't" {
+test "a loop through six results is noticed, and one through seven isn't" {
   expect loop_of("--- +-- -+- --+ ++- +-+ --- +--").size == 6
   expect loop_of("--- +-- -+- --+ ++- +-+ -++ --- +--").is_empty()
 }

@@ -83,7 +83,7 @@ pub fn attempt_json(student: Str, marks: Str, exercise: Str = "sort") -> Text {
 
 pub fn TestLab.post(self, body: Str) -> Reply { @checker.post("{@path}/attempts", body) }
 
-// Reports attempts that are separated by spaces.
+// Sends attempts that are separated by spaces.
 pub fn TestLab.submit(self, student: Str, attempts: Str, exercise: Str = "sort") {
   for marks in attempts.words() {
     expect @post(attempt_json(student, marks, exercise)).status() == 204

@@ -22,7 +22,7 @@ pub data Lab {
   stuck_after_minutes: StuckMinutes,
   opened_at: Moment,
   closed_at: Moment? = none,
-  checker: Text? = none,  // The caller's id for the one key that may report attempts.
+  checker: Text? = none,  // The caller's id for the one key that may send attempts.
 }
 
 // The timers stop when a lab closes, so its reports go on showing how it ended.

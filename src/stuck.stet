@@ -71,25 +71,25 @@ pub fn diagnose(work: Work, order: Order, timing: Timing) -> Stuck? {
 // The rest of this file only exists to be proved. It plays attempts after any history at all, so it
 // speaks of what a student did, and not of what `Progress` keeps.
 
-spec fn ago(progress: Progress, moves: Int) -> Results? {
-  progress.trail.get(progress.trail.size - 1 - moves)
+spec fn ago(progress: Progress, changes: Int) -> Results? {
+  progress.trail.get(progress.trail.size - 1 - changes)
 }
 
 // Whoever has just had the wrong results A B A B is found stuck at once, whichever checks those
-// four reports named.
-pub fn circling_is_noticed(take progress: Progress, reports: [Results; 4], timing: Timing) -> Bool {
+// four attempts named.
+pub fn circling_is_noticed(take progress: Progress, sent: [Results; 4], timing: Timing) -> Bool {
   claim result
 
-  progress.record(:compiled(reports[0]), timing.now)
+  progress.record(:compiled(sent[0]), timing.now)
   a = copy progress.latest() else return false
-  progress.record(:compiled(reports[1]), timing.now)
+  progress.record(:compiled(sent[1]), timing.now)
   b = copy progress.latest() else return false
   if a == b or a.failed.is_empty() or b.failed.is_empty() { return true }
   prove ago(progress, 1) == a and ago(progress, 0) == b
-  progress.record(:compiled(reports[2]), timing.now)
+  progress.record(:compiled(sent[2]), timing.now)
   if progress.latest() != a { return true }
   prove ago(progress, 2) == a and ago(progress, 1) == b and ago(progress, 0) == a
-  progress.record(:compiled(reports[3]), timing.now)
+  progress.record(:compiled(sent[3]), timing.now)
   if progress.latest() != b { return true }
   prove ago(progress, 3) == a and ago(progress, 2) == b
   prove ago(progress, 1) == a and ago(progress, 0) == b
@@ -99,20 +99,20 @@ pub fn circling_is_noticed(take progress: Progress, reports: [Results; 4], timin
 
 // Whoever passes something new, slips and then mends it isn't alternating, unless the slip took
 // them back to the very result that they had before.
-pub fn one_slip_is_forgiven(take progress: Progress, reports: [Results; 3], now: Moment) -> Bool {
+pub fn one_slip_is_forgiven(take progress: Progress, sent: [Results; 3], now: Moment) -> Bool {
   claim result
 
-  if reports[0].passed.all(check => progress.first_passed.has(check)) { return true }
+  if sent[0].passed.all(check => progress.first_passed.has(check)) { return true }
   before = copy progress.latest()
-  progress.record(:compiled(reports[0]), now)
+  progress.record(:compiled(sent[0]), now)
   best = copy progress.latest() else return false
   prove every at in 0..progress.trail.size - 1 { progress.trail[at] != best }
   prove ago(progress, 1) == before
-  progress.record(:compiled(reports[1]), now)
+  progress.record(:compiled(sent[1]), now)
   if progress.latest() == best or progress.latest() == before { return true }
   prove every at in 0..progress.trail.size - 2 { progress.trail[at] != best }
   prove ago(progress, 2) == before
-  progress.record(:compiled(reports[2]), now)
+  progress.record(:compiled(sent[2]), now)
   if progress.latest() != best { return true }
   prove every at in 0..progress.trail.size - 3 { progress.trail[at] != best }
   prove ago(progress, 3) == before and ago(progress, 1) != before and ago(progress, 1) != best

@@ -99,9 +99,9 @@ fn show_student(staff: Staff, request: Request, lab: Str, name: Str) -> StudentV
 // The rest of this file only exists to be proved. An attempt changes its student's row, and may add
 // to its exercise's checks. Neither shows in another student's reply.
 
-type Outcome = replied(StudentView) | refused(error.Error)
+type Answer = replied(StudentView) | refused(error.Error)
 
-fn outcome_of(state: State, viewer: Viewer, lab_id: Str, now: Moment) -> Outcome {
+fn answer_to(state: State, viewer: Viewer, lab_id: Str, now: Moment) -> Answer {
   :replied(own_view(state, viewer, lab_id, now) catch refusal { return :refused(refusal) })
 }
 
@@ -117,9 +117,9 @@ pub fn classmates_are_hidden(
   claim result
 
   if key.2 == viewer.id { return proof_only(true) }
-  before = outcome_of(state, viewer, lab_id, now)
+  before = answer_to(state, viewer, lab_id, now)
   if row is some(stored) { state.progress.put(key, stored) } else { state.progress.remove(key) }
-  after = outcome_of(state, viewer, lab_id, now)
+  after = answer_to(state, viewer, lab_id, now)
   proof_only(identical(before, after))
 }
 
@@ -134,9 +134,9 @@ pub fn visits_are_hidden(
 ) -> ProofOnly<Bool> fails nothing {
   claim result
 
-  before = outcome_of(state, viewer, lab_id, now)
+  before = answer_to(state, viewer, lab_id, now)
   if row is some(stored) { state.visits.put(key, stored) } else { state.visits.remove(key) }
-  after = outcome_of(state, viewer, lab_id, now)
+  after = answer_to(state, viewer, lab_id, now)
   proof_only(identical(before, after))
 }
 

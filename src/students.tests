@@ -90,7 +90,7 @@ test "a student whose program crashes partway is still failing the checks that i
   })
 }
 
-test "a student can finish, and break a check, by reports of one check at a time" {
+test "a student can finish, and break a check, by attempts of one check at a time" {
   with_class(["ann"], (lab, _, _) => {
     (ann, path) = (log_in("ann"), "{lab.path}/progress")
     lab.submit("ann", "+--")

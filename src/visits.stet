@@ -146,9 +146,9 @@ fn begin(
 
 // A visit only lapses by itself.
 type ChosenOutcome = helped | away | cancelled
-data Report is Json { outcome: ChosenOutcome, note: Note? = none }
+data NewEnding is Json { outcome: ChosenOutcome, note: Note? = none }
 
-fn end(staff: Staff, request: Request, lab: Str, id: Str, report: Report) -> Response {
+fn end(staff: Staff, request: Request, lab: Str, id: Str, new: NewEnding) -> Response {
   database.write(request, staff, (state, tx) => {
     viewer = access.staff_viewer(staff)
     var visit = visit_log.get(state, viewer, (lab, id), tx.now)
@@ -157,13 +157,13 @@ fn end(staff: Staff, request: Request, lab: Str, id: Str, report: Report) -> Res
       fail error.conflict("The visit has already ended.", code: "visit_ended")
     }
 
-    outcome: Outcome = match report.outcome {
+    outcome: Outcome = match new.outcome {
       :helped => :helped
       :away => :away
       :cancelled => :cancelled
     }
 
-    var ending = Ending { at: tx.now, outcome, note: report.note }
+    var ending = Ending { at: tx.now, outcome, note: new.note }
     if outcome is :away {
       ending.attempts =
         classes.attempt_counts(classes.in_lab(state, viewer, lab))[visit.student.name]
@@ -175,11 +175,11 @@ fn end(staff: Staff, request: Request, lab: Str, id: Str, report: Report) -> Res
   })
 }
 
-data Wanted is http.Query { student: Text? = none, ranks: format.Flat<Ranks> }
+data VisitsQuery is http.Query { student: Text? = none, ranks: format.Flat<Ranks> }
 pub data VisitsView is Json { total: Int, visits: List<VisitView>, next: Int? }
 
 // The newest come first.
-fn list(staff: Staff, request: Request, lab: Str, wanted: Wanted) -> VisitsView {
+fn list(staff: Staff, request: Request, lab: Str, wanted: VisitsQuery) -> VisitsView {
   student = if wanted.student is some(name) { database.members().by_name(name) } else { none }
   now = Clock.now()
   database.read(request, state => {

@@ -51,13 +51,13 @@ fn results_by_score(name_size: Int) -> List<Text> {
   )
 }
 
-fn report_attempts(checker: web.Client, lab: Str) {
+fn send_attempts(checker: web.Client, lab: Str) {
   (long, short) = (results_by_score(200), results_by_score(0))
   _ = tasks.map_index(students, student => {
     for exercise in 0..exercises {
-      states = if exercise == 0 { long_loop } else { short_loop }
-      for state in states {
-        score = student % 100 + 20 * state
+      steps = if exercise == 0 { long_loop } else { short_loop }
+      for step in steps {
+        score = student % 100 + 20 * step
         results = if exercise == 0 { long[score] } else { short[score] }
         body = "\{\"student\":\"s{student}\",\"exercise\":\"e{exercise}\",{results}}"
         _ = checker.post("/labs/{lab}/attempts", :bytes("application/json", body))
@@ -162,13 +162,7 @@ const widest_names: List<Text> = List.filled_by(checks, n => "{n}".pad_end(200, 
 
 data Attempt is Json { student: Text, exercise: Text, passed: List<Text>, failed: List<Text> }
 
-fn report_wide(
-  checker: web.Client,
-  lab: Str,
-  student: Int,
-  exercise: Str,
-  passes: fn(Int) -> Bool,
-) {
+fn send_wide(checker: web.Client, lab: Str, student: Int, exercise: Str, passes: fn(Int) -> Bool) {
   var attempt = Attempt { student: "s{student}", exercise, passed: [], failed: [] }
   for check, name in widest_names {
     if passes(check) { attempt.passed.push(name) } else { attempt.failed.push(name) }
@@ -181,12 +175,12 @@ fn get_long(prof: web.Client, path: Url) -> json.Tree {
   json.decode<json.Tree>(prof.request(path, web.Request { max_body: 48 << 20 }).body)
 }
 
-// Everyone is in the longest loop, and fails all but one check in each of its states.
+// Everyone is in the longest loop, and fails all but one check in each of its results.
 fn check_longest_stuck_list(prof: web.Client, url: Url) {
   (lab, checker) = open_lab(prof, url)
   _ = tasks.map_index(students, student => {
-    for state in long_loop {
-      report_wide(checker, lab, student, "loops", check => check == state)
+    for step in long_loop {
+      send_wide(checker, lab, student, "loops", check => check == step)
     }
   })
 
@@ -209,7 +203,7 @@ fn check_longest_groups(prof: web.Client, url: Url) {
   (lab, checker) = open_lab(prof, url)
   _ = tasks.map_index(students, student => {
     var rng = random.new(student)
-    report_wide(checker, lab, student, "scattered", _ => rng.below(2) == 0)
+    send_wide(checker, lab, student, "scattered", _ => rng.below(2) == 0)
   })
 
   reply = get_long(prof, "/labs/{lab}/groups?exercise=scattered")
@@ -222,7 +216,7 @@ fn check_longest_order(prof: web.Client, url: Url) {
   (lab, checker) = open_lab(prof, url)
   _ = tasks.map_index(3, student => {
     for last in 0..checks {
-      report_wide(checker, lab, student, "stairs", check => check <= last)
+      send_wide(checker, lab, student, "stairs", check => check <= last)
     }
   })
 
@@ -237,7 +231,7 @@ fn check_longest_progress_and_obstacles(prof: web.Client, url: Url) {
   _ = tasks.map_index(3, student => {
     for exercise in 0..exercises {
       for score in [checks, 1, 0, 1, 0] {
-        report_wide(checker, lab, student, "e{exercise}", check => check < score)
+        send_wide(checker, lab, student, "e{exercise}", check => check < score)
       }
     }
   })
@@ -268,7 +262,7 @@ fn main() {
     _ = prof.post("/people", :json(json.encode(Login { name: "s{student}", password })))
   }
 
-  report_attempts(checker, lab)
+  send_attempts(checker, lab)
   make_visits(prof, lab)
   new_time = web.Request { method: "PUT", body: :json(`{"stuck_after_minutes":1440}`) }
   _ = prof.request("/labs/{lab}/stuck_after", new_time)
