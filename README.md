@@ -85,15 +85,22 @@ A visit has `id`, `student`, `exercise`, `helper` and `began_at`, and once it ha
 ## Limits
 - A lab holds up to 30 exercises, each with up to 200 students and 250 checks. An exercise's or a check's name has up to 200 bytes.
 - A lab holds up to 2,000 visits, and a note has 1 to 500 bytes.
+- A lab takes 100,000 attempts a day that have an `Idempotency-Key`. The rest get 429 `too_many`, even if the checker is given a new key.
+- A data file that's cut short loses attempts, so keep backups. The server takes it for a crash and starts, and only its log hints at the loss.
+- Removing a student changes closed labs' reports too, and there's no other way to shut their account.
+- People's names ignore case, but not for Turkish i or German ß. So an attempt for `STRAUSS` gets 422 if the account is `Strauß`.
+- Paging through a stuck list that's changing can miss a student, or repeat one.
 - A visit's running out of time is worked out from the server's clock, and saved when the lab's next visit begins or its `stuck_after_minutes` changes. If the clock is set back before then, the visit can be open again.
 - Data from an earlier version doesn't say in which order attempts were saved. There, `has_moved_on` goes by their times, until that student's next attempt in the lab.
 - A read doesn't see a write that's still being saved. So if a visit is ended or given longer just before its time runs out, it can show as lapsed until that write is on disk. Nobody can take its student meanwhile.
 - A student whose reports have named only passes looks finished. So the checker should list the checks that it didn't reach as failed.
+- A finished student who can no longer compile isn't listed as stuck.
 - A crash that fails every check is a result like any other. So a crash and its repair can make A B A B, as when a student fails everything, passes one check, crashes and mends it. A second crash from the same result counts as alternating too.
 - When `compiled` is false, `passed` and `failed` may be any JSON values. But a body that isn't UTF-8, or can't be read as JSON at all, gets 400, and the attempt isn't counted. So a checker should leave a compiler's raw output out.
 - To withdraw a check, the checker reports it as passed. That counts like any other pass, so a first one restarts the student's timer, and a student whose reports have named nothing else looks finished.
 - The checker is trusted with the names of exercises and checks, and mustn't let students choose them. A name is kept until its lab is removed, so made-up ones could fill the lab and shut out every new one.
 - An instructor can't be removed. One who loses their password can be given a second account in the server's settings, but the first keeps its access, even if it was stolen.
+- When asking for a key, a misspelled field such as `pasword` counts as leaving the password out. So in the ten minutes after logging in, it issues a key and ends the last one.
 - Staff should use another network address than students. Repeated wrong passwords for a name can get its real owner 429 at the same address.
 
 ## How it decides
