@@ -1,51 +1,104 @@
 # Lab Session Sticking Points
 
-An HTTP service for a programming lab. The checker posts each attempt, and the service groups similar failures, infers which checks tend to be passed first, and notices students who have stalled or are going in circles. Assistants see who is stuck and at what, and say whom they're helping. The instructor gets obstacles worth explaining to everyone, and students see only their own progress.
+One instructor and two assistants can't watch sixty screens in a programming lab. This HTTP service tells them where to look.
 
-## Running it
+The lab's *checker*, which is whatever program runs the students' automated checks, sends it each attempt. The service groups similar failures, infers which checks tend to be passed first, and notices students who have stalled or are alternating between the same wrong results. Assistants see who is stuck and at what, and say whom they're helping. The instructor gets the *obstacles* that are worth explaining to everyone. Students see only their own progress.
+
+## Running a lab
+Build the server and start it:
 
     stet build
     INSTRUCTOR_NAME=prof INSTRUCTOR_PASSWORD='a long password' tmp/main
 
-It listens on `HOST` and `PORT` (127.0.0.1:8080), and keeps its data in the folder `DATA` (data/). The two settings above add the instructor the first time that the name is used. In another shell:
+It listens on `HOST` and `PORT` (127.0.0.1:8080), and keeps its data in the folder `DATA` (data/). The two settings above add the instructor the first time that the name is used.
 
-    api() { curl -s "127.0.0.1:8080$2" -H "Authorization: Bearer $1" ${3:+--json "$3"}; }
-    field() { sed "s/.*\"$1\":\"\([^\"]*\)\".*/\1/"; }
+Run the rest in another shell. First the instructor logs in, adds four students, opens a lab and gets a key for its checker:
 
-    PROF=$(curl -s 127.0.0.1:8080/login --json '{"name":"prof","password":"a long password"}' | field token)
-    api $PROF /people '{"name":"ann","password":"her first password"}'
-    LAB=/labs/$(api $PROF /labs '{"title":"Week 1"}' | field id)
-    KEY=$(api $PROF $LAB/key '{"password":"a long password"}' | field key)
+```sh
+api() { curl -s "127.0.0.1:8080$2" -H "Authorization: Bearer $1" ${3:+--json "$3"} | awk 1; }
+field() { sed "s/.*\"$1\":\"\([^\"]*\)\".*/\1/"; }
 
-    for try in 1 2; do
-      api $KEY $LAB/attempts '{"student":"ann","exercise":"sort","passed":["empty"],"failed":["ties"]}'
-      api $KEY $LAB/attempts '{"student":"ann","exercise":"sort","passed":["ties"],"failed":["empty"]}'
-    done
-    api $PROF $LAB/stuck
+PROF=$(curl -s 127.0.0.1:8080/login --json '{"name":"prof","password":"a long password"}' | field token)
+for name in ann bo cy di; do
+  api $PROF /people '{"name":"'$name'","password":"a first password"}'
+done
+LAB=/labs/$(api $PROF /labs '{"title":"Week 1"}' | field id)
+KEY=$(api $PROF $LAB/key '{"password":"a long password"}' | field key)
+```
+```json
+{"name":"ann","role":"student"}
+{"name":"bo","role":"student"}
+{"name":"cy","role":"student"}
+{"name":"di","role":"student"}
+```
 
-The last call shows that Ann is alternating between failing `ties` and failing `empty`.
+Now play the checker. Di passes both checks of the exercise `sort`. Ann, Bo and Cy keep mending one check and breaking the other. An attempt that's saved gets 204, so this prints nothing.
 
-Here is an assistant's round. Tess takes the next student who is waiting, which is Ann, so that nobody else walks to her desk. Then she says how it went:
+```sh
+api $KEY $LAB/attempts '{"student":"di","exercise":"sort","passed":["empty","ties"],"failed":[]}'
+for name in ann ann bo bo cy cy; do
+  api $KEY $LAB/attempts '{"student":"'$name'","exercise":"sort","passed":["ties"],"failed":["empty"]}'
+  api $KEY $LAB/attempts '{"student":"'$name'","exercise":"sort","passed":["empty"],"failed":["ties"]}'
+done
+```
 
-    api $PROF /people '{"name":"tess","password":"her own password","role":"assistant"}'
-    TESS=$(curl -s 127.0.0.1:8080/login --json '{"name":"tess","password":"her own password"}' | field token)
+The groups show that those three are now failing the same check, and that Di has finished:
 
-    VISIT=$(api $TESS $LAB/visits '{}' | field id)
-    api $TESS $LAB/stuck     # Ann is being_helped, and her helper is tess
-    api $TESS $LAB/visits/$VISIT/end '{"outcome":"helped","note":"her comparison drops ties"}'
-    api $TESS $LAB/stuck     # Ann is seen, with times_helped 1 and that last_note
-    api $TESS "$LAB/visits?student=ann"
+```sh
+api $PROF "$LAB/groups?exercise=sort"
+```
+```json
+{"groups":[{"stage":"failing","failing":["ties"],"students":[{"student":"ann","also_failing":[]},{"student":"bo","also_failing":[]},{"student":"cy","also_failing":[]}]},{"stage":"finished","failing":[],"students":[{"student":"di","also_failing":[]}]}]}
+```
+
+Three students who are stuck at `ties` are enough to make it an obstacle:
+
+```sh
+api $PROF $LAB/obstacles
+```
+```json
+{"lab_size":4,"total":1,"obstacles":[{"exercise":"sort","kind":"checks","checks":["ties"],"students":["ann","bo","cy"]}]}
+```
+
+### An assistant's round
+Tess is an assistant. The first entry in the stuck list tells her who has waited longest, and why they're stuck. Your ids and times will differ from those below.
+
+```sh
+api $PROF /people '{"name":"tess","password":"her own password","role":"assistant"}'
+TESS=$(curl -s 127.0.0.1:8080/login --json '{"name":"tess","password":"her own password"}' | field token)
+api $TESS "$LAB/stuck?limit=1"
+```
+```json
+{"name":"tess","role":"assistant"}
+{"total":3,"stuck":[{"student":"ann","exercise":"sort","reasons":["alternating"],"seconds_without_progress":0,"stuck_at":["ties"],"failing":["ties"],"cannot_compile":false,"no_results":false,"alternating_between":[["empty"],["ties"]],"has_moved_on":false,"status":"waiting","times_helped":0}],"next":1}
+```
+
+Tess takes the next student, who is Ann. The list then shows Ann as `being_helped`, so that nobody else walks to her desk. Afterward Tess says how it went, and Ann is `seen`:
+
+```sh
+VISIT=$(api $TESS $LAB/visits '{}' | field id)
+api $TESS $LAB/visits/$VISIT/end '{"outcome":"helped","note":"her comparison drops ties"}'
+```
+```json
+{"id":"06648800c0ff10f9386e326ea5450161","student":"ann","exercise":"sort","helper":"tess","began_at":"2027-01-08T05:12:31.242Z","ended_at":"2027-01-08T05:12:31.267Z","outcome":"helped","note":"her comparison drops ties"}
+```
 
 To go to someone who has put a hand up, stuck or not, Tess sends `{"student":"ann","exercise":"sort"}` in place of `{}`.
 
-If the lab turns out harder than expected and most of the room is on the list, the instructor can give everyone longer:
+A student also counts as stuck after ten minutes without passing a new check. If the lab turns out harder than expected, the instructor can give everyone longer:
 
-    curl -s -X PUT 127.0.0.1:8080$LAB/stuck_after -H "Authorization: Bearer $PROF" --json '{"stuck_after_minutes":20}'
+```sh
+curl -s -X PUT 127.0.0.1:8080$LAB/stuck_after -H "Authorization: Bearer $PROF" --json '{"stuck_after_minutes":20}'
+```
+```json
+{"id":"06648800ba5020b1446e5082584e621b","title":"Week 1","stuck_after_minutes":20,"opened_at":"2027-01-08T05:12:30.804Z"}
+```
 
-Behind a proxy, set `STET_BEHIND_PROXY` (see `stet doc http.Config.proxies`). Otherwise everyone has one address, and a student's wrong guesses at an assistant's password can keep that assistant from logging in.
+### Behind a proxy
+Set `STET_BEHIND_PROXY` (see `stet doc http.Config.proxies`). Otherwise everyone has one address, and a student's wrong guesses at an assistant's password can keep that assistant from logging in.
 
 ## Routes
-Bodies and replies are JSON. A token or a key goes in `Authorization: Bearer …`. Staff are the assistants and the instructor.
+Bodies and replies are JSON. A token or a key goes in `Authorization: Bearer …`. Staff are the assistants and the instructor. A page's `?limit=` is from 1 to 200, and its default is 200 unless the table gives another.
 
 | Route | Who | What |
 |-|-|-|
@@ -56,7 +109,7 @@ Bodies and replies are JSON. A token or a key goes in `Authorization: Bearer …
 | `POST /people` | instructor | `name`, `password`, and a `role` of `student` (the default) or `assistant` |
 | `PUT /people/:name/password` | instructor | `password` |
 | `DELETE /people/:name` | instructor | Removes them, all their progress and the visits to them. The visits that they made stay |
-| `GET /labs` | signed in | Newest first. Takes `?limit=`, and the last page's `next` as `?from=` |
+| `GET /labs` | signed in | Newest first. Takes `?limit=` (50 by default), and the last page's `next` as `?from=` |
 | `POST /labs` | instructor | `title`, and `stuck_after_minutes` (10 by default, up to 1440) |
 | `PUT /labs/:lab/stuck_after` | instructor | `stuck_after_minutes`, a whole number from 1 to 1440. Returns the changed lab. A closed lab gets 409 `lab_closed` |
 | `POST /labs/:lab/key` | instructor | `password`, which may be left out for ten minutes after logging in. A wrong one gets 403 `bad_password` even then. Returns the checker's `key`, once, and ends the last one |
@@ -68,11 +121,11 @@ Bodies and replies are JSON. A token or a key goes in `Authorization: Bearer …
 | `GET /labs/:lab/exercises` | staff | How many have attempted and finished each |
 | `GET /labs/:lab/groups?exercise=` | staff | The current groups |
 | `GET /labs/:lab/order?exercise=` | staff | Which checks tend to be passed before others |
-| `GET /labs/:lab/stuck` | staff | Who is stuck, why and at what, with their `status`, any `helper`, `times_helped` and any `last_note`. Takes `?limit=` (up to 200), and the last page's `next` as `?skip=`. A page ends early once it has 8 MB |
+| `GET /labs/:lab/stuck` | staff | Who is stuck, why and at what, with their `status`, any `helper`, `times_helped` and any `last_note`. Takes `?limit=`, and the last page's `next` as `?skip=`. A page ends early once it has 8 MB |
 | `POST /labs/:lab/visits` | staff | Begins a visit by the caller. `student` and `exercise`, or neither for the stuck list's first `waiting` entry |
 | `POST /labs/:lab/visits/:id/end` | its helper or an instructor | An `outcome` of `helped`, `away` or `cancelled`, and an optional `note`. A visit that has ended gets 409 `visit_ended` |
-| `GET /labs/:lab/visits` | staff | The `visits`, newest first, and their `total`. Takes `?student=`, `?limit=` (up to 200), and the last page's `next` as `?skip=` |
-| `GET /labs/:lab/obstacles` | instructor | What's worth explaining, most students first. Takes `?skip=` and `?limit=` (up to 200) |
+| `GET /labs/:lab/visits` | staff | The `visits`, newest first, and their `total`. Takes `?student=`, `?limit=`, and the last page's `next` as `?skip=` |
+| `GET /labs/:lab/obstacles` | instructor | What's worth explaining, most students first. Takes `?skip=` and `?limit=` |
 | `GET /healthz` | anyone | Whether the server is up |
 
 A visit has `id`, `student`, `exercise`, `helper` and `began_at`, and once it has ended, `ended_at`, `outcome` and any `note`. A new one gets 400 if its query has `student` or `exercise`, which go in the body, or if its body gives just one of them. It's otherwise refused by the first of these that applies:
@@ -93,11 +146,11 @@ A visit has `id`, `student`, `exercise`, `helper` and `began_at`, and once it ha
 - A visit's running out of time is worked out from the server's clock, and saved when the lab's next visit begins or its `stuck_after_minutes` changes. If the clock is set back before then, the visit can be open again.
 - Data from an earlier version doesn't say in which order attempts were saved. There, `has_moved_on` goes by their times, until that student's next attempt in the lab.
 - A read doesn't see a write that's still being saved. So if a visit is ended or given longer just before its time runs out, it can show as lapsed until that write is on disk. Nobody can take its student meanwhile.
-- A student whose reports have named only passes looks finished. So the checker should list the checks that it didn't reach as failed.
+- A student whose attempts have named only passes looks finished. So the checker should list the checks that it didn't reach as failed.
 - A finished student who can no longer compile isn't listed as stuck.
 - A crash that fails every check is a result like any other. So a crash and its repair can make A B A B, as when a student fails everything, passes one check, crashes and mends it. A second crash from the same result counts as alternating too.
 - When `compiled` is false, `passed` and `failed` may be any JSON values. But a body that isn't UTF-8, or can't be read as JSON at all, gets 400, and the attempt isn't counted. So a checker should leave a compiler's raw output out.
-- To withdraw a check, the checker reports it as passed. That counts like any other pass, so a first one restarts the student's timer, and a student whose reports have named nothing else looks finished.
+- To withdraw a check, the checker sends it as passed. That counts like any other pass, so a first one restarts the student's timer, and a student whose attempts have named nothing else looks finished.
 - The checker is trusted with the names of exercises and checks, and mustn't let students choose them. A name is kept until its lab is removed, so made-up ones could fill the lab and shut out every new one.
 - An instructor can't be removed. One who loses their password can be given a second account in the server's settings, but the first keeps its access, even if it was stolen.
 - When asking for a key, a misspelled field such as `pasword` counts as leaving the password out. So in the ten minutes after logging in, it issues a key and ends the last one.
@@ -112,7 +165,7 @@ A visit has `id`, `student`, `exercise`, `helper` and `began_at`, and once it ha
 - **Order.** One check usually comes before another if at least three students passed it first, and they're at least four in five of those who passed either one first. Passing both in one attempt counts for neither.
 - **Stuck at.** The failing checks that don't usually come after another that the student is failing. They also `cannot_compile` if they never have, or after three compile errors in a row.
 - **Visits.** An open visit ends as `lapsed` when it has lasted twice `stuck_after_minutes`, its lab closes or its helper is removed. Help isn't progress, so visits change no timer, result, group or obstacle. A student who finishes during one leaves the stuck list, and the visit stays open.
-- **Status.** All of a student's entries in the stuck list have the first of these that applies. They're `being_helped` if they have an open visit. They're `away` if a visit ended that way, and they've neither been helped nor made any attempt since. They're `seen` if they were helped less than `stuck_after_minutes` ago, and otherwise `waiting`. A closed lab keeps the statuses that it had just after closing. `times_helped` and `last_note` are about the entry's own exercise, and the note may be from a visit with any outcome.
+- **Status.** All of a student's entries in the stuck list have the first of these that applies. They're `being_helped` if they have an open visit. They're `away` if a visit ended that way, and they've neither been helped nor made any attempt since. They're `seen` if they were helped less than `stuck_after_minutes` ago, and otherwise `waiting`. A closed lab keeps the statuses that it had just after closing. `times_helped` and `last_note` are about the entry's own exercise, and the note is the latest one that was left, whatever its visit's outcome.
 - **Moved on.** An entry `has_moved_on` just if the student's last saved attempt in that lab was on another exercise, whatever the clock said.
 - **Who is next.** The stuck list goes `waiting`, `seen`, `being_helped`, `away`. Within each, those who have moved on to another exercise come last, and otherwise the longest wait comes first. A wait begins when the entry's timer started or the student's last `helped` visit ended, whichever is later.
 - **Changing the time.** A new `stuck_after_minutes` applies at once to stalling, obstacles, being `seen` and open visits, each counted from where it was before. An open visit that has already lasted twice the new value lapses at the moment of the change. One that had already lapsed stays as it was.
