@@ -158,49 +158,55 @@ A visit has `id`, `student`, `exercise`, `helper` and `began_at`, and once it ha
 
 ## How it decides
 - **Results.** An attempt that compiled changes only the checks that it names. Every other check keeps that student's last result for it, or has none if their own attempts have never named it. That whole picture is their result in all that follows.
-- **Finished.** They're passing a check, and failing none.
+- **Compile errors.** An attempt that didn't compile is counted, and is the student's last attempt, but any checks that were sent with it are ignored.
+- **Finished.** A student has finished if they're passing a check, and failing none.
 - **No results.** They've compiled at some time, but have no result for any check, as when their program crashes at once. They haven't finished, so they stall like anyone else, and the stuck list marks them `no_results`. An attempt that names no check is counted and ends a run of compile errors, but changes no result.
-- **Stalled.** Each student has a timer for each exercise. It starts at their first attempt, and again whenever they pass a check for the first time. They've stalled if it reaches `stuck_after_minutes` and they haven't finished.
-- **Alternating.** Their latest change of result went from one wrong result to another, and they had made that very change before, in the same direction. So A B A B and A B C A B count, and A B C A C doesn't. Their last eight results are remembered, leaving out repeats in a row and compile errors. A student who has stalled or is alternating is *stuck*.
+- **Stalled.** Each student has a timer for each exercise. It starts at their first attempt, and again whenever they pass a check for the first time. They've stalled if it reaches `stuck_after_minutes` and they haven't finished. A closed lab's timers stop.
+- **Alternating.** Their latest change of result went from one wrong result to another, and they had made that very change before, in the same direction. So A B A B and A B C A B count, and A B C A C doesn't. Their last eight results are remembered, leaving out repeats in a row and compile errors, and a first pass ends any alternating. A student who has stalled or is alternating is *stuck*.
 - **Order.** One check usually comes before another if at least three students passed it first, and they're at least four in five of those who passed either one first. Passing both in one attempt counts for neither.
-- **Stuck at.** The failing checks that don't usually come after another that the student is failing. They also `cannot_compile` if they never have, or after three compile errors in a row.
+- **Stuck at.** A student is stuck at the failing checks that don't usually come after another that they're failing. They also `cannot_compile` if they never have, or after three compile errors in a row.
 - **Visits.** An open visit ends as `lapsed` when it has lasted twice `stuck_after_minutes`, its lab closes or its helper is removed. Help isn't progress, so visits change no timer, result, group or obstacle. A student who finishes during one leaves the stuck list, and the visit stays open.
 - **Status.** All of a student's entries in the stuck list have the first of these that applies. They're `being_helped` if they have an open visit. They're `away` if a visit ended that way, and they've neither been helped nor made any attempt since. They're `seen` if they were helped less than `stuck_after_minutes` ago, and otherwise `waiting`. A closed lab keeps the statuses that it had just after closing. `times_helped` and `last_note` are about the entry's own exercise, and the note is the latest one that was left, whatever its visit's outcome.
 - **Moved on.** An entry `has_moved_on` just if the student's last saved attempt in that lab was on another exercise, whatever the clock said.
 - **Who is next.** The stuck list goes `waiting`, `seen`, `being_helped`, `away`. Within each, those who have moved on to another exercise come last, and otherwise the longest wait comes first. A wait begins when the entry's timer started or the student's last `helped` visit ended, whichever is later.
-- **Changing the time.** A new `stuck_after_minutes` applies at once to stalling, obstacles, being `seen` and open visits, each counted from where it was before. An open visit that has already lasted twice the new value lapses at the moment of the change. One that had already lapsed stays as it was.
+- **Changing the time.** A new `stuck_after_minutes` applies at once to stalling, obstacles, being `seen` and open visits, each counted from where it was before. An open visit that has already lasted twice the new value lapses at the moment of the change. One that had already lapsed stays as it was. Sending the value that the lab already has changes nothing.
 - **Groups.** The checks that a whole group is failing are over half of what each member is failing. Groups form around the commonest patterns. After those `failing` groups come one each for `no_results`, `never_compiled` and `finished`.
-- **Obstacles.** A check, or compiling, that at least three students and a fifth of the lab are stuck at. Checks that stop the very same students are one obstacle. Having no results is never one, though those students count toward the lab's size.
+- **Obstacles.** An obstacle is a check, or compiling, that at least three students and a fifth of the lab are stuck at. Checks that stop the very same students are one obstacle. Having no results is never one, though those students count toward the lab's size.
 
 ## What's proved
-These rules are proved for every input and any stored data, and the parts in italics are only tested. Three gaps apply throughout:
-- The proofs cover the code that a route calls. That the route calls it with the right caller, lab, time and values is only tested, and so is filling in the reply. The rules under "For every route" don't have this gap.
-- They trust sign-in and the store.
-- They say nothing of a request that panics, or runs out of time or memory.
+`stet prove` proves these for every input and any stored data. The proofs trust sign-in and the store, and say nothing of a request that panics or runs out of time or memory.
 
-The rules:
-- **Saving an attempt** changes nobody else's progress, and no other code works out a student's progress. If it compiled, each check that it names gets that result, and every other keeps the one it had. So a student who is failing a check goes on failing it, and hasn't finished, until they pass it. *Finding the student by name is only tested. So is that a valid attempt is accepted and saved just once, and that nothing copies a student's progress or puts an old one back.*
-- **The timer** starts again when a student passes a check for the first time, and not otherwise. A first pass is never forgotten or made up, and it ends any alternating.
-- **An attempt that didn't compile** changes only the student's counts of attempts and compile errors, and the time and id of their last attempt. If it's their first, it also starts their timer. Any checks that were sent with it are ignored. *That no JSON in their place can get the request refused as it's read is only tested.*
-- **An attempt that compiled but names no check** is saved, and changes no result and nothing about alternating. A student who has compiled but has no result hasn't finished, is in a `no_results` group, and stalls when their time runs out.
-- **Groups.** Everyone who has attempted an exercise is in exactly one of its groups, and nobody else is in any. That relies on their names being different, which is checked on every write. A group's `stage` is true of each member. Each is failing all of the group's checks, and those are over half of their failures. *That similar students end up together is only tested, even for those with no results. So are `also_failing` and the order of the groups.*
-- **Who is stuck.** The list has every unfinished student who has stalled or is alternating, and nobody else, whatever visits they've had. A student is alternating just if their latest change was between two wrong results, and their last eight results show that change twice. So the wrong results A B A B always make a student stuck, and one slip and its repair just after a first pass is never alternating, unless the slip is back to the result that they had before that pass. An attempt that fails nothing, and passes at least one check and all that they were failing, always ends being stuck. Sending the same attempt again neither begins nor ends it. A closed lab's timers stop. *That no entry appears twice is only tested. So are the list's order and pages, `no_results` and `alternating_between`.*
-- **Moved on.** Each exercise keeps the id of a student's last attempt at it, and their entry `has_moved_on` just if another exercise in the lab has a later one of theirs. Between those that have no id, it goes by the times. *That an attempt that's saved later gets a later id, whatever the clock does, is only tested.*
-- **At what.** The order of checks follows the rule above. A student is stuck at the failing checks that come after no other that they're failing, or at all of them if there's no such check. So there's always one, unless they've never compiled or have no results. *That each exercise's own order is used is only tested, and so are the counts in its report.*
-- **Obstacles.** Given an exercise's stuck students and the lab's size, everything that stops three of them and a fifth of the lab is found, and nothing else is. Each obstacle lists just the students whom it stops. *Counting the lab, merging checks and ranking obstacles are only tested.*
-- **Visits.** No visit is added while its helper or its student has another in the lab that's saved as open. Any other valid one is added, if there's room. A visit that nobody ends is open until it has lasted twice the lab's time or the lab closes, and lapses at that moment. *That every route sees the lapse, and that it frees the helper and the student, is only tested. So are lapsing when a helper is removed, choosing the next student, which visits are valid, the refusals' codes and their order, and who may end a visit.*
-- **Status.** A student is `being_helped` just if one of their visits is open. They're only `away` if a visit found them so, with no help or attempt since, and only `seen` if they've just been helped. *That they get those two statuses whenever they're due is only tested. So are finding their visits, counting their attempts, `helper`, `times_helped` and `last_note`.*
-- **Changing a lab's time** succeeds just if the lab is open. It leaves the lab's other details, every other lab's details, and everyone's timers and results as they were. A visit in the lab that had already ended or lapsed stays as it was. Sending the value that the lab already has changes nothing at all. *The refusals' codes and their order are only tested.*
-- **Open visits when the time changes.** One lapses at that moment if it has lasted twice the new time, and otherwise stays open. Other labs' visits don't change. That's proved of the step that updates visits. *That a change of time runs that step with the new value, and does nothing else to visits, is only tested.*
-- **Privacy.** A student's saved progress can be read only by staff, by that student, or to record an attempt. Only staff can read a saved visit. What a student sees of their own progress, including any refusal, doesn't depend on a classmate's progress, on any visit, or on checks that classmates' attempts name later. The proofs don't cover how long a reply takes. Nor do they stop code from seeing who has attempted an exercise, who has been visited, or who is on an open visit. *That no other route tells a student about classmates or visits is only tested. So is that they can't tell which checks classmates named earlier, or see an exercise that only classmates have attempted.*
-- **For every route,** only an open lab's own checker writes results, so no visit restarts a timer. Progress belongs to the student whom it's about, a check keeps its name for as long as its lab exists, a closed lab keeps its `stuck_after_minutes`, and a visit that's saved as ended never changes.
+These hold for every route:
+- Only an open lab's own checker writes results, and progress belongs to the student whom it's about.
+- A check keeps its name while its lab exists, a closed lab keeps its time, and a visit that's saved as ended never changes.
 
-**Checked on every write:** only the instructor changes a lab or removes results, progress is only removed along with its lab or its student, no two students on an exercise have the same name, no two open visits in a lab have the same helper or the same student, only staff change visits, a visit is only removed along with its lab or its student, and the limits on exercises, students and visits.
+These hold for the code that the routes call:
+- **Attempts.** Saving one changes nobody else's progress. If it compiled, each check that it names gets that result, and the rest keep theirs. If it didn't, no result changes.
+- **The timer** restarts just when a student passes a check for the first time.
+- **Groups.** Everyone who has attempted an exercise is in exactly one of its groups, given that their names differ, and nobody else is in any. A group's `stage` is true of each member. They all fail its checks, and those are over half of what each fails.
+- **Who is stuck.** The list has just the unfinished students who have stalled or are alternating, whatever visits they've had. Sending the same attempt again neither begins nor ends being stuck. An entry `has_moved_on` just if the student has an attempt with a later id in the lab, or a later time where there are no ids.
+- **At what.** The order of checks follows the rule above. Given that order, a student is stuck at their failing checks that come first, or at all of them if none does.
+- **Obstacles.** Given who is stuck and the lab's size, just what stops three students and a fifth of the lab is found, with just the students whom it stops.
+- **Visits.** While there's room, a valid one is added just if neither its helper nor its student has another in the lab that's saved as open. One that nobody ends lapses at twice the lab's time, or when the lab closes.
+- **Status.** A student is `being_helped` just if they have an open visit, and is never `away` or `seen` unless the rules above say so.
+- **Changing a lab's time** succeeds just if it's open, and changes no timer, no result and none of its visits that had ended. The step that updates its open visits ends just those that have lasted twice the new time.
+- **Privacy.** Only staff can read a saved visit. Saved progress can be read only by staff, by its student or to record an attempt. What a student sees of their own doesn't depend on classmates' progress, on visits or on checks that classmates name later. This doesn't cover how long a reply takes, or stop code from seeing who has attempted an exercise or who has had or is having a visit.
 
-**Also only tested:** who may call each route, when a session ends, that a wrong password never issues a key or ends one, that an acknowledged attempt or visit survives a crash and counts once, and that a lab's new time survives one too. The tests:
-- compare every report with a slow model, in labs of up to twenty students and three exercises that have visits, change their times, are closed and restarted, and lose a student and an assistant;
-- run a scene twice, with classmates who form an order and obstacles in only one run, and compare all that a stalled student is sent;
-- race attempts and visits against each other, against removals and against disk faults;
-- race a lab's new time against visits, closing, a new key and disk faults;
-- retry attempts after new keys, restarts and closing;
-- run the largest lab, full of visits, and each report at its longest, through the built program.
+## What's checked on every write
+These aren't proved, but the store refuses a write that would break one:
+- Only the instructor changes a lab or removes results, and only staff change visits.
+- Progress and visits are only removed along with their lab or their student.
+- No two students on an exercise share a name, and no two open visits in a lab share a helper or a student.
+- A lab stays within its limits on exercises, students and visits.
+
+## What's only tested
+Everything else is only tested, including these:
+- Each route admits the right callers, passes the proved code the right people, lab, time and values, and fills in its reply or its refusal rightly. None tells a student about classmates or visits.
+- Sessions end on time, and a wrong password never issues a key or ends one.
+- A valid attempt is accepted, whatever JSON a compile error's lists hold, and later attempts get later ids. Nothing copies a student's progress or puts an old one back.
+- An acknowledged attempt, visit or new time survives a crash, and a retried attempt or visit counts once.
+- Similar students share a group, and checks that stop the same students are one obstacle. The reports have the right order, pages, counts and details, such as `alternating_between`, and no stuck entry appears twice.
+- The right student is next, and `away` and `seen` are given whenever they're due.
+- Every route sees a lapse, which frees the helper and the student. Removing a helper, or changing the time, ends just the visits that it should.
+
+`stet test --thorough --scripts` compares every report with a slow model in random labs, and races requests against each other and against disk faults. It checks that a student is sent the same replies however their classmates do, and runs the largest lab through the built program.
